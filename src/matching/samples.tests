@@ -1,7 +1,7 @@
 // Short ways to write the matching's inputs. Days are counted from today.
 import time { Date }
 import uuid { Uuid }
-import ./fit { Choice, Measure, Offer, Pieces, TravelDays }
+import ./fit { Choice, Measure, Need, Offer, Pieces, Quantity, TravelDays }
 
 pub const today = Date { year: 2027, month: 3, day: 1 }
 
@@ -19,4 +19,19 @@ pub fn offer(
 
 pub fn choice(kind: Str, size: Measure, pieces: Pieces = 1) -> Choice {
   Choice { id: 0, kind, size, pieces }
+}
+
+pub fn need(quantity: Quantity, due_in: Int, choices: List<Choice>) -> Need {
+  Need { id: 0, quantity, needed_by: day(due_in), choices }
+}
+
+// Generated inputs have few values of each thing, so that needs often compete for an offer.
+pub type Kind = ngatu | kie
+pub type Few = Int where 1 <= it <= 3
+
+pub data SmallOffer { household_id: Few, kind: Kind, size: Few, ready_in: Few, travel_days: Few }
+
+// It's ready between yesterday and tomorrow, and arrives within three days.
+pub fn SmallOffer.offer(self) -> Offer {
+  offer(@household_id, @kind.name, @size, @ready_in - 2, @travel_days - 1)
 }
