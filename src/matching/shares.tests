@@ -1,0 +1,50 @@
+import ./fit { Choice, Offer }
+import ./samples { choice, need, offer, today }
+
+// The pieces that are wanted for each choice of each need.
+fn pieces_wanted(needs: [Need], offers: [Offer]) -> List<List<Int>> {
+  planned = share_out(needs, Supply(needs, offers, today))
+  List.filled_by(needs.size, need => {
+    List.filled_by(needs[need].choices.size, choice => planned.wanted(Slot { need, choice }))
+  })
+}
+
+fn ngatu(sizes: [fit.Measure]) -> List<Offer> { sizes.map(size => offer(1, "ngatu", size)) }
+
+fn launima_or_halves() -> List<Choice> { [choice("ngatu", 50), choice("ngatu", 25, pieces: 2)] }
+
+test "smaller pieces don't stand in unless they're allowed to" {
+  expect pieces_wanted([need(1, 9, [choice("ngatu", 50)])], ngatu([25, 25, 49])) == [[0]]
+  expect pieces_wanted([need(1, 9, launima_or_halves())], ngatu([25, 25, 49])) == [[0, 2]]
+}
+
+test "the thing itself comes before an alternative" {
+  expect pieces_wanted([need(1, 9, launima_or_halves())], ngatu([25, 25, 50])) == [[1, 0]]
+  expect pieces_wanted([need(2, 9, launima_or_halves())], ngatu([25, 25, 50])) == [[1, 2]]
+}
+
+test "nobody is asked for part of a set that can't be finished" {
+  expect pieces_wanted([need(2, 9, launima_or_halves())], ngatu([25, 25, 25])) == [[0, 2]]
+}
+
+test "a set that's begun is finished first, and passed over if it can't be" {
+  begun = need(1, 9, [choice("kie", 20), Choice { ..choice("ngatu", 25, pieces: 2), promised: 1 }])
+  expect pieces_wanted([begun], [offer(1, "kie", 20), offer(1, "ngatu", 25)]) == [[0, 1]]
+  expect pieces_wanted([begun], [offer(1, "kie", 20)]) == [[1, 0]]
+}
+
+test "the only large piece is kept for the large need" {
+  needs = [need(1, 5, [choice("ngatu", 10)]), need(1, 9, [choice("ngatu", 50)])]
+  expect pieces_wanted(needs, ngatu([50])) == [[0], [1]]
+}
+
+test "a need that has an alternative gives way to one that has none" {
+  needs = [need(1, 9, launima_or_halves()), need(1, 9, [choice("ngatu", 50)])]
+  expect pieces_wanted(needs, ngatu([25, 25, 50])) == [[0, 2], [1]]
+  expect pieces_wanted(needs, ngatu([25, 50])) == [[1, 0], [0]]
+}
+
+test "a large quantity takes just what there is" {
+  offers = List.filled(each(0, 1, 333, 1000, 1001), offer(1, "kie", 20))
+  expect pieces_wanted([need(1000, 9, [choice("kie", 20)])], offers) == [[min(offers.size, 1000)]]
+}
