@@ -1,0 +1,54 @@
+// Whose turn it is to be asked.
+import ./fit { Offer }
+
+// What the family remembers of a household.
+pub data Standing { last_asked: Moment? = none, recent_gifts: Int = 0 }
+
+pub type Turns { standings: Map<Int, Standing> }
+
+pub fn Turns.new(take standings: Map<Int, Standing>) -> Turns { Turns { standings } }
+
+// A household that isn't listed has never been asked, and has given nothing.
+pub fn Turns.standing(self, household_id: Int) -> Standing {
+  @standings.get(household_id) else Standing {}
+}
+
+// Sends a household to the back of the line, as asking it would.
+pub fn Turns.note_proposed(edit self, household_id: Int, now: Moment) {
+  claim @standing(household_id).last_asked == some(now)
+  claim every other: Int {
+    if other != household_id { @standing(other) == (old self).standing(other) }
+  }
+
+  recent_gifts = @standing(household_id).recent_gifts + 1
+  @standings[household_id] = Standing { last_asked: now, recent_gifts }
+}
+
+// The candidates are the positions of equally suitable offers. Returns the one to ask for.
+pub fn Turns.first(self, candidates: [Size], offers: [Offer]) -> Size? {
+  claim (result is none) == candidates.is_empty()
+  claim if result is some(first) { candidates.has(first) }
+  claim if result is some(first) {
+    every other in candidates {
+      not is_ahead(@standing(offers[other].household_id), @standing(offers[first].household_id))
+    }
+  }
+
+  try candidates.min_by(at => @place_in_line(offers[at]))
+}
+
+// If all else is equal, the smaller piece is asked for, and the larger is left for another day.
+fn Turns.place_in_line(self, offer: Offer) -> (Bool, Moment, Int, Int) {
+  Standing { last_asked, recent_gifts } = @standing(offer.household_id)
+  (last_asked is not none, last_asked else Moment.epoch(), recent_gifts, offer.size)
+}
+
+// One household was asked less recently than the other, or at the same time and has given less.
+pub spec fn is_ahead(one: Standing, other: Standing) -> Bool {
+  match (one.last_asked, other.last_asked) {
+    (none, some(_)) => true
+    (some(_), none) => false
+    (some(first), some(second)) if first != second => first < second
+    else => one.recent_gifts < other.recent_gifts
+  }
+}
