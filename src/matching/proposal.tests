@@ -1,4 +1,4 @@
-import ./samples { choice, need, offer, today }
+import ./samples { Few, Kind, SmallOffer, choice, need, offer, today }
 import ./turns { Standing }
 
 fn now() -> Moment { today.start_of_day() }
@@ -51,4 +51,135 @@ test "a turn gives way when the offer is the only one for another need" {
 test "with no needs or no offers, nobody is asked" {
   expect households_asked([], a_mat_from([0]), []).is_empty()
   expect households_asked(mats(1), [], []).is_empty()
+}
+
+// ## Any small family
+// These check a proposal against the rules in NOTES.md, and call none of the matching's helpers.
+
+type Spoken = u32 where it <= 2
+
+data SmallChoice { kind: Kind, size: Few, pieces: Few, promised: Spoken }
+
+data SmallNeed {
+  quantity: Few,
+  due_in: Few,
+  kind: Kind,
+  size: Few,
+  alternatives: [SmallChoice?; 2],
+}
+
+data SmallStanding { days_ago: Few?, recent_gifts: Few }
+
+data Family { needs: [SmallNeed; 3], offers: [SmallOffer; 9], standings: [SmallStanding; 4] }
+
+fn SmallNeed.need(self) -> Need {
+  var choices: List<fit.Choice> = [choice(@kind.name, @size)]
+  for small in @alternatives.filter_map(each => each) {
+    promised = small.promised % u32(small.pieces)
+    choices.push(fit.Choice { ..choice(small.kind.name, small.size, small.pieces), promised })
+  }
+
+  need(@quantity, @due_in, choices)
+}
+
+fn SmallStanding.standing(self) -> Standing {
+  asked(@days_ago else return Standing { recent_gifts: @recent_gifts }, @recent_gifts)
+}
+
+fn Family.picks(self) -> List<Pick> {
+  picks_for(
+    @needs.map(small => small.need()),
+    @offers.map(small => small.offer()),
+    @standings.map(small => small.standing()),
+  )
+}
+
+fn Family.fits(self, offer: Size, slot: Slot) -> Bool {
+  (small, wanted) = (@offers[offer], @needs[slot.need].need().choices[slot.choice])
+  days_to_arrive = max(small.ready_in - 2, 0) + small.travel_days - 1
+  small.kind.name == wanted.kind
+    and small.size >= wanted.size
+    and days_to_arrive <= @needs[slot.need].due_in
+}
+
+fn Family.left_over(self, picks: [Pick], slot: Slot) -> List<Size> {
+  var found = List<Size>()
+  for offer in 0..@offers.size {
+    if @fits(offer, slot) and picks.all(pick => pick.offer != offer) { found.push(offer) }
+  }
+
+  found
+}
+
+test "a proposal asks for whole sets, no more than is needed, and leaves none that would help" (
+  family: Family,
+) {
+  picks = family.picks()
+  expect picks.all(pick => family.fits(pick.offer, pick.slot))
+  for at, small in family.needs {
+    var sets = 0, could_add = false
+    for rank, wanted in small.need().choices {
+      slot = Slot { need: at, choice: rank }
+      proposed = picks.count(pick => pick.slot == slot)
+      pieces = proposed + wanted.promised
+      expect proposed == 0 or pieces % wanted.pieces == 0
+      sets += pieces / wanted.pieces
+      if pieces % wanted.pieces + family.left_over(picks, slot).size >= wanted.pieces {
+        could_add = true
+      }
+    }
+
+    expect sets == small.quantity or (sets < small.quantity and not could_add)
+  }
+}
+
+test "no alternative is begun while the thing itself is left over" (family: Family) {
+  picks = family.picks()
+  for pick in picks {
+    wanted = family.needs[pick.slot.need].need().choices[pick.slot.choice]
+    only_finishes =
+      wanted.promised > 0 and picks.count(other => other.slot == pick.slot) < wanted.pieces
+    if pick.slot.choice > 0 and not only_finishes {
+      expect family.left_over(picks, Slot { ..pick.slot, choice: 0 }).is_empty()
+    }
+  }
+}
+
+test "no offer is left over while a household asked more recently gives its like" (family: Family) {
+  picks = family.picks()
+
+  // Each household's place: how long ago it was asked, and how little it has given.
+  var places = family.standings.map(small => (small.days_ago else 99, -small.recent_gifts))
+  for pick in picks {
+    household = family.offers[pick.offer].household_id
+    for other in family.left_over(picks, pick.slot) {
+      expect places[family.offers[other].household_id] <= places[household]
+    }
+
+    places[household] = (0, places[household].1 - 1)
+  }
+}
+
+// Returns the most pieces that could each have an offer of their own.
+fn Family.most_covered(self, pieces: [Slot], free: [Size]) -> Int {
+  slot = pieces.first() else return 0
+  var most = @most_covered(pieces[1..], free)
+  for offer in free.filter(offer => @fits(offer, slot)) {
+    if most == pieces.size { break }
+    most = max(most, 1 + @most_covered(pieces[1..], free.filter(other => other != offer)))
+  }
+
+  most
+}
+
+test "with no alternatives, a proposal covers as much as any could" (given: Family) {
+  var family = copy given
+  var pieces = List<Slot>()
+  for at, edit small in family.needs {
+    small.alternatives = [none, none]
+    small.quantity = min(small.quantity, 2)
+    pieces.grow_by(small.quantity, Slot { need: at, choice: 0 })
+  }
+
+  expect family.picks().size == family.most_covered(pieces, [0, 1, 2, 3, 4, 5, 6, 7, 8])
 }

@@ -33,8 +33,15 @@ pub fn share_out(needs: [Need], take supply: Supply) -> Supply {
   for slot in slots { shares.make_room(slot, slots) }
 
   // A set that gave way may have freed more pieces than were taken.
-  for slot in slots { shares.fill(slot) }
-  take shares.supply
+  loop {
+    for slot in slots { shares.fill(slot) }
+    var has_moved = false
+    for slot in slots {
+      while shares.try_move_up(slot) { has_moved = true }
+    }
+
+    if not has_moved { return take shares.supply }
+  }
 }
 
 fn Shares.choice(self, slot: Slot) -> read fit.Choice { @needs[slot.need].choices[slot.choice] }
@@ -86,6 +93,16 @@ fn Shares.give_way(edit self, from: Slot, to: Slot, slots: [Slot]) {
       }
     }
   }
+}
+
+// Moves one set to a choice that the elder prefers, unless it's finishing a set that was begun.
+fn Shares.try_move_up(edit self, from: Slot) -> Bool {
+  if @sets_of(from) == 1 and @choice(from).loose_pieces() > 0 { return false }
+  for choice in 0..from.choice {
+    if @try_move(from, Slot { need: from.need, choice }) { return true }
+  }
+
+  false
 }
 
 fn Shares.try_move(edit self, from: Slot, to: Slot) -> Bool {

@@ -44,6 +44,12 @@ test "a need that has an alternative gives way to one that has none" {
   expect pieces_wanted(needs, ngatu([25, 50])) == [[1, 0], [0]]
 }
 
+test "pieces that a set gives up replace another need's alternative" {
+  begun = Choice { ..choice("ngatu", 50, pieces: 3), promised: 1 }
+  needs = [need(2, 9, launima_or_halves()), need(1, 9, [choice("ngatu", 25), begun])]
+  expect pieces_wanted(needs, ngatu([25, 25, 25, 50, 50])) == [[2, 0], [1, 0]]
+}
+
 test "a large quantity takes just what there is" {
   offers = List.filled(each(0, 1, 333, 1000, 1001), offer(1, "kie", 20))
   expect pieces_wanted([need(1000, 9, [choice("kie", 20)])], offers) == [[min(offers.size, 1000)]]
