@@ -20,16 +20,27 @@ pub fn propose(
   claim every pick in result { is_fitting(pick, needs, offers, today) }
 
   // No item is proposed twice.
-  claim every i in 0..result.size {
-    every j in 0..i { result[i].offer != result[j].offer }
-  }
+  claim has_no_repeats(result)
 
   var supply = shares.share_out(needs, Supply(needs, offers, today))
   var picks = List<Pick>(), is_picked = List.filled(offers.size, false)
   for slot in copy supply.slots {
+    invariant every pick in picks { is_fitting(pick, needs, offers, today) }
+    invariant is_picked.size == offers.size
+    invariant every pick in picks { is_picked[pick.offer] }
+    invariant has_no_repeats(picks)
+
     if supply.wanted(slot) == 0 { continue }
     var candidates = suitable_offers(needs[slot.need], slot.choice, offers, is_picked, today)
     while supply.wanted(slot) > 0 {
+      invariant every pick in picks { is_fitting(pick, needs, offers, today) }
+      invariant is_picked.size == offers.size
+      invariant every pick in picks { is_picked[pick.offer] }
+      invariant has_no_repeats(picks)
+      invariant every at in candidates {
+        is_fitting(Pick { slot, offer: at }, needs, offers, today) and not is_picked[at]
+      }
+
       offer = give_next(slot, edit candidates, edit supply, turns, offers)
       picks.push(Pick { slot, offer })
       is_picked[offer] = true
@@ -47,6 +58,12 @@ spec fn is_fitting(pick: Pick, needs: [Need], offers: [Offer], today: Date) -> B
   fit.is_suitable(offer, choice, need.needed_by, today)
 }
 
+spec fn has_no_repeats(picks: [Pick]) -> Bool {
+  every i in 0..picks.size {
+    every j in 0..i { picks[i].offer != picks[j].offer }
+  }
+}
+
 fn suitable_offers(
   need: Need,
   choice: Size,
@@ -54,6 +71,13 @@ fn suitable_offers(
   is_picked: [Bool],
   today: Date,
 ) -> List<Size> {
+  claim every at in result {
+    at < offers.size
+      and not is_picked[at]
+      and choice < need.choices.size
+      and fit.is_suitable(offers[at], need.choices[choice], need.needed_by, today)
+  }
+
   var found = List<Size>()
   for at, offer in offers {
     if not is_picked[at] and offer.suits(need.choices[choice], need.needed_by, today) {
@@ -72,7 +96,21 @@ fn give_next(
   turns: Turns,
   offers: [Offer],
 ) -> Size {
+  proved require every at in candidates { at < offers.size }
+  claim (old candidates).has(result)
+  claim every other in candidates { other != result and (old candidates).has(other) }
+
+  // A household is only passed over if its piece is the larger.
+  claim every other in old candidates {
+    if turns.is_ahead(offers[other], offers[result]) { offers[other].size > offers[result].size }
+  }
+
   loop {
+    invariant every other in candidates { (old candidates).has(other) }
+    invariant every other in old candidates {
+      candidates.has(other) or every kept in candidates { offers[kept].size < offers[other].size }
+    }
+
     first = turns.first(candidates, offers) else panic("there's enough for all that's wanted")
     if supply.try_give(slot, first) {
       candidates.retain(other => other != first)

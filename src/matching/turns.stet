@@ -29,9 +29,7 @@ pub fn Turns.first(self, candidates: [Size], offers: [Offer]) -> Size? {
   claim (result is none) == candidates.is_empty()
   claim if result is some(first) { candidates.has(first) }
   claim if result is some(first) {
-    every other in candidates {
-      not is_ahead(@standing(offers[other].household_id), @standing(offers[first].household_id))
-    }
+    every other in candidates { not @is_ahead(offers[other], offers[first]) }
   }
 
   try candidates.min_by(at => @place_in_line(offers[at]))
@@ -43,8 +41,10 @@ fn Turns.place_in_line(self, offer: Offer) -> (Bool, Moment, Int, Int) {
   (last_asked is not none, last_asked else Moment.epoch(), recent_gifts, offer.size)
 }
 
-// One household was asked less recently than the other, or at the same time and has given less.
-pub spec fn is_ahead(one: Standing, other: Standing) -> Bool {
+// The offer's household was asked less recently than the rival's, or at the same time and has given
+// less.
+pub spec fn Turns.is_ahead(self, offer: Offer, rival: Offer) -> Bool {
+  (one, other) = (@standing(offer.household_id), @standing(rival.household_id))
   match (one.last_asked, other.last_asked) {
     (none, some(_)) => true
     (some(_), none) => false
