@@ -1,11 +1,13 @@
 // Who is calling, and which rows they may reach. A statement takes each table from one of these
 // functions, so a handler can't forget whose rows they are.
+import error
 import json { Json }
 import keys
 import sql { Row }
 import server/auth
-import server/http { Staff }
+import server/http { SignedIn, Staff }
 import server/tables
+import server/verbs
 
 // ## Callers
 
@@ -38,6 +40,26 @@ pub fn sign_in(request: http.SignInRequest, admin_token: keys.Key) -> auth.SignI
   })
 }
 
+// Returns the caller's account, if it has just this role. A higher role doesn't include a lower.
+fn account_with(role: Role, caller: SignedIn<Text>) -> Int {
+  claim if succeeds { caller.role == Int(role) }
+
+  if caller.role != Int(role) {
+    fail error.forbidden("Only an account of the role {role} may.")
+  }
+
+  caller.id.to_int() else panic("sign_in gives an account's number")
+}
+
+pub check Elder { pub readonly id: Int }
+
+pub Elder is verbs.Caller<Text> {
+  checks = ["elder"]
+  fn admit(take by: SignedIn<Text>, _given: (), edit _tx: verbs.NoDatabase) -> Elder {
+    Elder { id: account_with(:elder, by) }
+  }
+}
+
 // ## Accounts
 
 pub type Accounts {}
@@ -48,3 +70,12 @@ Accounts is tables.Shared {
 }
 
 pub fn accounts(_: Keeper) -> sql.Writable<Accounts, sql.Everyone> { Accounts.rows() }
+
+// ## Kinds
+
+pub type Kinds {}
+Kinds is tables.Shared { name = "kind" }
+
+pub fn kinds() -> sql.Rows<Kinds> { Kinds.rows().read_only() }
+
+pub fn editable_kinds(_: Elder) -> sql.Writable<Kinds, sql.Everyone> { Kinds.rows() }

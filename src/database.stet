@@ -13,6 +13,7 @@ pub Migrations is db.Schema {
     db.app_id("20b0ffda0eb0c59f"),
     idempotency_sql.create_table,
     db.step("create_account", create_account),
+    db.step("create_kind", create_kind),
   ]
 }
 
@@ -23,4 +24,12 @@ const create_account: Sql = """
     role text not null check (role in ('household', 'elder', 'keeper')),
     token_hash bytea unique);
   insert into account (name, role) values ('admin', 'keeper')
+  """
+
+const create_kind: Sql = """
+  create table kind (
+    id bigserial primary key,
+    name text not null unique,
+    name_key text not null unique,
+    unit text not null)
   """

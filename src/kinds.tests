@@ -1,0 +1,21 @@
+import keys
+import server/scenarios
+import ./scenes { add_elder, add_household, keeper, with_server }
+
+with scenarios, Keys, keys.KeyChecks = scenes.fake_keys()
+
+test "elders list the kinds, once each however they're typed" {
+  with_server(() => {
+    (mele, fifita) = (add_elder("Mele"), add_household("Fifita"))
+    expect mele.post("/kinds", `{"name":"ʻufi","unit":"kg"}`).status() == 201
+    for again in [`{"name":" 'Ufi","unit":"kg"}`, `{"name":"’ufi","unit":"baskets"}`] {
+      expect mele.post("/kinds", again).text_at("code") == "kind_exists"
+    }
+
+    for other in [fifita, keeper()] {
+      expect other.post("/kinds", `{"name":"kie","unit":"feet"}`).status() == 403
+    }
+
+    expect fifita.get("/kinds").json_at("items") == `[{"id":1,"name":"ʻufi","unit":"kg"}]`
+  })
+}
