@@ -71,6 +71,10 @@ Accounts is tables.Shared {
 
 pub fn accounts(_: Keeper) -> sql.Writable<Accounts, sql.Everyone> { Accounts.rows() }
 
+pub data Named is Row { id: Int, name: Text }
+
+pub fn names() -> sql.Rows<Named> { "select id, name from {Accounts.rows()}" }
+
 // ## Kinds
 
 pub type Kinds {}
@@ -79,3 +83,19 @@ Kinds is tables.Shared { name = "kind" }
 pub fn kinds() -> sql.Rows<Kinds> { Kinds.rows().read_only() }
 
 pub fn editable_kinds(_: Elder) -> sql.Writable<Kinds, sql.Everyone> { Kinds.rows() }
+
+// ## Occasions
+// The whole family sees each occasion, and only its elder changes it.
+
+pub type Occasions {}
+
+Occasions is tables.Shared {
+  name = "occasion"
+  fixed = ["elder_id"]
+}
+
+pub fn occasions() -> sql.Rows<Occasions> { Occasions.rows().read_only() }
+
+pub fn own_occasions(elder: Elder) -> sql.Writable<Occasions, sql.Everyone> {
+  Occasions.rows().restrict_to("elder_id = {elder.id}")
+}

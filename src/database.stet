@@ -14,6 +14,7 @@ pub Migrations is db.Schema {
     idempotency_sql.create_table,
     db.step("create_account", create_account),
     db.step("create_kind", create_kind),
+    db.step("create_occasion", create_occasion),
   ]
 }
 
@@ -32,4 +33,14 @@ const create_kind: Sql = """
     name text not null unique,
     name_key text not null unique,
     unit text not null)
+  """
+
+const create_occasion: Sql = """
+  create table occasion (
+    id bigserial primary key,
+    elder_id bigint not null references account,
+    name text not null,
+    place text not null,
+    held_on date not null);
+  create index occasion_by_date on occasion (held_on, id)
   """

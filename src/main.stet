@@ -12,10 +12,12 @@ import ./access { Role }
 import ./accounts
 import ./database
 import ./kinds
+import ./occasions
 
 fn add_routes(edit router: http.Router<Text>) {
   accounts.add_routes(edit router)
   kinds.add_routes(edit router)
+  occasions.add_routes(edit router)
   router.health("/healthz", () => true)
 }
 

@@ -32,3 +32,9 @@ fn add_account(name: Str, role: Str) -> TestClient {
 pub fn add_household(name: Str) -> TestClient { add_account(name, "household") }
 
 pub fn add_elder(name: Str) -> TestClient { add_account(name, "elder") }
+
+// Returns its path.
+pub fn announce(elder: TestClient, name: Str, held_on: Str = "2027-06-12") -> Text {
+  body = json.object().text("name", name).text("place", "Nukuʻalofa").text("held_on", held_on)
+  "/occasions/{elder.post("/occasions", body.finish()).int_at("id")}"
+}
