@@ -4,7 +4,9 @@ import error
 import json { Json }
 import keys
 import sql { Row }
+import time { Date }
 import server/auth
+import server/db { Tx }
 import server/http { SignedIn, Staff }
 import server/tables
 import server/verbs
@@ -60,6 +62,22 @@ pub Elder is verbs.Caller<Text> {
   }
 }
 
+// The elder in charge of the occasion in the request's path.
+pub check InCharge { pub readonly occasion: Occasion }
+
+pub data Occasion is Row { id: Int, elder_id: Int, held_on: Date }
+data OccasionPath { occasion: Int }
+
+pub InCharge is verbs.Caller<Text> {
+  checks = ["elder", "in charge"]
+  fn admit(take by: SignedIn<Text>, given: OccasionPath, edit tx: Tx) -> InCharge {
+    elder_id = account_with(:elder, by)
+    occasion = error.found(tx.find<Occasion>(occasions(), given.occasion))
+    if occasion.elder_id != elder_id { fail error.forbidden("Another elder is in charge of that.") }
+    InCharge { occasion }
+  }
+}
+
 // ## Accounts
 
 pub type Accounts {}
@@ -98,4 +116,34 @@ pub fn occasions() -> sql.Rows<Occasions> { Occasions.rows().read_only() }
 
 pub fn own_occasions(elder: Elder) -> sql.Writable<Occasions, sql.Everyone> {
   Occasions.rows().restrict_to("elder_id = {elder.id}")
+}
+
+pub type Needs {}
+
+Needs is tables.Shared {
+  name = "need"
+  fixed = ["occasion_id"]
+}
+
+pub fn needs_of(occasion_id: Int) -> sql.Rows<Needs> {
+  Needs.rows().where("occasion_id = {occasion_id}").read_only()
+}
+
+pub fn editable_needs(elder: InCharge) -> sql.Writable<Needs, sql.Everyone> {
+  Needs.rows().restrict_to("occasion_id = {elder.occasion.id}")
+}
+
+pub type Choices {}
+
+Choices is tables.Shared {
+  name = "choice"
+  fixed = ["need_id", "kind", "size", "pieces"]
+}
+
+pub fn choices_of(occasion_id: Int) -> sql.Rows<Choices> {
+  Choices.rows().where("need_id in (select need.id from {needs_of(occasion_id)})").read_only()
+}
+
+pub fn editable_choices(elder: InCharge) -> sql.Writable<Choices, sql.Everyone> {
+  Choices.rows().restrict_to("need_id in (select need.id from {needs_of(elder.occasion.id)})")
 }

@@ -1,6 +1,7 @@
 // The tables, and the rules that the database keeps whichever route writes to them.
 import sql
 import server/db
+import server/db_rules
 import server/idempotency_sql
 
 pub type Migrations {}
@@ -15,6 +16,13 @@ pub Migrations is db.Schema {
     db.step("create_account", create_account),
     db.step("create_kind", create_kind),
     db.step("create_occasion", create_occasion),
+    db.step("create_need", create_need),
+    db_rules.always(
+      "needed_by_the_occasion",
+      "need",
+      "needed_by <= (select held_on from occasion where occasion.id = need.occasion_id)",
+      message: "Nothing can be needed later than its occasion.",
+    ),
   ]
 }
 
@@ -43,4 +51,20 @@ const create_occasion: Sql = """
     place text not null,
     held_on date not null);
   create index occasion_by_date on occasion (held_on, id)
+  """
+
+const create_need: Sql = """
+  create table need (
+    id bigserial primary key,
+    occasion_id bigint not null references occasion,
+    quantity int not null check (quantity > 0),
+    needed_by date not null);
+  create index need_by_occasion on need (occasion_id, id);
+  create table choice (
+    id bigserial primary key,
+    need_id bigint not null references need on delete cascade,
+    kind text not null references kind (name),
+    size int not null check (size > 0),
+    pieces int not null check (pieces > 0));
+  create index choice_by_need on choice (need_id, id)
   """

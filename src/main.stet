@@ -12,12 +12,14 @@ import ./access { Role }
 import ./accounts
 import ./database
 import ./kinds
+import ./needs
 import ./occasions
 
 fn add_routes(edit router: http.Router<Text>) {
   accounts.add_routes(edit router)
   kinds.add_routes(edit router)
   occasions.add_routes(edit router)
+  needs.add_routes(edit router)
   router.health("/healthz", () => true)
 }
 

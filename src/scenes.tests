@@ -3,7 +3,7 @@
 import json
 import keys { FakeKeys }
 import server/db { Schema }
-import server/scenarios { TestClient, as_user }
+import server/scenarios { Reply, TestClient, as_user }
 import server/test_db
 import ./database
 import ./main as app
@@ -38,3 +38,27 @@ pub fn announce(elder: TestClient, name: Str, held_on: Str = "2027-06-12") -> Te
   body = json.object().text("name", name).text("place", "Nukuʻalofa").text("held_on", held_on)
   "/occasions/{elder.post("/occasions", body.finish()).int_at("id")}"
 }
+
+// An occasion, as its elder deals with it.
+pub data Gathering { elder: TestClient, path: Text }
+
+// Mele is in charge of a wedding on 2027-06-12, and has listed the kinds ngatu and kie.
+pub fn with_wedding(scene: fn(Gathering)) {
+  with_server(() => {
+    elder = add_elder("Mele")
+    _ = elder.post("/kinds", `{"name":"ngatu","unit":"langanga"}`)
+    _ = elder.post("/kinds", `{"name":"kie","unit":"feet"}`)
+    scene(Gathering { elder, path: announce(elder, "Wedding") })
+  })
+}
+
+// A launima is a ngatu of 50 langanga.
+pub const launima_or_halves: Str =
+  `{"wanted":{"kind":"ngatu","size":50},"alternatives":[{"kind":"ngatu","size":25,"pieces":2}]}`
+
+// Returns the new need's path.
+pub fn Gathering.need(self, body: Str) -> Text {
+  "{@path}/needs/{@elder.post("{@path}/needs", body).int_at("id")}"
+}
+
+pub fn Gathering.needs(self) -> Reply { @elder.get("{@path}/needs") }

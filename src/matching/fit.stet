@@ -1,4 +1,5 @@
 // What's needed, what's offered, and when one suits the other.
+import json { Json }
 import sql { Row }
 import time { Date }
 import uuid { Uuid }
@@ -31,6 +32,7 @@ pub data Choice {
   awaited: u32 = 0,  // Pieces that have been asked for, have no answer, and could still be in time.
 }
 
+pub Choice is Json
 pub Choice is Row
 
 // The first choice is the thing itself. The rest are the elder's alternatives, most fitting first.
