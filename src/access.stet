@@ -5,9 +5,11 @@ import json { Json }
 import keys
 import sql { Row }
 import time { Date }
+import uuid { Uuid }
 import server/auth
 import server/db { Tx }
 import server/http { SignedIn, Staff }
+import server/row_ids
 import server/tables
 import server/verbs
 
@@ -51,6 +53,15 @@ fn account_with(role: Role, caller: SignedIn<Text>) -> Int {
   }
 
   caller.id.to_int() else panic("sign_in gives an account's number")
+}
+
+pub check Household { pub readonly id: Int }
+
+pub Household is verbs.Caller<Text> {
+  checks = ["household"]
+  fn admit(take by: SignedIn<Text>, _given: (), edit _tx: verbs.NoDatabase) -> Household {
+    Household { id: account_with(:household, by) }
+  }
 }
 
 pub check Elder { pub readonly id: Int }
@@ -146,4 +157,23 @@ pub fn choices_of(occasion_id: Int) -> sql.Rows<Choices> {
 
 pub fn editable_choices(elder: InCharge) -> sql.Writable<Choices, sql.Everyone> {
   Choices.rows().restrict_to("need_id in (select need.id from {needs_of(elder.occasion.id)})")
+}
+
+// ## Offers
+
+pub type Offers {}
+
+// An offer never changes, so what was checked when it was asked for stays true.
+Offers is tables.Shared {
+  name = "offer"
+  fixed = ["household_id", "kind", "size", "ready_on", "travel_days"]
+}
+
+pub Offers is row_ids.Table {
+  Key = Uuid
+  fn column() -> row_ids.Column { Offers.whole().ids_in("id") }
+}
+
+pub fn own_offers(household: Household) -> sql.Writable<Offers, sql.Everyone> {
+  Offers.rows().restrict_to("household_id = {household.id}")
 }

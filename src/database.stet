@@ -23,6 +23,7 @@ pub Migrations is db.Schema {
       "needed_by <= (select held_on from occasion where occasion.id = need.occasion_id)",
       message: "Nothing can be needed later than its occasion.",
     ),
+    db.step("create_offer", create_offer),
   ]
 }
 
@@ -67,4 +68,17 @@ const create_need: Sql = """
     size int not null check (size > 0),
     pieces int not null check (pieces > 0));
   create index choice_by_need on choice (need_id, id)
+  """
+
+// An offer's id is random, so an elder can only name one that a proposal has shown them.
+const create_offer: Sql = """
+  create table offer (
+    id uuid primary key default gen_random_uuid(),
+    household_id bigint not null references account,
+    kind text not null references kind (name),
+    size int not null check (size > 0),
+    ready_on date not null,
+    travel_days int not null check (travel_days >= 0));
+  create index offer_by_household on offer (household_id, kind, size, id);
+  create index offer_by_kind on offer (kind)
   """

@@ -14,12 +14,14 @@ import ./database
 import ./kinds
 import ./needs
 import ./occasions
+import ./offers
 
 fn add_routes(edit router: http.Router<Text>) {
   accounts.add_routes(edit router)
   kinds.add_routes(edit router)
   occasions.add_routes(edit router)
   needs.add_routes(edit router)
+  offers.add_routes(edit router)
   router.health("/healthz", () => true)
 }
 

@@ -62,3 +62,9 @@ pub fn Gathering.need(self, body: Str) -> Text {
 }
 
 pub fn Gathering.needs(self) -> Reply { @elder.get("{@path}/needs") }
+
+// Returns the new offer's id.
+pub fn offer(household: TestClient, kind: Str, size: Int, travel_days: Int = 0) -> Text {
+  body = json.object().text("kind", kind).int("size", size).int("travel_days", travel_days)
+  household.post("/offers", body.finish()).text_at("id")
+}
