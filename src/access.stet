@@ -177,3 +177,11 @@ pub Offers is row_ids.Table {
 pub fn own_offers(household: Household) -> sql.Writable<Offers, sql.Everyone> {
   Offers.rows().restrict_to("household_id = {household.id}")
 }
+
+// Every household's offers that could go to this occasion. They're for the matching, and only those
+// that it proposes may be shown.
+pub fn offers_to_match(elder: InCharge) -> sql.Rows<Offers> {
+  Offers.rows()
+    .where("kind in (select choice.kind from {choices_of(elder.occasion.id)})")
+    .read_only()
+}

@@ -15,6 +15,7 @@ import ./kinds
 import ./needs
 import ./occasions
 import ./offers
+import ./proposals
 
 fn add_routes(edit router: http.Router<Text>) {
   accounts.add_routes(edit router)
@@ -22,6 +23,7 @@ fn add_routes(edit router: http.Router<Text>) {
   occasions.add_routes(edit router)
   needs.add_routes(edit router)
   offers.add_routes(edit router)
+  proposals.add_routes(edit router)
   router.health("/healthz", () => true)
 }
 

@@ -68,3 +68,14 @@ pub fn offer(household: TestClient, kind: Str, size: Int, travel_days: Int = 0) 
   body = json.object().text("kind", kind).int("size", size).int("travel_days", travel_days)
   household.post("/offers", body.finish()).text_at("id")
 }
+
+pub fn Gathering.proposal(self, query: Str = "") -> Reply { @elder.get("{@path}/proposal{query}") }
+
+// Each proposed ask, as in "Fifita ngatu 50".
+pub fn Gathering.proposed(self, query: Str = "") -> List<Text> {
+  seen = @proposal(query)
+  List.filled_by(seen.int_at("asks.size"), at => {
+    name = seen.text_at("asks.{at}.household.name")
+    "{name} {seen.text_at("asks.{at}.kind")} {seen.int_at("asks.{at}.size")}"
+  })
+}

@@ -1,0 +1,87 @@
+// Shows the elder in charge whom to ask, and what would still be lacking. It saves nothing.
+import json { Json }
+import time { Date }
+import uuid { Uuid }
+import server/db { Tx }
+import server/http
+import server/verbs { Verbs }
+import ./access { InCharge }
+import ./calendar
+import ./households { Household }
+import ./matching/fit { Need, Offer }
+import ./matching/proposal { Pick }
+import ./needs
+
+pub fn add_routes(edit router: http.Router<Text>) {
+  router.read("GET /occasions/:occasion/proposal", show_proposal)
+}
+
+// Households that the elder would rather not ask, as in ?spare=4&spare=9.
+data Wishes is http.Query { spare: List<Int> = [] }
+
+data ProposedAsk {
+  offer_id: Uuid,
+  need_id: Int,
+  choice_id: Int,
+  household: Household,
+  kind: Text,
+  size: Int,
+  arrives_on: Date,
+}
+
+data Gap { need_id: Int, kind: Text, size: Int, needed_by: Date, quantity: Int }
+data Proposal is Json { asks: List<ProposedAsk>, still_lacking: List<Gap> }
+
+data Facts { needs: List<Need>, offers: List<Offer>, households: Map<Int, Household>, now: Moment }
+
+// The matching runs after the snapshot has ended, so that a long one holds no connection.
+fn show_proposal(elder: InCharge, wishes: Wishes, request: http.Request) -> Proposal {
+  now = Clock.now()
+  facts = db.snapshot(tx => load_facts(edit tx, elder, wishes.spare, now))
+  request.compute(() => facts.proposal())
+}
+
+fn load_facts(edit tx: Tx, elder: InCharge, spare: [Int], now: Moment) -> Facts {
+  offers = tx.all<Offer>("""
+    select * from {access.offers_to_match(elder)} where household_id <> all({spare})
+    order by household_id, ready_on, travel_days, id
+    """)
+
+  Facts {
+    needs: needs.load(edit tx, elder.occasion.id),
+    offers,
+    households: households.load(edit tx),
+    now,
+  }
+}
+
+fn Facts.proposal(self) -> Proposal {
+  today = calendar.day_of(@now)
+  picks = proposal.propose(@needs, @offers, households.turns(@households), today, @now)
+  Proposal { asks: picks.map(pick => @describe(pick, today)), still_lacking: gaps(@needs, picks) }
+}
+
+fn Facts.describe(self, pick: Pick, today: Date) -> ProposedAsk {
+  (need, offer) = (@needs[pick.slot.need], @offers[pick.offer])
+  ProposedAsk {
+    offer_id: offer.id,
+    need_id: need.id,
+    choice_id: need.choices[pick.slot.choice].id,
+    household: @households.get(offer.household_id) else panic("an offer has a household"),
+    kind: offer.kind,
+    size: offer.size,
+    arrives_on: Date.from_day_number(offer.arrival(today)),
+  }
+}
+
+// What would be lacking even if everyone who has been asked, or is proposed, agreed.
+fn gaps(take needs: List<Need>, picks: [Pick]) -> List<Gap> {
+  for pick in picks { needs[pick.slot.need].choices[pick.slot.choice].awaited += 1 }
+  needs.filter(need => need.left_to_ask() > 0).map(need => Gap {
+    need_id: need.id,
+    kind: need.choices[0].kind,
+    size: need.choices[0].size,
+    needed_by: need.needed_by,
+    quantity: need.left_to_ask(),
+  })
+}

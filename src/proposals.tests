@@ -1,0 +1,54 @@
+import keys
+import server/scenarios { day, wait }
+import ./scenes { add_elder, add_household, keeper, launima_or_halves, offer, with_wedding }
+
+with scenarios, Keys, keys.KeyChecks = scenes.fake_keys()
+
+test "a proposal says whom to ask and what's still lacking, and shows no other offer" {
+  with_wedding(wedding => {
+    _ = wedding.need(launima_or_halves)
+    _ = wedding.need(`{"wanted":{"kind":"kie","size":20},"quantity":2}`)
+    (fifita, tupou) = (add_household("Fifita"), add_household("Tupou"))
+    _ = offer(fifita, "ngatu", 30, travel_days: 10)
+    _ = offer(tupou, "ngatu", 25)
+    _ = offer(tupou, "kie", 20)
+    too_small = offer(add_household("Vea"), "kie", 19)
+
+    expect wedding.proposed() == ["Tupou ngatu 25", "Fifita ngatu 30", "Tupou kie 20"]
+    seen = wedding.proposal()
+    expect seen.text_at("asks.1.arrives_on") == "2027-03-11"
+    expect seen.json_at("still_lacking")
+      == `[{"need_id":2,"kind":"kie","size":20,"needed_by":"2027-06-12","quantity":1}]`
+
+    expect not seen.contains(too_small) and not seen.contains("Vea")
+  })
+}
+
+test "only the elder in charge sees a proposal" {
+  with_wedding(wedding => {
+    for other in [add_elder("Sione"), add_household("Fifita"), keeper()] {
+      expect other.get("{wedding.path}/proposal").status() == 403
+    }
+  })
+}
+
+test "the elder may spare a household" {
+  with_wedding(wedding => {
+    _ = wedding.need(`{"wanted":{"kind":"kie","size":20}}`)
+    for name in ["Fifita", "Tupou"] { _ = offer(add_household(name), "kie", 20) }
+    expect wedding.proposed() == ["Fifita kie 20"]
+    expect wedding.proposed("?spare=3") == ["Tupou kie 20"]
+    expect wedding.proposed("?spare=3&spare=4").is_empty()
+  })
+}
+
+test "an offer drops out at midnight in Tonga, once it couldn't arrive in time" {
+  with_wedding(wedding => {
+    _ = wedding.need(`{"wanted":{"kind":"kie","size":20},"needed_by":"2027-03-11"}`)
+    _ = offer(add_household("Fifita"), "kie", 20, travel_days: 10)
+    wait(110m)
+    expect wedding.proposed() == ["Fifita kie 20"]
+    wait(10m)
+    expect wedding.proposed().is_empty()
+  })
+}
