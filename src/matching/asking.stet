@@ -1,0 +1,74 @@
+// When a household may be asked for an item, and what may become of the ask.
+import json { Json }
+import sql { Row }
+import time { Date }
+import ./fit { Need, Offer }
+
+pub type Refusal = unsuitable | too_late | covered
+
+// Counts an ask for this offer toward one of the need's choices, which is given by its position.
+pub fn note_asked(edit need: Need, choice: Size, offer: Offer, today: Date) {
+  require choice < need.choices.size
+  claim succeeds
+    == (fit.is_suitable(offer, (old need).choices[choice], need.needed_by, today)
+      and (old need).left_to_ask() > 0)
+
+  claim if succeeds {
+    need.choices[choice].awaited == (old need).choices[choice].awaited + 1
+  }
+
+  // Asking never makes it seem that less is lacking.
+  claim need.lacking() == (old need).lacking()
+
+  if not offer.is_in_time(need.needed_by, today) { fail Refusal.too_late }
+  if not offer.suits(need.choices[choice], need.needed_by, today) { fail Refusal.unsuitable }
+  if need.left_to_ask() == 0 { fail Refusal.covered }
+  need.choices[choice].awaited += 1
+}
+
+// Returns the day that the item will arrive. Time may have run out since the household was asked,
+// or others may have met the need.
+pub fn promised_arrival(need: Need, offer: Offer, today: Date) -> Date {
+  claim succeeds == (fit.can_arrive(offer, need.needed_by, today) and need.lacking() > 0)
+  claim if succeeds {
+    today.day_number() <= result.day_number() <= need.needed_by.day_number()
+  }
+
+  if not offer.is_in_time(need.needed_by, today) { fail Refusal.too_late }
+  if need.lacking() == 0 { fail Refusal.covered }
+  Date.from_day_number(offer.arrival(today))
+}
+
+pub type Status = asked | promised | received | declined | released
+pub Status is Json
+pub Status is Row
+
+// A household promises or declines. The elder receives the item, or releases the household.
+pub type Step = promise | decline | receive | release
+
+// Returns none if the step can't be taken from there.
+pub table status_after(status: Status, step: Step) -> Status? {
+  :asked              | :promise => :promised
+  :asked or :promised | :decline => :declined
+  :promised           | :receive => :received
+  :asked or :promised | :release => :released
+  _                   | _        => none
+}
+
+// An ask that has ended never starts again, since its item may have gone to another occasion.
+claim every step: Step {
+  status_after(:received, step) is none
+    and status_after(:declined, step) is none
+    and status_after(:released, step) is none
+}
+
+// Nothing is promised but by the household's own step, or taken without that promise.
+claim every status: Status {
+  every step: Step {
+    match status_after(status, step) {
+      some(:promised) => step == :promise
+      some(:received) => status == :promised
+      else => true
+    }
+  }
+}

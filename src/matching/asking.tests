@@ -1,0 +1,21 @@
+import ./samples { choice, day, need, offer, today }
+
+test "households are asked until a whole set is spoken for" {
+  var launima = need(1, 9, [choice("ngatu", 50), choice("ngatu", 25, pieces: 2)])
+  half = offer(1, "ngatu", 25)
+  expect note_asked(edit launima, 0, half, today) fails Refusal.unsuitable
+  expect note_asked(edit launima, 1, half, day(10)) fails Refusal.too_late
+
+  note_asked(edit launima, 1, half, today)
+  note_asked(edit launima, 1, half, today)
+  expect note_asked(edit launima, 0, offer(1, "ngatu", 50), today) fails Refusal.covered
+}
+
+test "a promise counts its journey from the day that it's made" {
+  (mat, from_sydney) = (need(1, 9, [choice("kie", 20)]), offer(1, "kie", 20, travel_days: 5))
+  expect promised_arrival(mat, from_sydney, day(4)) == day(9)
+  expect promised_arrival(mat, from_sydney, day(5)) fails Refusal.too_late
+
+  met = need(1, 9, [fit.Choice { ..choice("kie", 20), promised: 1 }])
+  expect promised_arrival(met, from_sydney, today) fails Refusal.covered
+}
