@@ -7,5 +7,5 @@ limits src/main.stet
 
   // One file says who may call, and which rows a statement can reach.
   only src/access may use server/tables
-  only src/proposals may use src/access.offers_to_match
+  only src/asks, src/proposals may use src/access.offers_to_match
   nobody may use db.unchecked

@@ -12,6 +12,8 @@ import server/http { SignedIn, Staff }
 import server/row_ids
 import server/tables
 import server/verbs
+import ./calendar
+import ./matching/asking { Status }
 
 // ## Callers
 
@@ -178,10 +180,101 @@ pub fn own_offers(household: Household) -> sql.Writable<Offers, sql.Everyone> {
   Offers.rows().restrict_to("household_id = {household.id}")
 }
 
-// Every household's offers that could go to this occasion. They're for the matching, and only those
-// that it proposes may be shown.
+// Every household's offers that are free to go to this occasion. They're for the matching, and only
+// those that it proposes may be shown.
 pub fn offers_to_match(elder: InCharge) -> sql.Rows<Offers> {
   Offers.rows()
     .where("kind in (select choice.kind from {choices_of(elder.occasion.id)})")
+    .where("not exists (select 1 from {holds()} hold where hold.offer_id = offer.id)")
     .read_only()
+}
+
+// ## Asks
+// An ask is seen by its household, and by the elder in charge of its occasion.
+
+pub type Asks {}
+
+Asks is tables.Shared {
+  name = "ask"
+  fixed = ["occasion_id", "choice_id", "offer_id", "household_id", "kind", "size", "asked_at"]
+}
+
+pub fn own_asks(household: Household) -> sql.Writable<Asks, sql.Everyone> {
+  Asks.rows().restrict_to("household_id = {household.id}")
+}
+
+pub fn asks_by(elder: InCharge) -> sql.Writable<Asks, sql.Everyone> {
+  Asks.rows().restrict_to("occasion_id = {elder.occasion.id}")
+}
+
+pub data DatedAsk {
+  id: Int,
+  occasion_id: Int,
+  household_id: Int,
+  need_id: Int?,
+  choice_id: Int?,
+  offer_id: Uuid?,
+  kind: Text,
+  size: Int,
+  status: Status,
+  asked_at: Moment,
+  needed_by: Date?,
+  arrives_on: Date,
+  is_too_late: Bool,
+}
+
+pub DatedAsk is Row
+
+// Until an ask is answered its item hasn't set out, so its arrival slips as the days pass. Once
+// that's later than it's needed, the ask has lapsed.
+pub fn with_dates(asks: sql.Rows<Asks>) -> sql.Rows<DatedAsk> {
+  """
+    select ask.id, ask.occasion_id, ask.household_id, c.need_id, ask.choice_id, ask.offer_id, ask.kind,
+      ask.size, ask.status, ask.asked_at, n.needed_by,
+      greatest(ask.arrives_on, {calendar.today()}::date + o.travel_days) as arrives_on,
+      coalesce(ask.status = 'asked'
+        and greatest(ask.arrives_on, {calendar.today()}::date + o.travel_days) > n.needed_by, false)
+        as is_too_late
+    from {asks}
+    left join {Offers.rows()} o on o.id = ask.offer_id and ask.status = 'asked'
+    left join {Choices.rows()} c on c.id = ask.choice_id
+    left join {Needs.rows()} n on n.id = c.need_id
+    """
+}
+
+pub data Hold is Row { offer_id: Uuid? }
+
+// The offers that are being kept for an occasion.
+fn holds() -> sql.Rows<Hold> {
+  open = Asks.rows().where("status in ('asked', 'promised')").read_only()
+  "select offer_id from {with_dates(open)} a where not is_too_late"
+}
+
+pub fn is_held(household: Household, edit tx: Tx, offer_id: Uuid) -> Bool {
+  tx.one<Int>("""
+    select 1 from {own_offers(household)} join {holds()} hold on hold.offer_id = offer.id
+    where offer.id = {offer_id}
+    """)
+    is not none
+}
+
+// Ends any lapsed ask for these offers, whoever made it, so that they can be put to another use.
+pub fn release_lapsed_asks(offer_ids: [Uuid]) -> sql.Statement {
+  asks = Asks.rows().where("status = 'asked' and offer_id = any({offer_ids}::uuid[])")
+  """
+    update {asks} set status = 'released'
+    where id in (select a.id from {with_dates(asks.read_only())} a where a.is_too_late)
+    """
+}
+
+pub data Tally is Row { choice_id: Int?, promised: Int, awaited: Int }
+
+// The whole family may see these counts, which name nobody.
+pub fn tallies(occasion_id: Int) -> sql.Rows<Tally> {
+  """
+    select choice_id, count(*) filter (where status in ('promised', 'received')) as promised,
+      count(*) filter (where status = 'asked' and not is_too_late) as awaited
+    from {with_dates(Asks.rows().where("occasion_id = {occasion_id}").read_only())} a
+    group by choice_id
+    """
 }

@@ -24,6 +24,15 @@ pub Migrations is db.Schema {
       message: "Nothing can be needed later than its occasion.",
     ),
     db.step("create_offer", create_offer),
+    db.step("create_ask", create_ask),
+    db_rules.on_insert(
+      "ask_fits_its_choice",
+      "ask",
+      """
+        exists (select 1 from choice
+          where choice.id = new.choice_id and choice.kind = new.kind and choice.size <= new.size)
+        """,
+    ),
   ]
 }
 
@@ -81,4 +90,29 @@ const create_offer: Sql = """
     travel_days int not null check (travel_days >= 0));
   create index offer_by_household on offer (household_id, kind, size, id);
   create index offer_by_kind on offer (kind)
+  """
+
+// An ask is remembered after its offer or its need is gone, so it has its own copy of what was
+// asked.
+const create_ask: Sql = """
+  create table ask (
+    id bigserial primary key,
+    occasion_id bigint not null references occasion,
+    choice_id bigint references choice on delete set null,
+    offer_id uuid references offer on delete set null,
+    household_id bigint not null references account,
+    kind text not null references kind (name),
+    size int not null,
+    status text not null default 'asked'
+      check (status in ('asked', 'promised', 'received', 'declined', 'released')),
+    asked_at timestamptz not null,
+    arrives_on date not null,
+    constraint keeps_its_offer check (offer_id is not null or status not in ('asked', 'promised')),
+    constraint keeps_its_choice check (choice_id is not null or status in ('declined', 'released')));
+  create unique index held_for_one_occasion on ask (offer_id)
+    where status in ('asked', 'promised', 'received');
+  create index ask_by_offer on ask (offer_id);
+  create index ask_by_choice on ask (choice_id);
+  create index ask_by_occasion on ask (occasion_id, id);
+  create index ask_by_household on ask (household_id, id)
   """

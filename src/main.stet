@@ -10,6 +10,7 @@ import server/db { Db }
 import server/http
 import ./access { Role }
 import ./accounts
+import ./asks
 import ./database
 import ./kinds
 import ./needs
@@ -24,6 +25,7 @@ fn add_routes(edit router: http.Router<Text>) {
   needs.add_routes(edit router)
   offers.add_routes(edit router)
   proposals.add_routes(edit router)
+  asks.add_routes(edit router)
   router.health("/healthz", () => true)
 }
 

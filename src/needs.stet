@@ -29,8 +29,11 @@ pub fn load(edit tx: Tx, occasion_id: Int) -> List<Need> {
   needs = access.needs_of(occasion_id)
   var choices = Map<Int, List<Choice>>()
   for found in tx.all<ChoiceRow>("""
-    select need_id, id, kind, size, pieces, 0 as promised, 0 as awaited
-    from {access.choices_of(occasion_id)} order by id
+    select need_id, id, kind, size, pieces,
+      coalesce(promised, 0) as promised, coalesce(awaited, 0) as awaited
+    from {access.choices_of(occasion_id)}
+    left join {access.tallies(occasion_id)} tally on tally.choice_id = choice.id
+    order by id
     """) {
     choices.get_or_insert(found.need_id, []).push(found.choice)
   }

@@ -51,5 +51,10 @@ fn add_offer(household: Household, edit tx: Tx, new: NewOffer) -> Created<AddedO
 
 // Another household's offer gets 404, as if it didn't exist.
 fn withdraw(household: Household, edit tx: Tx, id: Uuid) {
+  if access.is_held(household, edit tx, id) {
+    fail error.conflict("That item has been asked for. Decline first.", code: "asked_for")
+  }
+
+  tx.execute(access.release_lapsed_asks([id]))
   tx.must_change("delete from {access.own_offers(household)} where id = {id}")
 }

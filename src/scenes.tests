@@ -79,3 +79,28 @@ pub fn Gathering.proposed(self, query: Str = "") -> List<Text> {
     "{name} {seen.text_at("asks.{at}.kind")} {seen.int_at("asks.{at}.size")}"
   })
 }
+
+pub const a_mat: Str = `{"wanted":{"kind":"kie","size":20}}`
+
+// Another occasion on the same day, with an elder of its own.
+pub fn Gathering.another(self, name: Str) -> Gathering {
+  elder = add_elder("Elder of {name}")
+  Gathering { elder, path: announce(elder, name) }
+}
+
+// Takes pairs of an offer's id and a choice's.
+pub fn Gathering.ask(self, wanted: [(Text, Int)]) -> Reply {
+  asks =
+    wanted.map(each => json.object().text("offer_id", each.0).int("choice_id", each.1).finish())
+  @elder.post("{@path}/asks", "\{\"asks\":[{asks.join(",")}]}")
+}
+
+pub fn Gathering.ask_as_proposed(self) -> Reply { @elder.post("{@path}/asks", @proposal().body) }
+
+pub fn Gathering.asks(self) -> Reply { @elder.get("{@path}/asks") }
+
+// These are of its first need.
+pub fn Gathering.lacking_and_left_to_ask(self) -> (Int, Int) {
+  seen = @needs()
+  (seen.int_at("items.0.lacking"), seen.int_at("items.0.left_to_ask"))
+}
