@@ -180,12 +180,15 @@ pub fn own_offers(household: Household) -> sql.Writable<Offers, sql.Everyone> {
   Offers.rows().restrict_to("household_id = {household.id}")
 }
 
-// Every household's offers that are free to go to this occasion. They're for the matching, and only
-// those that it proposes may be shown.
+// Every household's offers that are free, and haven't been declined for this occasion. They're for
+// the matching, and only those that it proposes may be shown.
 pub fn offers_to_match(elder: InCharge) -> sql.Rows<Offers> {
   Offers.rows()
     .where("kind in (select choice.kind from {choices_of(elder.occasion.id)})")
     .where("not exists (select 1 from {holds()} hold where hold.offer_id = offer.id)")
+    .where("""
+      not exists (select 1 from {asks_by(elder)} where ask.offer_id = offer.id and ask.status = 'declined')
+      """)
     .read_only()
 }
 
@@ -265,6 +268,12 @@ pub fn release_lapsed_asks(offer_ids: [Uuid]) -> sql.Statement {
     update {asks} set status = 'released'
     where id in (select a.id from {with_dates(asks.read_only())} a where a.is_too_late)
     """
+}
+
+// An item that has been given is no longer the household's to offer.
+pub fn remove_given_offer(elder: InCharge, ask_id: Int) -> sql.Statement {
+  given = asks_by(elder).where("id = {ask_id} and status = 'received'")
+  "delete from {Offers.rows()} where id in (select ask.offer_id from {given})"
 }
 
 pub data Tally is Row { choice_id: Int?, promised: Int, awaited: Int }

@@ -33,6 +33,16 @@ pub Migrations is db.Schema {
           where choice.id = new.choice_id and choice.kind = new.kind and choice.size <= new.size)
         """,
     ),
+    db_rules.always(
+      "promised_in_time",
+      "ask",
+      """
+        status <> 'promised' or arrives_on <= (
+          select need.needed_by from choice join need on need.id = choice.need_id
+          where choice.id = ask.choice_id)
+        """,
+      message: "A promised item couldn't arrive by then.",
+    ),
   ]
 }
 

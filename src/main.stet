@@ -10,6 +10,7 @@ import server/db { Db }
 import server/http
 import ./access { Role }
 import ./accounts
+import ./answers
 import ./asks
 import ./database
 import ./kinds
@@ -26,6 +27,7 @@ fn add_routes(edit router: http.Router<Text>) {
   offers.add_routes(edit router)
   proposals.add_routes(edit router)
   asks.add_routes(edit router)
+  answers.add_routes(edit router)
   router.health("/healthz", () => true)
 }
 

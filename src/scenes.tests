@@ -104,3 +104,8 @@ pub fn Gathering.lacking_and_left_to_ask(self) -> (Int, Int) {
   seen = @needs()
   (seen.int_at("items.0.lacking"), seen.int_at("items.0.left_to_ask"))
 }
+
+// The elder takes a step, such as "release", on one of the occasion's asks.
+pub fn Gathering.step(self, ask_id: Int, step: Str) -> Reply {
+  @elder.post("{@path}/asks/{ask_id}/{step}", "")
+}

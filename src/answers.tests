@@ -1,0 +1,111 @@
+import keys
+import tasks
+import server/scenarios { wait }
+import ./scenes { a_mat, add_household, launima_or_halves, offer, with_wedding }
+
+with scenarios, Keys, keys.KeyChecks = scenes.fake_keys()
+
+test "an item is promised, is received, and is never offered again" {
+  with_wedding(wedding => {
+    funeral = wedding.another("Funeral")
+    for each in [wedding, funeral] { _ = each.need(a_mat) }
+    fifita = add_household("Fifita")
+    id = offer(fifita, "kie", 20, travel_days: 3)
+    _ = wedding.ask_as_proposed()
+    expect wedding.step(1, "receive").text_at("code") == "wrong_status"
+
+    expect fifita.post("/asks/1/promise", "").body == `{"arrives_on":"2027-03-04"}`
+    expect wedding.lacking_and_left_to_ask() == (0, 0)
+    expect funeral.ask([(id, 2)]).text_at("code") == "not_on_offer"
+
+    expect wedding.step(1, "receive").status() == 204
+    expect wedding.lacking_and_left_to_ask() == (0, 0)
+    expect fifita.get("/offers").int_at("items.size") == 0 and funeral.proposed().is_empty()
+    expect fifita.post("/asks/1/decline", "").text_at("code") == "wrong_status"
+    expect fifita.get("/asks").text_at("items.0.status") == "received"
+  })
+}
+
+test "nobody answers for another household, or for another elder" {
+  with_wedding(wedding => {
+    _ = wedding.need(a_mat)
+    _ = offer(add_household("Fifita"), "kie", 20)
+    _ = wedding.ask_as_proposed()
+    (tupou, funeral) = (add_household("Tupou"), wedding.another("Funeral"))
+    for step in ["promise", "decline"] {
+      expect tupou.post("/asks/1/{step}", "").status() == 404
+      expect wedding.elder.post("/asks/1/{step}", "").status() == 403
+    }
+
+    for step in ["receive", "release"] { expect funeral.step(1, step).status() == 404 }
+  })
+}
+
+test "a declined item isn't proposed again for that occasion, and its set is finished by another" {
+  with_wedding(wedding => {
+    funeral = wedding.another("Funeral")
+    _ = wedding.need(launima_or_halves)
+    _ = funeral.need(`{"wanted":{"kind":"ngatu","size":25},"quantity":2}`)
+    (fifita, tupou) = (add_household("Fifita"), add_household("Tupou"))
+    ids = [offer(fifita, "ngatu", 25), offer(tupou, "ngatu", 25)]
+    _ = wedding.ask([(ids[0], 2), (ids[1], 2)])
+    expect fifita.post("/asks/1/promise", "").status() == 200
+    expect tupou.post("/asks/2/decline", "").status() == 204
+
+    expect wedding.lacking_and_left_to_ask() == (1, 1) and wedding.proposed().is_empty()
+    expect wedding.ask([(ids[1], 2)]).text_at("code") == "not_on_offer"
+    expect funeral.proposed() == ["Tupou ngatu 25"]
+    _ = offer(add_household("Vea"), "ngatu", 26)
+    expect wedding.proposed() == ["Vea ngatu 26"]
+  })
+}
+
+test "a promise that's taken back or released leaves the need lacking and the item free" {
+  with_wedding(wedding => {
+    _ = wedding.need(a_mat)
+    fifita = add_household("Fifita")
+    id = offer(fifita, "kie", 20)
+    _ = wedding.ask_as_proposed()
+    expect fifita.post("/asks/1/promise", "").status() == 200
+    ended = if each(true, false) {
+      wedding.step(1, "release")
+    } else {
+      fifita.post("/asks/1/decline", "")
+    }
+
+    expect ended.status() == 204 and wedding.lacking_and_left_to_ask() == (1, 1)
+    expect fifita.post("/asks/1/promise", "").text_at("code") == "wrong_status"
+    expect fifita.delete("/offers/{id}").status() == 204
+  })
+}
+
+test "a household can't promise once it's too late to send the item" {
+  with_wedding(wedding => {
+    _ = wedding.need(`{"wanted":{"kind":"kie","size":20},"quantity":2,"needed_by":"2027-03-11"}`)
+    fifita = add_household("Fifita")
+    for _ in 0..2 { _ = offer(fifita, "kie", 20, travel_days: 10) }
+    _ = wedding.ask_as_proposed()
+    expect fifita.post("/asks/1/promise", "").text_at("arrives_on") == "2027-03-11"
+    wait(2h)
+    expect fifita.post("/asks/2/promise", "").text_at("code") == "too_late"
+    expect wedding.lacking_and_left_to_ask() == (1, 1)
+  })
+}
+
+test "a release and a promise at once leave the household released" {
+  with_wedding(wedding => {
+    _ = wedding.need(a_mat)
+    fifita = add_household("Fifita")
+    _ = offer(fifita, "kie", 20)
+    _ = wedding.ask_as_proposed()
+    statuses = tasks.map_index(2, at => {
+      if at == 0 {
+        wedding.step(1, "release").status()
+      } else {
+        fifita.post("/asks/1/promise", "").status()
+      }
+    })
+
+    expect statuses[0] == 204 and wedding.asks().text_at("items.0.status") == "released"
+  })
+}
