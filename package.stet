@@ -8,4 +8,5 @@ limits src/main.stet
   // One file says who may call, and which rows a statement can reach.
   only src/access may use server/tables
   only src/asks, src/proposals may use src/access.offers_to_match
+  only src/households may use src/access.times_last_asked, src/access.contributions
   nobody may use db.unchecked

@@ -106,6 +106,10 @@ pub data Named is Row { id: Int, name: Text }
 
 pub fn names() -> sql.Rows<Named> { "select id, name from {Accounts.rows()}" }
 
+pub fn household_names() -> sql.Rows<Named> {
+  "select id, name from {Accounts.rows()} where role = 'household'"
+}
+
 // ## Kinds
 
 pub type Kinds {}
@@ -286,4 +290,20 @@ pub fn tallies(occasion_id: Int) -> sql.Rows<Tally> {
     from {with_dates(Asks.rows().where("occasion_id = {occasion_id}").read_only())} a
     group by choice_id
     """
+}
+
+// ## Standings
+// These span all occasions. Elders see only the totals, and package.stet keeps other modules out.
+
+pub data LastAsked is Row { household_id: Int, last_asked: Moment? }
+
+pub fn times_last_asked() -> sql.Rows<LastAsked> {
+  "select household_id, max(asked_at) as last_asked from {Asks.rows()} group by household_id"
+}
+
+pub data Contribution is Row { household_id: Int, occasion_id: Int }
+
+// A row for each piece that's promised or given.
+pub fn contributions() -> sql.Rows<Contribution> {
+  "select household_id, occasion_id from {Asks.rows()} where status in ('promised', 'received')"
 }

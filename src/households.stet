@@ -1,18 +1,50 @@
-// What the family remembers of each household.
+// What the family remembers of each household: when it was last asked, and how much it has given.
 import json { Json }
 import sql { Row }
-import server/db { Tx }
-import ./access
+import server/db { Page, Tx }
+import server/http
+import server/verbs { Verbs }
+import ./access { Elder }
+import ./calendar
 import ./matching/turns { Standing, Turns }
+import ./values { Paging }
 
-pub data Household { id: Int, name: Text }
-pub Household is Json
+// An occasion is recent if it's still to come, or was held within this many days.
+const recent_days = 730
+
+pub fn add_routes(edit router: http.Router<Text>) {
+  router.read("GET /households", list_households)
+}
+
+pub data Household { id: Int, name: Text, last_asked: Moment?, recent_gifts: Int }
+pub Household is Json { writes_null = true }
 Household is Row
 
+fn remembered() -> sql.Rows<Household> {
+  """
+    select h.id, h.name, asked.last_asked, coalesce(given.pieces, 0) as recent_gifts
+    from {access.household_names()} h
+    left join {access.times_last_asked()} asked on asked.household_id = h.id
+    left join (
+      select g.household_id, count(*) as pieces
+      from {access.contributions()} g join {access.occasions()} o on o.id = g.occasion_id
+      where o.held_on >= {calendar.today()}::date - {recent_days}::int
+      group by g.household_id) given on given.household_id = h.id
+    """
+}
+
+fn list_households(_: Elder, paging: Paging) -> Page<Household> {
+  db.page<Household>(remembered(), "id", paging.page())
+}
+
 pub fn load(edit tx: Tx) -> Map<Int, Household> {
-  Map.of(tx.all<Household>("select id, name from {access.names()} n"), each => (each.id, copy each))
+  Map.of(tx.all<Household>("select * from {remembered()} h"), each => (each.id, copy each))
 }
 
 pub fn turns(households: Map<Int, Household>) -> Turns {
-  Turns(Map.of_pairs(households.map((id, _) => (id, Standing {}))))
+  standings = households.map((id, each) => {
+    (id, Standing { last_asked: each.last_asked, recent_gifts: each.recent_gifts })
+  })
+
+  Turns(Map.of_pairs(standings))
 }

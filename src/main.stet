@@ -13,6 +13,7 @@ import ./accounts
 import ./answers
 import ./asks
 import ./database
+import ./households
 import ./kinds
 import ./needs
 import ./occasions
@@ -28,6 +29,7 @@ fn add_routes(edit router: http.Router<Text>) {
   proposals.add_routes(edit router)
   asks.add_routes(edit router)
   answers.add_routes(edit router)
+  households.add_routes(edit router)
   router.health("/healthz", () => true)
 }
 
