@@ -292,6 +292,15 @@ pub fn tallies(occasion_id: Int) -> sql.Rows<Tally> {
     """
 }
 
+// ## Gifts that weren't asked for
+
+pub type Gifts {}
+Gifts is tables.Shared { name = "gift" }
+
+pub fn gifts_recorded_by(elder: InCharge) -> sql.Writable<Gifts, sql.Everyone> {
+  Gifts.rows().restrict_to("occasion_id = {elder.occasion.id}")
+}
+
 // ## Standings
 // These span all occasions. Elders see only the totals, and package.stet keeps other modules out.
 
@@ -305,5 +314,8 @@ pub data Contribution is Row { household_id: Int, occasion_id: Int }
 
 // A row for each piece that's promised or given.
 pub fn contributions() -> sql.Rows<Contribution> {
-  "select household_id, occasion_id from {Asks.rows()} where status in ('promised', 'received')"
+  """
+    select household_id, occasion_id from {Asks.rows()} where status in ('promised', 'received')
+    union all select household_id, occasion_id from {Gifts.rows()}
+    """
 }

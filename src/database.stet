@@ -43,6 +43,7 @@ pub Migrations is db.Schema {
         """,
       message: "A promised item couldn't arrive by then.",
     ),
+    db.step("create_gift", create_gift),
   ]
 }
 
@@ -125,4 +126,14 @@ const create_ask: Sql = """
   create index ask_by_choice on ask (choice_id);
   create index ask_by_occasion on ask (occasion_id, id);
   create index ask_by_household on ask (household_id, id)
+  """
+
+const create_gift: Sql = """
+  create table gift (
+    id bigserial primary key,
+    occasion_id bigint not null references occasion,
+    household_id bigint not null references account,
+    kind text not null references kind (name),
+    size int not null check (size > 0));
+  create index gift_by_occasion on gift (occasion_id, id)
   """

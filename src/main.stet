@@ -13,6 +13,7 @@ import ./accounts
 import ./answers
 import ./asks
 import ./database
+import ./gifts
 import ./households
 import ./kinds
 import ./needs
@@ -30,6 +31,7 @@ fn add_routes(edit router: http.Router<Text>) {
   asks.add_routes(edit router)
   answers.add_routes(edit router)
   households.add_routes(edit router)
+  gifts.add_routes(edit router)
   router.health("/healthz", () => true)
 }
 
