@@ -267,7 +267,12 @@ pub fn is_held(household: Household, edit tx: Tx, offer_id: Uuid) -> Bool {
 
 // Ends any lapsed ask for these offers, whoever made it, so that they can be put to another use.
 pub fn release_lapsed_asks(offer_ids: [Uuid]) -> sql.Statement {
-  asks = Asks.rows().where("status = 'asked' and offer_id = any({offer_ids}::uuid[])")
+  release_lapsed(Asks.rows().where("offer_id = any({offer_ids}::uuid[])"))
+}
+
+pub fn release_lapsed_asks_by(elder: InCharge) -> sql.Statement { release_lapsed(asks_by(elder)) }
+
+fn release_lapsed(asks: sql.Writable<Asks, sql.Everyone>) -> sql.Statement {
   """
     update {asks} set status = 'released'
     where id in (select a.id from {with_dates(asks.read_only())} a where a.is_too_late)

@@ -19,6 +19,10 @@ const max_alternatives = 4
 pub fn add_routes(edit router: http.Router<Text>) {
   router.query("GET /occasions/:occasion/needs", list_needs)
   router.change("POST /occasions/:occasion/needs", add_need)
+  router.change("PATCH /occasions/:occasion/needs/:id", change_need)
+  router.change("DELETE /occasions/:occasion/needs/:id", remove_need)
+  router.change("POST /occasions/:occasion/needs/:id/alternatives", allow_alternative)
+  router.change("DELETE /occasions/:occasion/needs/:id/alternatives/:choice", remove_alternative)
 }
 
 data NeedRow is Row { id: Int, quantity: Quantity, needed_by: Date }
@@ -112,4 +116,57 @@ fn add_choice(elder: InCharge, edit tx: Tx, need_id: Int, new: Alternative) -> A
     insert into {access.editable_choices(elder)} (need_id, kind, size, pieces)
     values ({need_id}, {kind}, {new.size}, {new.pieces}) returning id
     """))
+}
+
+// ## Changes of plan
+
+fn find(elder: InCharge, edit tx: Tx, id: Int) -> Need {
+  error.found(load(edit tx, elder.occasion.id).first_where(need => need.id == id))
+}
+
+data Terms is Json { quantity: Quantity, needed_by: Day }
+
+// The database refuses a date that a promised item couldn't meet.
+fn change_need(elder: InCharge, edit tx: Tx, id: Int, patch: http.Patch<Terms>) {
+  need = find(elder, edit tx, id)
+  terms = patch.applied_to(Terms { quantity: need.quantity, needed_by: need.needed_by })
+
+  // Its need may have been met by others since, so a later date mustn't bring a lapsed ask back.
+  tx.execute(access.release_lapsed_asks_by(elder))
+  tx.must_change("""
+    update {access.editable_needs(elder)} set quantity = {terms.quantity}, needed_by = {terms.needed_by}
+    where id = {id}
+    """)
+}
+
+fn remove_need(elder: InCharge, edit tx: Tx, id: Int) {
+  prepare_to_remove(elder, edit tx, find(elder, edit tx, id).choices)
+  tx.must_change("delete from {access.editable_needs(elder)} where id = {id}")
+}
+
+fn allow_alternative(elder: InCharge, edit tx: Tx, id: Int, new: Alternative) -> Created<Added> {
+  if find(elder, edit tx, id).choices[1..].size >= max_alternatives {
+    fail error.conflict(
+      "A need can have at most {max_alternatives} alternatives.",
+      code: "too_many",
+    )
+  }
+
+  Created(add_choice(elder, edit tx, id, new))
+}
+
+fn remove_alternative(elder: InCharge, edit tx: Tx, id: Int, choice: Int) {
+  need = find(elder, edit tx, id)
+  alternative = error.found(need.choices[1..].first_where(each => each.id == choice))
+  prepare_to_remove(elder, edit tx, [alternative])
+  tx.must_change("delete from {access.editable_choices(elder)} where id = {choice}")
+}
+
+// No household is left preparing a gift for a choice that has gone.
+fn prepare_to_remove(elder: InCharge, edit tx: Tx, choices: [Choice]) {
+  if choices.any(choice => choice.spoken_for() > 0) {
+    fail error.conflict("Households have been asked for that, or have given it.", code: "asked_for")
+  }
+
+  tx.execute(access.release_lapsed_asks_by(elder))
 }

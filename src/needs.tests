@@ -1,6 +1,9 @@
 import keys
-import server/scenarios
-import ./scenes { add_elder, add_household, announce, keeper, launima_or_halves, with_wedding }
+import tasks
+import server/scenarios { wait }
+import ./scenes {
+  a_mat, add_elder, add_household, announce, keeper, launima_or_halves, offer, with_wedding,
+}
 
 with scenarios, Keys, keys.KeyChecks = scenes.fake_keys()
 
@@ -43,5 +46,77 @@ test "a need that makes no sense is refused whole" {
     }
 
     expect wedding.needs().int_at("items.size") == 0
+  })
+}
+
+test "smaller pieces are proposed only while the elder allows them" {
+  with_wedding(wedding => {
+    need = wedding.need(`{"wanted":{"kind":"ngatu","size":50}}`)
+    for name in ["Fifita", "Tupou"] { _ = offer(add_household(name), "ngatu", 25) }
+    expect wedding.proposed().is_empty()
+
+    halves = `{"kind":"ngatu","size":25,"pieces":2}`
+    expect wedding.elder.post("{need}/alternatives", halves).int_at("id") == 2
+    stale = wedding.proposal()
+    expect stale.int_at("asks.size") == 2
+
+    expect wedding.elder.delete("{need}/alternatives/1").status() == 404  // the thing itself
+    expect wedding.elder.delete("{need}/alternatives/2").status() == 204
+    expect wedding.elder.post("{wedding.path}/asks", stale.body).text_at("code") == "unknown_choice"
+
+    for _ in 0..4 {
+      expect wedding.elder.post("{need}/alternatives", halves).status() == 201
+    }
+
+    expect wedding.elder.post("{need}/alternatives", halves).text_at("code") == "too_many"
+  })
+}
+
+test "a need is removed only once its households are released, and they're still remembered" {
+  with_wedding(wedding => {
+    need = wedding.need(launima_or_halves)
+    fifita = add_household("Fifita")
+    _ = wedding.ask([(offer(fifita, "ngatu", 25), 2)])
+    for path in [copy need, "{need}/alternatives/2"] {
+      expect wedding.elder.delete(path).text_at("code") == "asked_for"
+    }
+
+    funeral = wedding.another("Funeral")
+    expect funeral.elder.delete("{funeral.path}/needs/1").status() == 404
+
+    _ = wedding.step(1, "release")
+    expect wedding.elder.delete(need).status() == 204 and wedding.needs().int_at("items.size") == 0
+    expect fifita.get("/asks").text_at("items.0.status") == "released"
+    expect wedding.elder.get("/households").json_at("items.0.last_asked") != "null"
+  })
+}
+
+test "a date can't be brought forward past a promised item's arrival" {
+  with_wedding(wedding => {
+    need = wedding.need(a_mat)
+    fifita = add_household("Fifita")
+    _ = wedding.ask([(offer(fifita, "kie", 20, travel_days: 10), 1)])
+    statuses = tasks.map_index(2, at => {
+      if at == 0 { return fifita.post("/asks/1/promise", "").status() }
+      wedding.elder.patch(need, `{"needed_by":"2027-03-10"}`).status()
+    })
+
+    expect statuses == [200, 409] or statuses == [409, 204]
+    expect wedding.elder.patch(need, `{"needed_by":"2027-03-11"}`).status() == 204
+  })
+}
+
+test "a later date doesn't revive a lapsed ask, and a smaller quantity turns a promise away" {
+  with_wedding(wedding => {
+    need = wedding.need(`{"wanted":{"kind":"kie","size":20},"quantity":3,"needed_by":"2027-03-11"}`)
+    fifita = add_household("Fifita")
+    _ = wedding.ask([10, 0, 0].map(travel_days => (offer(fifita, "kie", 20, travel_days), 1)))
+    expect fifita.post("/asks/2/promise", "").status() == 200
+    expect wedding.elder.patch(need, `{"needed_by":"2027-02-28"}`).status() == 409
+    wait(2h)
+    expect wedding.elder.patch(need, `{"quantity":1,"needed_by":"2027-04-01"}`).status() == 204
+
+    expect fifita.post("/asks/1/promise", "").text_at("code") == "wrong_status"
+    expect fifita.post("/asks/3/promise", "").text_at("code") == "covered"
   })
 }
