@@ -78,7 +78,7 @@ pub Elder is verbs.Caller<Text> {
 // The elder in charge of the occasion in the request's path.
 pub check InCharge { pub readonly occasion: Occasion }
 
-pub data Occasion is Row { id: Int, elder_id: Int, held_on: Date }
+pub data Occasion is Row { id: Int, elder_id: Int, held_on: Date, is_canceled: Bool }
 data OccasionPath { occasion: Int }
 
 pub InCharge is verbs.Caller<Text> {
@@ -89,6 +89,15 @@ pub InCharge is verbs.Caller<Text> {
     if occasion.elder_id != elder_id { fail error.forbidden("Another elder is in charge of that.") }
     InCharge { occasion }
   }
+}
+
+// Returns the occasion's id, for the things that can't be done once it's canceled.
+fn InCharge.going_ahead(self) -> Int {
+  if @occasion.is_canceled {
+    fail error.conflict("That occasion is canceled.", code: "canceled")
+  }
+
+  @occasion.id
 }
 
 // ## Accounts
@@ -135,6 +144,10 @@ pub fn own_occasions(elder: Elder) -> sql.Writable<Occasions, sql.Everyone> {
   Occasions.rows().restrict_to("elder_id = {elder.id}")
 }
 
+pub fn editable_occasion(elder: InCharge) -> sql.Writable<Occasions, sql.Everyone> {
+  Occasions.rows().restrict_to("id = {elder.going_ahead()}")
+}
+
 pub type Needs {}
 
 Needs is tables.Shared {
@@ -147,7 +160,7 @@ pub fn needs_of(occasion_id: Int) -> sql.Rows<Needs> {
 }
 
 pub fn editable_needs(elder: InCharge) -> sql.Writable<Needs, sql.Everyone> {
-  Needs.rows().restrict_to("occasion_id = {elder.occasion.id}")
+  Needs.rows().restrict_to("occasion_id = {elder.going_ahead()}")
 }
 
 pub type Choices {}
@@ -162,7 +175,7 @@ pub fn choices_of(occasion_id: Int) -> sql.Rows<Choices> {
 }
 
 pub fn editable_choices(elder: InCharge) -> sql.Writable<Choices, sql.Everyone> {
-  Choices.rows().restrict_to("need_id in (select need.id from {needs_of(elder.occasion.id)})")
+  Choices.rows().restrict_to("need_id in (select need.id from {needs_of(elder.going_ahead())})")
 }
 
 // ## Offers
@@ -188,7 +201,7 @@ pub fn own_offers(household: Household) -> sql.Writable<Offers, sql.Everyone> {
 // the matching, and only those that it proposes may be shown.
 pub fn offers_to_match(elder: InCharge) -> sql.Rows<Offers> {
   Offers.rows()
-    .where("kind in (select choice.kind from {choices_of(elder.occasion.id)})")
+    .where("kind in (select choice.kind from {choices_of(elder.going_ahead())})")
     .where("not exists (select 1 from {holds()} hold where hold.offer_id = offer.id)")
     .where("""
       not exists (select 1 from {asks_by(elder)} where ask.offer_id = offer.id and ask.status = 'declined')

@@ -44,6 +44,10 @@ pub Migrations is db.Schema {
       message: "A promised item couldn't arrive by then.",
     ),
     db.step("create_gift", create_gift),
+    db.step(
+      "add_is_canceled",
+      "alter table occasion add is_canceled boolean not null default false",
+    ),
   ]
 }
 

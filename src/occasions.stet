@@ -7,7 +7,7 @@ import server/db { Page, Tx }
 import server/http { Created, SignedIn }
 import server/row
 import server/verbs { Verbs }
-import ./access { Elder }
+import ./access { Elder, InCharge }
 import ./calendar { Day }
 import ./values { Added, Name, Paging }
 
@@ -15,15 +15,25 @@ pub fn add_routes(edit router: http.Router<Text>) {
   router.read("GET /occasions", list_occasions)
   router.read("GET /occasions/:occasion", show_occasion)
   router.change("POST /occasions", add_occasion)
+  router.change("PATCH /occasions/:occasion", change_occasion)
+  router.change("POST /occasions/:occasion/cancel", cancel)
 }
 
-data OccasionView { id: Int, name: Text, place: Text, held_on: Date, elder: Text }
+data OccasionView {
+  id: Int,
+  name: Text,
+  place: Text,
+  held_on: Date,
+  elder: Text,
+  is_canceled: Bool,
+}
+
 OccasionView is Json
 OccasionView is Row
 
 fn views() -> sql.Rows<OccasionView> {
   """
-    select o.id, o.name, o.place, o.held_on, e.name as elder
+    select o.id, o.name, o.place, o.held_on, e.name as elder, o.is_canceled
     from {access.occasions()} o join {access.names()} e on e.id = o.elder_id
     """
 }
@@ -37,11 +47,36 @@ fn show_occasion(_: SignedIn<Text>, occasion: Int) -> OccasionView {
   error.found(db.find<OccasionView>(views(), occasion))
 }
 
-data NewOccasion is Json { name: Name, place: Name, held_on: Day }
+data Details is Json, Row { name: Name, place: Name, held_on: Day }
 
-fn add_occasion(elder: Elder, edit tx: Tx, new: NewOccasion) -> Created<Added> {
+fn add_occasion(elder: Elder, edit tx: Tx, new: Details) -> Created<Added> {
   Created(row.required(tx.execute_one<Added>("""
     insert into {access.own_occasions(elder)} (elder_id, name, place, held_on)
     values ({elder.id}, {new.name}, {new.place}, {new.held_on}) returning id
     """)))
+}
+
+// Whatever was needed on the day itself moves with the day. The database refuses a day that comes
+// before another need's date, or before a promised item's arrival.
+fn change_occasion(elder: InCharge, edit tx: Tx, patch: http.Patch<Details>) {
+  occasion = access.editable_occasion(elder)
+  before = row.required(tx.one<Details>("select name, place, held_on from {occasion}"))
+  after = patch.applied_to(copy before)
+
+  tx.execute(access.release_lapsed_asks_by(elder))
+  tx.must_change("""
+    update {occasion} set name = {after.name}, place = {after.place}, held_on = {after.held_on}
+    """)
+  tx.execute("""
+    update {access.editable_needs(elder)} set needed_by = {after.held_on}
+    where needed_by = {before.held_on}
+    """)
+}
+
+// Frees every item that hasn't been received.
+fn cancel(elder: InCharge, edit tx: Tx) {
+  tx.must_change("update {access.editable_occasion(elder)} set is_canceled = true")
+  tx.execute("""
+    update {access.asks_by(elder)} set status = 'released' where status in ('asked', 'promised')
+    """)
 }

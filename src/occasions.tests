@@ -1,6 +1,7 @@
 import keys
+import tasks
 import server/scenarios { anonymous }
-import ./scenes { add_elder, add_household, announce, with_server }
+import ./scenes { a_mat, add_elder, add_household, announce, offer, with_server, with_wedding }
 
 with scenarios, Keys, keys.KeyChecks = scenes.fake_keys()
 
@@ -10,7 +11,7 @@ test "an elder adds an occasion, and the whole family sees it" {
     wedding = announce(mele, "Wedding", "2027-06-12")
     _ = announce(mele, "Birthday", "2026-11-01")
     expect fifita.get(wedding).body
-      == `{"id":1,"name":"Wedding","place":"Nukuʻalofa","held_on":"2027-06-12","elder":"Mele"}`
+      == `{"id":1,"name":"Wedding","place":"Nukuʻalofa","held_on":"2027-06-12","elder":"Mele","is_canceled":false}`
 
     expect fifita.get("/occasions").text_at("items.1.name") == "Birthday"
     expect fifita.get("/occasions/9").status() == 404
@@ -27,5 +28,55 @@ test "an occasion needs an elder, and a date that could be meant" {
     for bad in ["0027-06-12", "9999-12-31", "2027-02-30"] {
       expect mele.post("/occasions", body.replace("2027-06-12", bad)).status() == 400
     }
+  })
+}
+
+test "what's needed on the day moves with it, but never ahead of a promise" {
+  with_wedding(wedding => {
+    _ = wedding.need(a_mat)
+    _ = wedding.need(`{"wanted":{"kind":"ngatu","size":10},"needed_by":"2027-04-01"}`)
+    fifita = add_household("Fifita")
+    _ = wedding.ask([(offer(fifita, "kie", 20, travel_days: 61), 1)])
+    expect fifita.post("/asks/1/promise", "").text_at("arrives_on") == "2027-05-01"
+
+    expect wedding.elder.patch(wedding.path, `{"held_on":"2027-04-30"}`).status() == 409
+    expect wedding.elder.patch(wedding.path, `{"held_on":"2027-08-01"}`).status() == 204
+    expect wedding.needs().text_at("items.0.needed_by") == "2027-08-01"
+    expect wedding.needs().text_at("items.1.needed_by") == "2027-04-01"
+    expect add_elder("Sione").patch(wedding.path, `{"name":"Mine"}`).status() == 403
+  })
+}
+
+test "canceling frees what was asked for or promised, and keeps what was received" {
+  with_wedding(wedding => {
+    three_mats = `{"wanted":{"kind":"kie","size":20},"quantity":3}`
+    funeral = wedding.another("Funeral")
+    for each in [wedding, funeral] { _ = each.need(three_mats) }
+    fifita = add_household("Fifita")
+    for _ in 0..3 { _ = offer(fifita, "kie", 20) }
+    _ = wedding.ask_as_proposed()
+    for id in [1, 2] { _ = fifita.post("/asks/{id}/promise", "") }
+    _ = wedding.step(1, "receive")
+
+    expect funeral.elder.post("{wedding.path}/cancel", "").status() == 403
+    expect wedding.elder.post("{wedding.path}/cancel", "").status() == 204
+    expect fifita.get(wedding.path).json_at("is_canceled") == "true"
+    expect funeral.proposed().size == 2
+    expect funeral.proposal().int_at("asks.0.household.recent_gifts") == 1
+    expect wedding.proposal().text_at("code") == "canceled"
+    expect wedding.elder.post("{wedding.path}/needs", a_mat).text_at("code") == "canceled"
+  })
+}
+
+test "an ask that races a cancellation holds nothing afterward" {
+  with_wedding(wedding => {
+    _ = wedding.need(a_mat)
+    fifita = add_household("Fifita")
+    id = offer(fifita, "kie", 20)
+    _ = tasks.map_index(2, at => {
+      if at == 0 { wedding.ask([(id, 1)]) } else { wedding.elder.post("{wedding.path}/cancel", "") }
+    })
+
+    expect fifita.delete("/offers/{id}").status() == 204
   })
 }
