@@ -13,7 +13,10 @@ import ./matching/proposal { Pick }
 import ./needs
 
 pub fn add_routes(edit router: http.Router<Text>) {
-  router.read("GET /occasions/:occasion/proposal", show_proposal)
+  // Matching tens of thousands of offers takes longer than a request is usually allowed.
+  router.with(http.Options { slow: :finish }, group => {
+    group.read("GET /occasions/:occasion/proposal", show_proposal)
+  })
 }
 
 // Households that the elder would rather not ask, as in ?spare=4&spare=9.
