@@ -9,13 +9,48 @@
   time. So a closer size doesn't put a household ahead of its turn.
 - **Is a household asked for all that it offers before the next is asked for anything?** Here it isn't.
   Each piece in a proposal counts as asking that household, so the next piece goes to the next in turn.
+- **Does the journey depend on where the occasion is?** An offer has one travel time for every occasion,
+  so a household should give its longest, or decline an ask from too far away.
 
 ## Rules that must always hold
 1. Smaller pieces, or another kind, never stand in for what's needed unless the elder has allowed it.
 2. An item is promised to only one occasion, and only by the household that offered it.
 3. Nothing is proposed, asked for or promised unless it can arrive in time.
-4. Between equally suitable offers, the household asked least recently comes first.
+4. Between equally suitable offers, the household asked least recently comes first. Two aren't equally
+   suitable if asking for one would leave another need short.
 5. No household sees another's offers or answers. An elder sees only those that are proposed or asked
-   for, for an occasion in their charge.
+   for, for an occasion in their charge, and each household's standing.
 6. What's shown as lacking is the truth: only whole, promised gifts count, and nobody is asked for
    something that's already covered.
+
+## Other rules
+- Dates are Tonga's (UTC+13), in the years 1900 to 2999. An item sets out today or when it's ready,
+  whichever is later, and may arrive on the very day that it's needed.
+- Nothing is needed later than its occasion. What's needed on the day itself moves with the day. No date
+  can be brought forward past a promised item's arrival.
+- A kind is the same whatever its case, and whichever apostrophe stands for the fakauʻa.
+- The thing itself is proposed before an alternative, and alternatives in the elder's order. But a set
+  that's begun is finished first, and a need takes its alternative if that lets another be met.
+- Where offers are scarce, the larger need comes first, and then the sooner.
+- The pieces of a set may come from different households. Part of a set counts for nothing, and stays
+  held until the elder releases it or its household declines.
+- If two households stand equal, the smaller piece is proposed.
+- The elder has the last word on turns, and may ask for any suitable free item that a proposal has shown.
+- An elder who lists more needs, or spares households, is shown more of the offers. Nothing limits that.
+- Asks that are sent together are made at one moment, and all or none succeed. Each counts as having
+  asked, however it ends.
+- Recent gifts are the pieces promised, received or recorded for occasions that are to come, or were
+  held in the last 730 days. A recorded gift meets no need.
+- An item is held from when it's asked for, and can't be withdrawn meanwhile. An unanswered ask lapses,
+  and frees the item, once it couldn't arrive in time.
+- A household may take back a promise until the item is received. A declined item isn't proposed again
+  for that occasion.
+- A promise counts until it's declined or released, even if the item is overdue. Receiving is final, and
+  removes the offer.
+- An offer can't be edited. Withdraw it, and offer it again.
+- A need or an alternative can't be removed while an item is asked for, promised or received for it.
+- Canceling an occasion is final, and releases all that hasn't been received.
+- The keeper sees no offers or asks, but can replace any account's token, and so could act as its owner.
+  ADMIN_TOKEN itself ends only when that setting is changed.
+- Limits: 200 offers for a household, 100 needs for an occasion, 4 alternatives for a need, a quantity
+  of 1,000, 100 pieces in a set, a whole-number size of 100,000, 365 days of travel, and 2,000 asks at once.
