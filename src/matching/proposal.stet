@@ -26,17 +26,12 @@ pub fn propose(
   var picks = List<Pick>(), is_picked = List.filled(offers.size, false)
   for slot in copy supply.slots {
     invariant every pick in picks { is_fitting(pick, needs, offers, today) }
-    invariant is_picked.size == offers.size
     invariant every pick in picks { is_picked[pick.offer] }
     invariant has_no_repeats(picks)
 
     if supply.wanted(slot) == 0 { continue }
     var candidates = suitable_offers(needs[slot.need], slot.choice, offers, is_picked, today)
     while supply.wanted(slot) > 0 {
-      invariant every pick in picks { is_fitting(pick, needs, offers, today) }
-      invariant is_picked.size == offers.size
-      invariant every pick in picks { is_picked[pick.offer] }
-      invariant has_no_repeats(picks)
       invariant every at in candidates {
         is_fitting(Pick { slot, offer: at }, needs, offers, today) and not is_picked[at]
       }
