@@ -13,8 +13,14 @@ pub fn note_asked(edit need: Need, choice: Size, offer: Offer, today: Date) {
     == (fit.is_suitable(offer, (old need).choices[choice], need.needed_by, today)
       and (old need).left_to_ask() > 0)
 
+  // Nothing else changes, so the next ask of a batch is judged by the true counts.
+  spec before = (old need).choices[choice]
+  claim if fails { need == old need }
   claim if succeeds {
-    need.choices[choice].awaited == (old need).choices[choice].awaited + 1
+    need.choices[choice].awaited == before.awaited + 1
+      and fit.Choice { ..need.choices[choice], awaited: before.awaited } == before
+      and need.choices.with_item_at(choice, before) == (old need).choices
+      and Need { ..need, choices: (old need).choices } == old need
   }
 
   // Asking never makes it seem that less is lacking.
@@ -32,6 +38,14 @@ pub fn promised_arrival(need: Need, offer: Offer, today: Date) -> Date {
   claim succeeds == (fit.can_arrive(offer, need.needed_by, today) and need.lacking() > 0)
   claim if succeeds {
     today.day_number() <= result.day_number() <= need.needed_by.day_number()
+  }
+
+  // It's the first day that the item could arrive. So its need can be brought forward to just those
+  // days that the item could still meet.
+  claim if succeeds {
+    every day: Date {
+      fit.can_arrive(offer, day, today) == (result.day_number() <= day.day_number())
+    }
   }
 
   if not offer.is_in_time(need.needed_by, today) { fail Refusal.too_late }

@@ -19,3 +19,8 @@ test "a promise counts its journey from the day that it's made" {
   met = need(1, 9, [fit.Choice { ..choice("kie", 20), promised: 1 }])
   expect promised_arrival(met, from_sydney, today) fails Refusal.covered
 }
+
+test "a promise of an item that isn't ready counts its journey from when it will be" {
+  unfinished = offer(1, "kie", 20, ready_in: 3, travel_days: 2)
+  expect promised_arrival(need(1, 9, [choice("kie", 20)]), unfinished, today) == day(5)
+}

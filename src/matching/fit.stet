@@ -42,6 +42,7 @@ pub data Need { id: Int, quantity: Quantity, needed_by: Date, choices: List<Choi
 pub fn Offer.arrival(self, today: Date) -> Int {
   claim result >= @ready_on.day_number() + @travel_days
   claim result >= today.day_number() + @travel_days
+  claim every day: Date { can_arrive(self, day, today) == (result <= day.day_number()) }
 
   max(@ready_on.day_number(), today.day_number()) + @travel_days
 }
@@ -80,6 +81,11 @@ pub fn Need.lacking(self) -> Int {
 
 // How many would still be lacking if every household that has been asked agreed.
 pub fn Need.left_to_ask(self) -> Int {
+  claim result == max(
+    @quantity - @choices.sum(choice => (choice.promised + choice.awaited) / choice.pieces),
+    0,
+  )
+
   claim 0 <= result <= @lacking()
   claim if @choices.all(choice => choice.awaited == 0) { result == @lacking() }
 

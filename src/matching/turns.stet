@@ -16,6 +16,7 @@ pub fn Turns.standing(self, household_id: Int) -> Standing {
 // Sends a household to the back of the line, as asking it would.
 pub fn Turns.note_proposed(edit self, household_id: Int, now: Moment) {
   claim @standing(household_id).last_asked == some(now)
+  claim @standing(household_id).recent_gifts == (old self).standing(household_id).recent_gifts + 1
   claim every other: Int {
     if other != household_id { @standing(other) == (old self).standing(other) }
   }
