@@ -53,12 +53,29 @@ test "with no needs or no offers, nobody is asked" {
   expect households_asked(mats(1), [], []).is_empty()
 }
 
+test "nobody is asked for what's promised, or for what another has yet to answer" {
+  spoken_for = fit.Choice { ..choice("kie", 20), promised: 1, awaited: 1 }
+  for quantity in 1..=4 {
+    needs = [need(quantity, 9, [spoken_for])]
+    expect households_asked(needs, a_mat_from([0, 1, 2]), []).size == max(quantity - 2, 0)
+  }
+}
+
+test "only an item that's at hand is proposed for today, and none for a day that has passed" {
+  offers = [offer(0, "kie", 20, travel_days: 1), offer(1, "kie", 20, ready_in: -9)]
+  expect households_asked([need(2, 0, [choice("kie", 20)])], offers, []) == [1]
+  expect households_asked([need(2, -1, [choice("kie", 20)])], offers, []).is_empty()
+}
+
 // ## Any small family
 // These check a proposal against the rules in NOTES.md, and call none of the matching's helpers.
 
 type Spoken = u32 where it <= 2
 
+// What's promised here is only ever part of a set.
 data SmallChoice { kind: Kind, size: Few, pieces: Few, promised: Spoken }
+
+data Answers { promised: Spoken, awaited: Spoken }
 
 data SmallNeed {
   quantity: Few,
@@ -66,6 +83,8 @@ data SmallNeed {
   kind: Kind,
   size: Few,
   alternatives: [SmallChoice?; 2],
+  sooner_by: Few?,          // This can make it due today, or overdue.
+  answers: [Answers?; 3]?,  // For each choice. These can make whole sets, and more than is needed.
 }
 
 data SmallStanding { days_ago: Few?, recent_gifts: Few }
@@ -79,8 +98,16 @@ fn SmallNeed.need(self) -> Need {
     choices.push(fit.Choice { ..choice(small.kind.name, small.size, small.pieces), promised })
   }
 
-  need(@quantity, @due_in, choices)
+  for rank, edit wanted in choices {
+    answers = (@answers else break)[rank] else continue
+    wanted.promised += answers.promised
+    wanted.awaited = answers.awaited
+  }
+
+  need(@quantity, @days_left(), choices)
 }
+
+fn SmallNeed.days_left(self) -> Int { @due_in - (@sooner_by else 0) }
 
 fn SmallStanding.standing(self) -> Standing {
   asked(@days_ago else return Standing { recent_gifts: @recent_gifts }, @recent_gifts)
@@ -99,7 +126,7 @@ fn Family.fits(self, offer: Size, slot: Slot) -> Bool {
   days_to_arrive = max(small.ready_in - 2, 0) + small.travel_days - 1
   small.kind.name == wanted.kind
     and small.size >= wanted.size
-    and days_to_arrive <= @needs[slot.need].due_in
+    and days_to_arrive <= @needs[slot.need].days_left()
 }
 
 fn Family.left_over(self, picks: [Pick], slot: Slot) -> List<Size> {
@@ -117,19 +144,24 @@ test "a proposal asks for whole sets, no more than is needed, and leaves none th
   picks = family.picks()
   expect picks.all(pick => family.fits(pick.offer, pick.slot))
   for at, small in family.needs {
-    var sets = 0, could_add = false
+    var sets_before = 0, sets = 0, could_add = false
     for rank, wanted in small.need().choices {
       slot = Slot { need: at, choice: rank }
       proposed = picks.count(pick => pick.slot == slot)
-      pieces = proposed + wanted.promised
+      pieces = proposed + wanted.promised + wanted.awaited
       expect proposed == 0 or pieces % wanted.pieces == 0
+      sets_before += (pieces - proposed) / wanted.pieces
       sets += pieces / wanted.pieces
       if pieces % wanted.pieces + family.left_over(picks, slot).size >= wanted.pieces {
         could_add = true
       }
     }
 
-    expect sets == small.quantity or (sets < small.quantity and not could_add)
+    if sets_before >= small.quantity {
+      expect picks.all(pick => pick.slot.need != at)
+    } else {
+      expect sets == small.quantity or (sets < small.quantity and not could_add)
+    }
   }
 }
 
@@ -137,8 +169,8 @@ test "no alternative is begun while the thing itself is left over" (family: Fami
   picks = family.picks()
   for pick in picks {
     wanted = family.needs[pick.slot.need].need().choices[pick.slot.choice]
-    only_finishes =
-      wanted.promised > 0 and picks.count(other => other.slot == pick.slot) < wanted.pieces
+    is_begun = (wanted.promised + wanted.awaited) % u32(wanted.pieces) > 0
+    only_finishes = is_begun and picks.count(other => other.slot == pick.slot) < wanted.pieces
     if pick.slot.choice > 0 and not only_finishes {
       expect family.left_over(picks, Slot { ..pick.slot, choice: 0 }).is_empty()
     }
@@ -178,7 +210,11 @@ test "with no alternatives, a proposal covers as much as any could" (given: Fami
   for at, edit small in family.needs {
     small.alternatives = [none, none]
     small.quantity = min(small.quantity, 2)
-    pieces.grow_by(small.quantity, Slot { need: at, choice: 0 })
+    itself = small.need().choices[0]
+    pieces.grow_by(max(small.quantity - itself.promised - itself.awaited, 0), Slot {
+      need: at,
+      choice: 0,
+    })
   }
 
   expect family.picks().size == family.most_covered(pieces, [0, 1, 2, 3, 4, 5, 6, 7, 8])
