@@ -48,6 +48,32 @@ pub Migrations is db.Schema {
       "add_is_canceled",
       "alter table occasion add is_canceled boolean not null default false",
     ),
+    db.step("key_offer_by_contents", key_offer_by_contents),
+    db.step("ask_copies_its_offer", ask_copies_its_offer),
+    db_rules.on_update("offer_never_changes", "offer", "false"),
+    db_rules.always(
+      "allowed_by_its_occasion",
+      "ask",
+      """
+        choice_id is null or exists (select 1 from choice join need on need.id = choice.need_id
+          where choice.id = ask.choice_id and need.occasion_id = ask.occasion_id
+            and choice.kind = ask.kind and choice.size <= ask.size)
+        """,
+    ),
+    db_rules.on_insert(
+      "asked_in_time",
+      "ask",
+      """
+        new.arrives_on <= (
+          select need.needed_by from choice join need on need.id = choice.need_id
+          where choice.id = new.choice_id)
+        """,
+    ),
+    db_rules.on_update(
+      "ended_ask_stays_ended",
+      "ask",
+      "old.status in ('asked', 'promised') or new.status = old.status",
+    ),
   ]
 }
 
@@ -140,4 +166,18 @@ const create_gift: Sql = """
     kind text not null references kind (name),
     size int not null check (size > 0));
   create index gift_by_occasion on gift (occasion_id, id)
+  """
+
+// The new index has the same columns as the old one, and a foreign key can refer to it.
+const key_offer_by_contents: Sql = """
+  create unique index offer_contents on offer (household_id, kind, size, id);
+  drop index offer_by_household
+  """
+
+// This waits for the commit, so that removing an offer can first clear its ended asks' offer_id.
+// It isn't one of db_rules, since any of those that reads offers makes adding one much slower.
+const ask_copies_its_offer: Sql = """
+  alter table ask add constraint copies_its_offer
+    foreign key (household_id, kind, size, offer_id) references offer (household_id, kind, size, id)
+    deferrable initially deferred
   """

@@ -2,39 +2,139 @@
 import keys
 import server/scenarios
 import server/test_db
+import ./main as app
 import ./scenes { a_mat, add_household, offer, with_wedding }
 
 with scenarios, Keys, keys.KeyChecks = scenes.fake_keys()
 
-fn is_refused(statement: sql.Statement) -> Bool {
-  db.transaction(tx => tx.execute(statement)) catch e { return e.status == 409 or e.status == 500 }
-  false
+// Returns why it was refused. A test names the rule, so that another can't hide its absence.
+fn refusal(statement: sql.Statement) -> Text? {
+  with db.Pool = db.new_pool(), db.Db = test_db.of_scene() {
+    db.transaction(tx => tx.execute(statement)) catch e { return "{e.detail()}" }
+  }
+
+  none
 }
 
-test "the database refuses an item that's held twice, is too small, or is promised for too late" {
+fn breaks(rule: Str, statement: sql.Statement) -> Bool {
+  refusal(statement) is some(reason) and reason.contains(rule)
+}
+
+// Ask 1 is for a mat of Fifita's (account 3), and Tupou is account 4. The wedding's choices are 1
+// to 3, and choice 4 is a funeral's.
+fn with_an_ask(scene: fn()) {
   with_wedding(wedding => {
     _ = wedding.need(a_mat)
+    _ = wedding.need(`{"wanted":{"kind":"kie","size":21}}`)
+    _ = wedding.need(`{"wanted":{"kind":"ngatu","size":20}}`)
     _ = offer(add_household("Fifita"), "kie", 20)
-    _ = wedding.ask_as_proposed()
-
-    with db.Pool = db.new_pool(), db.Db = test_db.of_scene() {
-      expect is_refused(copy_of_ask("promised", 20))
-      expect is_refused(copy_of_ask("released", 19))
-      expect not is_refused(copy_of_ask("released", 20))
-      expect is_refused(
-        "update ask set status = 'promised', arrives_on = '2027-06-13' where id = 1"
-      )
-      expect not is_refused(
-        "update ask set status = 'promised', arrives_on = '2027-06-12' where id = 1"
-      )
-    }
+    _ = add_household("Tupou")
+    _ = wedding.another("Funeral").need(a_mat)
+    expect wedding.ask_as_proposed().body == `{"asked":1}`
+    scene()
   })
 }
 
-fn copy_of_ask(status: Str, size: Int) -> sql.Statement {
+// Another ask for the same offer. The defaults keep every rule.
+data SecondAsk {
+  choice_id: Int = 1,
+  household_id: Int = 3,
+  kind: Text = "kie",
+  size: Int = 20,
+  status: Text = "released",
+  arrives_on: Text = "2027-06-12",
+}
+
+fn SecondAsk.insert(self) -> sql.Statement {
   """
     insert into ask (occasion_id, choice_id, offer_id, household_id, kind, size, status, asked_at, arrives_on)
-    select occasion_id, choice_id, offer_id, household_id, kind, {size}, {status}, asked_at, arrives_on
+    select occasion_id, {@choice_id}, offer_id, {@household_id}, {@kind}, {@size}, {@status},
+      asked_at, {@arrives_on}::text::date
     from ask where id = 1
     """
+}
+
+test "the database refuses an item that's held twice, or an ended ask that starts again" {
+  with_an_ask(() => {
+    for status in ["asked", "promised", "received"] {
+      expect breaks("held_for_one_occasion", SecondAsk { status }.insert())
+    }
+
+    expect refusal(SecondAsk {}.insert()) is none
+    expect refusal("update ask set status = 'declined' where id = 1") is none
+    expect breaks("ended_ask_stays_ended", "update ask set status = 'promised' where id = 1")
+    expect breaks("ended_ask_stays_ended", "update ask set status = 'asked' where id > 1")
+  })
+}
+
+test "the database refuses an ask whose household, kind or size isn't its offer's" {
+  with_an_ask(() => {
+    for wrong in [
+      SecondAsk { household_id: 4 },
+      SecondAsk { size: 19 },
+      SecondAsk { choice_id: 2, size: 21 },
+      SecondAsk { choice_id: 3, kind: "ngatu" },
+    ] {
+      expect breaks("copies_its_offer", wrong.insert())
+    }
+
+    expect breaks("copies_its_offer", "update ask set household_id = 4 where id = 1")
+    expect breaks("copies_its_offer", "update offer set size = 19 where household_id = 3")
+    expect breaks(
+      "offer_never_changes",
+      "update offer set travel_days = 200 where household_id = 3",
+    )
+  })
+}
+
+test "the database refuses an ask that's too small, of the wrong kind, or another occasion's" {
+  with_an_ask(() => {
+    expect breaks("ask_fits_its_choice", SecondAsk { choice_id: 2 }.insert())
+    expect breaks("ask_fits_its_choice", SecondAsk { choice_id: 3 }.insert())
+    expect breaks("allowed_by_its_occasion", SecondAsk { choice_id: 4 }.insert())
+    for choice_id in [2, 3, 4] {
+      expect breaks(
+        "allowed_by_its_occasion",
+        "update ask set choice_id = {choice_id} where id = 1",
+      )
+    }
+
+    expect breaks("allowed_by_its_occasion", "update choice set size = 21 where id = 1")
+    expect breaks("allowed_by_its_occasion", "update need set occasion_id = 2 where id = 1")
+  })
+}
+
+fn promise_for(day: Str) -> sql.Statement {
+  "update ask set status = 'promised', arrives_on = {day}::text::date where id = 1"
+}
+
+test "the database refuses an ask or a promise that's later than its need" {
+  with_an_ask(() => {
+    expect breaks("asked_in_time", SecondAsk { arrives_on: "2027-06-13" }.insert())
+    expect breaks("couldn't arrive by then", promise_for("2027-06-13"))
+    expect refusal(promise_for("2027-06-12")) is none
+  })
+}
+
+// One ask is promised. The others have outlived their offer, or their choice too.
+const earlier_rows: Sql = """
+  insert into account (name, role) values ('Mele', 'elder'), ('Fifita', 'household');
+  insert into kind (name, name_key, unit) values ('kie', 'kie', 'feet');
+  insert into occasion (elder_id, name, place, held_on) values (2, 'Wedding', 'Vavaʻu', '2027-06-12');
+  insert into need (occasion_id, quantity, needed_by) values (1, 2, '2027-06-12');
+  insert into choice (need_id, kind, size, pieces) values (1, 'kie', 20, 1);
+  insert into offer (household_id, kind, size, ready_on, travel_days) values (3, 'kie', 21, '2027-03-01', 0);
+  insert into ask (occasion_id, choice_id, offer_id, household_id, kind, size, status, asked_at, arrives_on)
+  values (1, 1, (select id from offer), 3, 'kie', 21, 'promised', now(), '2027-03-01'),
+    (1, 1, null, 3, 'kie', 30, 'received', now(), '2027-03-01'),
+    (1, 1, null, 3, 'kie', 40, 'declined', now(), '2027-03-01')
+  """
+
+const forget_choice: Sql = "update ask set choice_id = null where status = 'declined'"
+
+test "a database from before these rules takes them, and keeps its asks" {
+  test_db.run(app.main, Migrations.steps[..13], inserts: [earlier_rows, forget_choice], () => {
+    expect scenes.keeper().get("/occasions/1/needs").int_at("items.0.wanted.promised") == 2
+    expect breaks("copies_its_offer", "update ask set size = 22 where id = 1")
+  })
 }
