@@ -1,0 +1,344 @@
+// Sends generated histories through the routes: offers, asks, answers, changes of plan and passing
+// days. Each reply has to be the one in model.tests, and so does all that can be read afterward.
+import json { Json }
+import keys
+import random { Rng }
+import time { Date }
+import server/scenarios { Reply, TestClient, move_clock, wait }
+import ./matching/fit
+import ./matching/proposal
+import ./matching/samples { day }
+import ./matching/turns { Standing, Turns }
+import ./model { Ask, Choice, Item, Model, Need, Occasion, Step }
+import ./scenes { Gathering, add_household }
+
+with scenarios, Keys, keys.KeyChecks = scenes.fake_keys()
+
+// The server's side of the model. Its lists are in the model's order.
+type Family {
+  gatherings: List<Gathering>,
+  households: List<TestClient>,
+  offer_ids: List<Text> = [],
+  model: Model = Model {},
+  dice: Rng,
+}
+
+// The keeper and the two elders have the first accounts.
+fn account_of(household: Size) -> Int { household + 4 }
+
+fn outcome(reply: Reply) -> Text {
+  if reply.status() < 300 { return "ok" }
+  if reply.contains(`"code"`) { reply.text_at("code") } else { "{reply.status()}" }
+}
+
+// ## What happens
+// There are few kinds, sizes and days, so that occasions compete and dates are often just missed.
+
+fn Family.any_kind(edit self) -> Text {
+  if @dice.below(5) == 0 { "ngatu" } else { "kie" }
+}
+
+// From yesterday to five days ahead.
+fn Family.any_day(edit self) -> Int { @model.today - 1 + @dice.below(7) }
+
+// One of the last few of that many things, since the older ones have mostly ended.
+fn Family.any_recent(edit self, count: Size) -> Size? {
+  if count == 0 { none } else { count - 1 - @dice.below(min(count, 5)) }
+}
+
+fn Family.add_need(edit self, occasion: Size) {
+  if @model.occasions[occasion].is_canceled { return }
+  needed_by = @model.occasions[occasion].held_on - @dice.below(2)
+  (need, quantity) = (@model.needs.size, 1 + @dice.below(3))
+  itself = Choice { need, kind: @any_kind(), size: 1 + @dice.below(3), pieces: 1 }
+  pair = Choice { need, kind: @any_kind(), size: 1, pieces: 2 }
+  _ = @gatherings[occasion].need("""
+    \{"wanted":\{"kind":"{itself.kind}","size":{itself.size}},"quantity":{quantity},
+    "needed_by":"{day(needed_by)}","alternatives":[\{"kind":"{pair.kind}","size":1,"pieces":2}]}
+    """)
+  @model.needs.push(Need { occasion, quantity, needed_by })
+  @model.choices.extend([itself, pair])
+}
+
+fn Family.add_offer(edit self) {
+  item = Item {
+    household: @dice.below(3),
+    kind: @any_kind(),
+    size: 1 + @dice.below(3),
+    ready_on: @model.today - 1 + @dice.below(5),
+    travel_days: @dice.below(3),
+  }
+
+  body = json.object()
+    .text("kind", item.kind)
+    .int("size", item.size)
+    .text("ready_on", "{day(item.ready_on)}")
+    .int("travel_days", item.travel_days)
+  @offer_ids.push(@households[item.household].post("/offers", body.finish()).text_at("id"))
+  @model.items.push(item)
+}
+
+fn Family.withdraw(edit self) {
+  item = @any_recent(@model.items.size) else return
+  reply = @households[@model.items[item].household].delete("/offers/{@offer_ids[item]}")
+  expect outcome(reply) == @model.withdraw(item)
+}
+
+fn Family.ask_for_anything(edit self, occasion: Size) {
+  var wanted = List<(Size, Size)>()
+  for _ in 0..=@dice.below(3) / 2 {
+    wanted.push((@any_recent(@model.items.size) else return, @dice.below(@model.choices.size)))
+  }
+
+  reply =
+    @gatherings[occasion].ask(wanted.map(((item, choice)) => (copy @offer_ids[item], choice + 1)))
+  expect outcome(reply) == @model.ask(occasion, wanted)
+}
+
+// A proposal that's sent straight back is always accepted.
+fn Family.ask_as_proposed(edit self, occasion: Size) {
+  if @model.occasions[occasion].is_canceled { return }
+  expect @model.ask(occasion, @picks(occasion)) == "ok"
+  expect outcome(@gatherings[occasion].ask_as_proposed()) == "ok"
+}
+
+fn Family.take_step(edit self, step: Step) {
+  at = @any_recent(@model.asks.size) else return
+  ask = @model.asks[at]
+  reply = match step {
+    :promise | :decline =>
+      @households[@model.items[ask.item].household].post("/asks/{at + 1}/{step.name}", "")
+    :receive | :release => @gatherings[@model.need_of(ask).occasion].step(at + 1, step.name)
+  }
+
+  expect outcome(reply) == @model.take_step(at, step)
+  if reply.status() == 200 {
+    expect reply.text_at("arrives_on") == "{day(@model.asks[at].arrives_on)}"
+  }
+}
+
+fn Family.change_need(edit self) {
+  (need, quantity, needed_by) = (@dice.below(@model.needs.size), 1 + @dice.below(3), @any_day())
+  Gathering { elder, path } = @gatherings[@model.needs[need].occasion]
+  body = json.object().int("quantity", quantity).text("needed_by", "{day(needed_by)}")
+  reply = elder.patch("{path}/needs/{need + 1}", body.finish())
+  expect outcome(reply) == @model.change_need(need, quantity, needed_by)
+}
+
+fn Family.remove_choice(edit self) {
+  choice = @dice.below(@model.choices.size)
+  need = @model.choices[choice].need
+  Gathering { elder, path } = @gatherings[@model.needs[need].occasion]
+  part = if @model.is_first_choice(choice) { "" } else { "/alternatives/{choice + 1}" }
+  expect outcome(elder.delete("{path}/needs/{need + 1}{part}")) == @model.remove(choice)
+}
+
+fn Family.move(edit self, occasion: Size, held_on: Int) {
+  Gathering { elder, path } = @gatherings[occasion]
+  reply = elder.patch(path, json.object().text("held_on", "{day(held_on)}").finish())
+  expect outcome(reply) == @model.move(occasion, held_on)
+}
+
+fn Family.cancel(edit self, occasion: Size) {
+  Gathering { elder, path } = @gatherings[occasion]
+  expect outcome(elder.post("{path}/cancel", "")) == @model.cancel(occasion)
+}
+
+fn Family.do_anything(edit self) {
+  occasion = @dice.below(2)
+  match @dice.below(32) {
+    0..=3 => @add_offer()
+    4 => @withdraw()
+    5 => @add_need(occasion)
+    6..=9 => @ask_as_proposed(occasion)
+    10..=13 => @ask_for_anything(occasion)
+    14..=18 => @take_step(:promise)
+    19..=20 => @take_step(:receive)
+    21 => @take_step(:decline)
+    22 => @take_step(:release)
+    23..=25 => @change_need()
+    26 => @remove_choice()
+    27..=28 => @move(occasion, @any_day())
+    else => {
+      move_clock(24h)
+      @model.today += 1
+    }
+  }
+
+  wait(1s)  // So that no two batches of asks are made at one moment.
+}
+
+// ## What's seen
+
+data AskSeen is Json {
+  id: Int,
+  household_id: Int,
+  status: Text,
+  arrives_on: Date,
+  is_too_late: Bool,
+}
+
+data NeedSeen is Json {
+  id: Int,
+  quantity: fit.Quantity,
+  needed_by: Date,
+  wanted: fit.Choice,
+  alternatives: List<fit.Choice>,
+  lacking: Int,
+  left_to_ask: Int,
+}
+
+data PickSeen is Json { offer_id: Text, choice_id: Int, arrives_on: Date }
+data GapSeen is Json { need_id: Int, quantity: Int }
+
+fn list_at<T: Json + Owned>(reply: Reply, field: Str) -> List<T> {
+  json.decode<List<T>>(reply.json_at(field)) catch _ { panic("that reply has another shape") }
+}
+
+fn Family.asks(self, is_shown: fn(Ask) -> Bool) -> List<AskSeen> {
+  var shown = List<AskSeen>()
+  for at, ask in reverse @model.asks {
+    if not is_shown(ask) { continue }
+    shown.push(AskSeen {
+      id: at + 1,
+      household_id: account_of(@model.items[ask.item].household),
+      status: ask.status.name,
+      arrives_on: day(if ask.status == :asked { @model.arrival(ask.item) } else { ask.arrives_on }),
+      is_too_late: @model.has_lapsed(ask),
+    })
+  }
+
+  shown
+}
+
+fn needs_in(model: Model, occasion: Size) -> List<NeedSeen> {
+  var shown = List<NeedSeen>()
+  for at, need in model.needs {
+    if need.is_gone or need.occasion != occasion { continue }
+    var choices = List<fit.Choice>()
+    for choice, Choice { need: owner, kind, size, pieces, is_gone } in model.choices {
+      if is_gone or owner != at { continue }
+      (promised, awaited) = (u32(model.promised(choice)), u32(model.awaited(choice)))
+      choices.push(fit.Choice { id: choice + 1, kind, size, pieces, promised, awaited })
+    }
+
+    shown.push(NeedSeen {
+      id: at + 1,
+      quantity: need.quantity,
+      needed_by: day(need.needed_by),
+      wanted: choices[0],
+      alternatives: choices[1..],
+      lacking: model.lacking(at),
+      left_to_ask: model.left_to_ask(at),
+    })
+  }
+
+  shown
+}
+
+fn Family.standing(self, household: Size) -> Standing {
+  own = @model.asks.filter(ask => @model.items[ask.item].household == household)
+  last_asked = own.last().map(ask => Moment.from_seconds(ask.batch))
+  Standing { last_asked, recent_gifts: own.count(ask => ask.is_given()) }
+}
+
+// The matching has its own proofs and tests, so here it's only given the model's facts in place of
+// the database's. Returns pairs of an item and a choice.
+fn Family.picks(self, occasion: Size) -> List<(Size, Size)> {
+  needs = needs_in(@model, occasion).map(need => {
+    fit.Need {
+      id: need.id,
+      quantity: need.quantity,
+      needed_by: need.needed_by,
+      choices: [copy need.wanted] + need.alternatives,
+    }
+  })
+
+  var free = List<(Size, fit.Offer)>()
+  for at, item in @model.items {
+    if not @model.is_on_offer(at, occasion) { continue }
+    free.push(
+      (at, samples.offer(item.household, item.kind, item.size, item.ready_on, item.travel_days))
+    )
+  }
+
+  free.sort_by(
+    ((at, offer)) => ((offer.household_id, offer.ready_on), offer.travel_days, copy @offer_ids[at])
+  )
+  turns = Turns(Map.of([0, 1, 2], household => (household, @standing(household))))
+  today = day(@model.today)
+  proposal.propose(needs, free.map(each => copy each.1), turns, today, today.start_of_day())
+    .map(pick => {
+      (free[pick.offer].0, Size(needs[pick.slot.need].choices[pick.slot.choice].id - 1))
+    })
+}
+
+fn Family.check_proposal(self, occasion: Size) {
+  seen = @gatherings[occasion].proposal()
+  if @model.occasions[occasion].is_canceled {
+    expect outcome(seen) == "canceled"
+    return
+  }
+
+  picks = @picks(occasion)
+  expect list_at<PickSeen>(seen, "asks") == picks.map(((item, choice)) => PickSeen {
+    offer_id: @offer_ids[item],
+    choice_id: choice + 1,
+    arrives_on: day(@model.arrival(item)),
+  })
+
+  var after = copy @model
+  expect after.ask(occasion, picks) == "ok"
+  gaps =
+    needs_in(after, occasion).map(need => GapSeen { need_id: need.id, quantity: need.left_to_ask })
+  expect list_at<GapSeen>(seen, "still_lacking") == gaps.filter(gap => gap.quantity > 0)
+}
+
+fn Family.check(self) {
+  for at, gathering in @gatherings {
+    expect list_at<NeedSeen>(gathering.needs(), "items") == needs_in(@model, at)
+    expect list_at<AskSeen>(gathering.asks(), "items")
+      == @asks(ask => @model.need_of(ask).occasion == at)
+    @check_proposal(at)
+  }
+
+  standings = @gatherings[0].elder.get("/households")
+  for at, household in @households {
+    expect list_at<AskSeen>(household.get("/asks"), "items")
+      == @asks(ask => @model.items[ask.item].household == at)
+    expect standings.int_at("items.{at}.recent_gifts") == @standing(at).recent_gifts
+  }
+}
+
+fn play(seed: u64) {
+  scenes.with_wedding(wedding => {
+    var family = Family {
+      gatherings: [copy wedding, wedding.another("Funeral")],
+      households: ["Fifita", "Tupou", "Vea"].map(name => add_household(name)),
+      dice: random.new(seed),
+    }
+
+    // Half of the histories happen at 01:00 in Tonga, when its date isn't the one in UTC.
+    if seed % 2 == 1 {
+      move_clock(3h)
+      family.model.today = 1
+    }
+
+    family.model.occasions.grow_by(2, Occasion { held_on: 103 })
+    for occasion in 0..2 { family.move(occasion, family.model.today + 3 + occasion) }
+    for occasion in [0, 1, 0] { family.add_need(occasion) }
+    for _ in 0..6 { family.add_offer() }
+
+    for turn in 0..50 {
+      if turn == 42 { family.cancel(0) } else { family.do_anything() }
+      family.check()
+    }
+  })
+}
+
+type Seed = u8 where it < 24
+
+test "any history goes as the plain model says" (seed: Seed) {
+  set_time_limit(5m)
+  play(seed)
+}
