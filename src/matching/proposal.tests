@@ -219,3 +219,26 @@ test "with no alternatives, a proposal covers as much as any could" (given: Fami
 
   expect family.picks().size == family.most_covered(pieces, [0, 1, 2, 3, 4, 5, 6, 7, 8])
 }
+
+fn Family.picks_without(self, is_hidden: fn(Size) -> Bool) -> List<Pick> {
+  var offers = @offers.map(small => small.offer())
+  for at, edit each in offers {
+    if is_hidden(at) { each.kind = "of no use" }
+  }
+
+  picks_for(@needs.map(small => small.need()), offers, @standings.map(small => small.standing()))
+}
+
+// A spare offer can be a step on the way to a better mix, and then not be needed in it.
+test "offers that aren't proposed change nothing but the mix of alternatives" (given: Family) {
+  var family = copy given
+  has_alternatives = each(true, false)
+  for edit small in family.needs {
+    if not has_alternatives { small.alternatives = [none, none] }
+  }
+
+  picks = family.picks()
+  others = family.picks_without(offer => picks.all(pick => pick.offer != offer))
+  has_other_mix = others.map(pick => pick.slot) != picks.map(pick => pick.slot)
+  expect others == picks or (has_alternatives and has_other_mix)
+}
