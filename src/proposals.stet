@@ -9,7 +9,8 @@ import ./access { InCharge }
 import ./calendar
 import ./households { Household }
 import ./matching/fit { Need, Offer }
-import ./matching/proposal { Pick }
+import ./matching/plans { Pick }
+import ./matching/proposal
 import ./needs
 
 pub fn add_routes(edit router: http.Router<Text>) {

@@ -1,12 +1,12 @@
 // Proposes which offers to ask for.
 import time { Date }
 import ./fit { Need, Offer }
+import ./plans {
+  Pick, Slot, choice_at, has_no_repeats, is_fitting, pieces_for, sets_gained, still_lacking,
+}
 import ./shares
-import ./supply { Slot, Supply }
+import ./supply { Supply }
 import ./turns { Turns }
-
-// An offer, by its position, and what it's proposed for.
-pub data Pick { slot: Slot, offer: Size }
 
 // The offers are those that are free. The picks are in the order of their turns.
 pub fn propose(
@@ -22,9 +22,26 @@ pub fn propose(
   // No item is proposed twice.
   claim has_no_repeats(result)
 
+  // Nobody is asked for part of a set that the proposal leaves unfinished.
+  claim every pick in result {
+    choice_at(pick.slot, needs) is some(choice)
+      and (choice.promised + choice.awaited + pieces_for(pick.slot, result)) % choice.pieces == 0
+  }
+
+  // It asks for no more than is needed, beyond what's promised or awaited.
+  claim every need in 0..needs.size { still_lacking(need, result, needs) >= 0 }
+
   var supply = shares.share_out(needs, Supply(needs, offers, today))
+  spec shared_out = supply
   var picks = List<Pick>(), is_picked = List.filled(offers.size, false)
-  for slot in copy supply.slots {
+  slots = copy supply.slots
+  for served, slot in slots {
+    invariant every each: Slot {
+      supply.wanted_for(each) >= 0
+        and pieces_for(each, picks) + supply.wanted_for(each) == shared_out.wanted_for(each)
+    }
+
+    invariant every earlier in slots[..served] { supply.wanted_for(earlier) == 0 }
     invariant every pick in picks { is_fitting(pick, needs, offers, today) }
     invariant every pick in picks { is_picked[pick.offer] }
     invariant has_no_repeats(picks)
@@ -32,6 +49,12 @@ pub fn propose(
     if supply.wanted(slot) == 0 { continue }
     var candidates = suitable_offers(needs[slot.need], slot.choice, offers, is_picked, today)
     while supply.wanted(slot) > 0 {
+      invariant every each: Slot {
+        supply.wanted_for(each) >= 0
+          and pieces_for(each, picks) + supply.wanted_for(each) == shared_out.wanted_for(each)
+      }
+
+      invariant every earlier in slots[..served] { supply.wanted_for(earlier) == 0 }
       invariant every at in candidates {
         is_fitting(Pick { slot, offer: at }, needs, offers, today) and not is_picked[at]
       }
@@ -43,20 +66,8 @@ pub fn propose(
     }
   }
 
+  prove shared_out.is_met_by(picks)
   picks
-}
-
-spec fn is_fitting(pick: Pick, needs: [Need], offers: [Offer], today: Date) -> Bool {
-  need = needs.get(pick.slot.need) else return false
-  choice = need.choices.get(pick.slot.choice) else return false
-  offer = offers.get(pick.offer) else return false
-  fit.is_suitable(offer, choice, need.needed_by, today)
-}
-
-spec fn has_no_repeats(picks: [Pick]) -> Bool {
-  every i in 0..picks.size {
-    every j in 0..i { picks[i].offer != picks[j].offer }
-  }
 }
 
 fn suitable_offers(
@@ -95,12 +106,17 @@ fn give_next(
   claim (old candidates).has(result)
   claim every other in candidates { other != result and (old candidates).has(other) }
 
+  claim every each: Slot {
+    supply.wanted_for(each) == (old supply).wanted_for(each) - Int(each == slot)
+  }
+
   // A household is only passed over if its piece is the larger.
   claim every other in old candidates {
     if turns.is_ahead(offers[other], offers[result]) { offers[other].size > offers[result].size }
   }
 
   loop {
+    invariant identical(supply, old supply)
     invariant every other in candidates { (old candidates).has(other) }
     invariant every other in old candidates {
       candidates.has(other) or every kept in candidates { offers[kept].size < offers[other].size }

@@ -3,8 +3,11 @@
 // It covers as much as can be covered by the things themselves, and then turns to alternatives.
 // Finding the very best mix of sets is a packing problem, so this may miss one that takes several
 // exchanges at once.
+part proofs/shares
+
 import ./fit { Need }
-import ./supply { Slot, Supply }
+import ./plans { Pick, Slot, choice_at, pieces_for, sets_gained, still_lacking }
+import ./supply { Supply }
 
 type Shares {
   needs: [Need],
@@ -12,17 +15,50 @@ type Shares {
   sets: Map<Slot, Int>,  // How many whole sets each choice is to gain.
   left: List<Int>,       // How much of each need has no share yet.
 }
+  claim every slot, _ in @sets { choice_at(slot, @needs) is not none }
+  // The supply is asked for just the pieces that make those sets whole.
+  claim every slot: Slot {
+    sets = share_of(@sets, slot)
+    sets >= 0 and @supply.wanted_for(slot) == pieces_to_gain(sets, slot, @needs)
+  }
+  // No need has more shares than it lacks.
+  claim @left.size == @needs.size
+  claim every need in 0..@needs.size {
+    @left.get(need) is some(left)
+      and left >= 0
+      and left + sets_of_need(@sets, need, @needs[need].choices.size) == @needs[need].left_to_ask()
+  }
+  claim every method {
+    identical(@needs, old @needs) and @supply.slots == (old @supply).slots
+  }
 
 // Returns the supply with the pieces that are wanted for each slot. It has enough for them all.
 pub fn share_out(needs: [Need], take supply: Supply) -> Supply {
+  proved require every slot: Slot { supply.wanted_for(slot) == 0 }
+  proved require every slot: Slot {
+    supply.slots.has(slot) == (choice_at(slot, needs) is not none)
+  }
+
+  claim result.slots == (old supply).slots
+
+  // Only whole sets are wanted, and no more of them than are lacking.
+  claim every slot: Slot {
+    wanted = result.wanted_for(slot)
+    wanted == 0
+      or (wanted > 0
+        and choice_at(slot, needs) is some(choice)
+        and (choice.promised + choice.awaited + wanted) % choice.pieces == 0)
+  }
+
+  claim every plan: List<Pick> {
+    if result.is_met_by(plan) {
+      every need in 0..needs.size { still_lacking(need, plan, needs) >= 0 }
+    }
+  }
+
   // Where offers are scarce, large pieces are kept for the needs that are as large.
   slots = supply.slots.sorted_by(slot => (slot.choice, -needs[slot.need].choices[slot.choice].size))
-  var shares = Shares {
-    needs,
-    supply,
-    sets: Map.of(slots, slot => (slot, 0)),
-    left: needs.map(need => need.left_to_ask()),
-  }
+  var shares = Shares(needs, supply)
 
   // A set that's begun is finished first, so that those who were asked weren't asked for nothing.
   for slot in slots {
@@ -31,16 +67,33 @@ pub fn share_out(needs: [Need], take supply: Supply) -> Supply {
 
   for slot in slots { shares.fill(slot) }
   for slot in slots { shares.make_room(slot, slots) }
+  shares.settle(slots)
 
-  // A set that gave way may have freed more pieces than were taken.
+  proof wants_its_shares(shares)
+  take shares.supply
+}
+
+fn Shares.new(needs: [Need], take supply: Supply) -> Shares {
+  proved require every slot: Slot { supply.wanted_for(slot) == 0 }
+  proved require every slot in supply.slots { choice_at(slot, needs) is not none }
+  claim identical(result.needs, needs) and identical(result.supply, old supply)
+
+  sets = Map.of(supply.slots, slot => (slot, 0))
+  prove every slot: Slot { share_of(sets, slot) == 0 }
+  prove every need in 0..needs.size { sets_of_need(sets, need, needs[need].choices.size) == 0 }
+  Shares { needs, supply, sets, left: needs.map(need => need.left_to_ask()) }
+}
+
+// A set that gave way may have freed more pieces than were taken.
+fn Shares.settle(edit self, slots: [Slot]) {
   loop {
-    for slot in slots { shares.fill(slot) }
+    for slot in slots { @fill(slot) }
     var has_moved = false
     for slot in slots {
-      while shares.try_move_up(slot) { has_moved = true }
+      while @try_move_up(slot) { has_moved = true }
     }
 
-    if not has_moved { return take shares.supply }
+    if not has_moved { return }
   }
 }
 
@@ -50,14 +103,30 @@ fn Shares.sets_of(self, slot: Slot) -> Int { @sets.get(slot) else panic("every s
 
 // Adds sets, or takes them away, without asking whether there's enough.
 fn Shares.add(edit self, slot: Slot, more: Int) {
+  proved require share_of(@sets, slot) + more >= 0
+  proved require if @left.get(slot.need) is some(left) { more <= left }
+  claim @has_gained(old self, slot, more)
+
   sets = @sets_of(slot) + more
   pieces = if sets == 0 { 0 } else { sets * @choice(slot).pieces - @choice(slot).loose_pieces() }
   @sets[slot] = sets
+  prove pieces == pieces_to_gain(sets, slot, @needs)
+  prove every need in 0..@needs.size {
+    choices = @needs[need].choices.size
+    sets_of_need(@sets, need, choices)
+      == sets_of_need(old @sets, need, choices) + if need == slot.need { more } else { 0 }
+  } by {
+    one_share_changes(old @sets, @sets, slot, need, @needs[need].choices.size)
+  }
+
   @left[slot.need] -= more
   @supply.set_wanted(slot, pieces)
 }
 
 fn Shares.try_add(edit self, slot: Slot, more: Int) -> Bool {
+  proved require more > 0
+  claim @has_gained(old self, slot, if result { more } else { 0 })
+
   if more > @left[slot.need] { return false }
   @add(slot, more)
   if @supply.is_enough(slot) { return true }
@@ -82,6 +151,8 @@ fn Shares.make_room(edit self, from: Slot, slots: [Slot]) {
 }
 
 fn Shares.give_way(edit self, from: Slot, to: Slot, slots: [Slot]) {
+  proved require from.need == to.need and from != to
+
   for short in slots {
     if @choice(short).kind != @choice(from).kind { continue }
     while @left[short.need] > 0 {
@@ -106,6 +177,13 @@ fn Shares.try_move_up(edit self, from: Slot) -> Bool {
 }
 
 fn Shares.try_move(edit self, from: Slot, to: Slot) -> Bool {
+  proved require from.need == to.need and from != to
+  claim @left == old @left
+  claim every each: Slot {
+    share_of(@sets, each)
+      == share_of(old @sets, each) + Int(result and each == to) - Int(result and each == from)
+  }
+
   if @sets_of(from) == 0 { return false }
   @add(from, -1)
   if @try_add(to, 1) { return true }

@@ -1,0 +1,45 @@
+// A plan is a list of picks. These are the terms in which the matching's claims speak of one.
+import time { Date }
+import ./fit { Choice, Need, Offer }
+
+// One choice of one need, by their positions.
+pub data Slot { need: Size, choice: Size }
+
+// An offer, by its position, and what it's proposed for.
+pub data Pick { slot: Slot, offer: Size }
+
+pub spec fn choice_at(slot: Slot, needs: [Need]) -> Choice? {
+  need = needs.get(slot.need) else return none
+  need.choices.get(slot.choice)
+}
+
+pub spec fn is_fitting(pick: Pick, needs: [Need], offers: [Offer], today: Date) -> Bool {
+  need = needs.get(pick.slot.need) else return false
+  choice = need.choices.get(pick.slot.choice) else return false
+  offer = offers.get(pick.offer) else return false
+  fit.is_suitable(offer, choice, need.needed_by, today)
+}
+
+pub spec fn has_no_repeats(picks: [Pick]) -> Bool {
+  every i in 0..picks.size {
+    every j in 0..i { picks[i].offer != picks[j].offer }
+  }
+}
+
+pub spec fn pieces_for(slot: Slot, plan: [Pick]) -> Int { plan.count(pick => pick.slot == slot) }
+
+// How many sets the plan makes whole, counting the pieces that were spoken for already.
+pub spec fn sets_gained(slot: Slot, plan: [Pick], needs: [Need]) -> Int {
+  choice = choice_at(slot, needs) else return 0
+  before = choice.promised + choice.awaited
+  (before + pieces_for(slot, plan)) / choice.pieces - before / choice.pieces
+}
+
+// This is negative if the plan asks for more than is needed.
+pub spec fn still_lacking(need: Size, plan: [Pick], needs: [Need]) -> Int {
+  require need < needs.size
+
+  gained = range_list(0, needs[need].choices.size)
+    .sum(choice => sets_gained(Slot { need, choice }, plan, needs))
+  needs[need].left_to_ask() - gained
+}
