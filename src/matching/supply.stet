@@ -1,5 +1,7 @@
 // Answers one question quickly: could the free offers provide all of the pieces that are wanted, at
 // once? It doesn't say which offer goes where, and so leaves that to the households' turns.
+part proofs/shelf, proofs/supply
+
 import time { Date }
 import ./fit { Need, Offer }
 import ./plans { Pick, Slot, choice_at, pieces_for }
@@ -21,6 +23,7 @@ pub type Supply {
   want_of: Map<Slot, Place>,
   lot_of: Map<Size, Place>,  // By an offer's position. One that suits nothing is left out.
 }
+  claim every shelf in @shelves { shelf.is_in_order() }
   // Each slot has a want of its own, and nothing else is wanted.
   claim every slot, place in @want_of {
     want_at(@shelves, place) is some(want) and want.slot == slot
@@ -30,11 +33,6 @@ pub type Supply {
       @want_of.get(want.slot) == place
     }
   }
-
-spec fn want_at(shelves: [Shelf], place: Place) -> Want? {
-  shelf = shelves.get(place.shelf) else return none
-  shelf.wants.get(place.at)
-}
 
 pub spec fn Supply.wanted_for(self, slot: Slot) -> Int {
   place = @want_of.get(slot) else return 0
@@ -46,9 +44,23 @@ pub spec fn Supply.is_met_by(self, plan: [Pick]) -> Bool {
   every slot: Slot { pieces_for(slot, plan) == @wanted_for(slot) }
 }
 
-spec fn wants_nothing(shelves: [Shelf]) -> Bool {
-  every shelf in shelves {
-    every want in shelf.wants { want.pieces == 0 }
+// The plan has at least the pieces that are wanted.
+pub spec fn Supply.is_covered_by(self, plan: [Pick]) -> Bool {
+  every slot: Slot { 0 <= @wanted_for(slot) <= pieces_for(slot, plan) }
+}
+
+// Each pick suits its slot, and what hasn't been given yet is enough for them all.
+pub spec fn Supply.has_stock_for(self, plan: [Pick]) -> Bool {
+  opaque
+  (every pick in plan { @can_give(pick) }) and every place: Place {
+    if lot_at(@shelves, place) is some(lot) { taken_from(place, @lot_of, plan) <= lot.count }
+  }
+}
+
+// No way of providing what's wanted begins with this pick.
+pub spec fn Supply.rules_out(self, pick: Pick) -> Bool {
+  every plan: List<Pick> {
+    if @has_stock_for(plan) and @is_met_by(plan) { plan.first() != some(pick) }
   }
 }
 
@@ -147,21 +159,115 @@ fn Supply.add_shelf(
 // mistake: whatever has arrived for one want is in time for all the later ones, so only size tells
 // those pieces apart.
 fn Shelf.is_enough(self) -> Bool {
-  var arrived = List.filled(@sizes.size, 0), next_lot = 0
+  claim if @never_runs_short() { result }
+
+  var arrived = List.filled(@sizes.size, 0), next_lot: Size = 0
   for at, want in @wants {
-    while next_lot < @lots.size and @lots[next_lot].first_want == at {
-      arrived[@lots[next_lot].level] += @lots[next_lot].count
-      next_lot += 1
+    invariant arrived.size == @sizes.size and next_lot <= @lots.size
+    invariant if @is_in_order() { @starts_lots_for(at, next_lot) }
+    invariant if @never_runs_short() {
+      (every count in arrived { count >= 0 }) and every level in 0..=arrived.size {
+        from_level(arrived, level) >= @left_before(at, level)
+      }
     }
 
-    var short = want.pieces, level = want.level
-    while short > 0 {
-      if level == arrived.size { return false }
-      used = min(short, arrived[level])
-      arrived[level] -= used
-      short -= used
-      level += 1
+    next_lot = @add_arrivals(at, next_lot, edit arrived)
+    if not want.take_smallest(edit arrived) { return false }
+  }
+
+  true
+}
+
+// Adds the lots that are first in time for this want, and returns the position of the next.
+inline fn Shelf.add_arrivals(self, at: Size, first_lot: Size, edit arrived: List<Int>) -> Size {
+  proved require first_lot <= @lots.size
+  claim result <= @lots.size and arrived.size == old arrived.size
+  claim if (every lot in @lots { lot.count >= 0 }) and (every count in old arrived { count >= 0 }) {
+    every count in arrived { count >= 0 }
+  }
+
+  claim if @is_in_order() and @starts_lots_for(at, first_lot) {
+    @starts_lots_for(at + 1, result) and every level in 0..=arrived.size {
+      from_level(arrived, level) == from_level(old arrived, level) + arriving(@lots, at, level)
     }
+  }
+
+  var next_lot = first_lot
+  while next_lot < @lots.size and @lots[next_lot].first_want == at {
+    invariant first_lot <= next_lot <= @lots.size and arrived.size == old arrived.size
+    invariant every lot in first_lot..next_lot { @lots[lot].first_want == at }
+    invariant every level in 0..=arrived.size {
+      from_level(arrived, level)
+        == from_level(old arrived, level) + arriving(@lots[first_lot..next_lot], at, level)
+    }
+
+    spec before = arrived
+    arrived[@lots[next_lot].level] += @lots[next_lot].count
+    proof one_level_changes(before, arrived, @lots[next_lot].level)
+    next_lot += 1
+  }
+
+  prove if @is_in_order() and @starts_lots_for(at, first_lot) { @starts_lots_for(at + 1, next_lot) }
+  prove every level in 0..=arrived.size {
+    if @is_in_order() and @starts_lots_for(at, first_lot) {
+      arriving(@lots[first_lot..next_lot], at, level) == arriving(@lots, at, level)
+    }
+  } by {
+    only_these_arrive(self, at, level, first_lot, next_lot)
+  }
+
+  next_lot
+}
+
+// Returns false if there are too few pieces that are large enough.
+inline fn Want.take_smallest(self, edit arrived: List<Int>) -> Bool {
+  claim arrived.size == old arrived.size
+  claim if (every count in old arrived { count >= 0 })
+      and 0 <= @pieces <= from_level(old arrived, @level) {
+    result and (every count in arrived { count >= 0 }) and every level in 0..=arrived.size {
+      had = from_level(old arrived, level)
+      from_level(arrived, level)
+        >= if level <= @level {
+          had - @pieces
+        } else {
+          min(had, from_level(old arrived, @level) - @pieces)
+        }
+    }
+  }
+
+  claim if @level > arrived.size { result and arrived == old arrived }
+
+  var short = @pieces, level = @level
+  while short > 0 {
+    invariant arrived.size == old arrived.size
+      and level >= @level
+      and (level == @level or level <= arrived.size)
+    invariant if level == @level { short == @pieces and arrived == old arrived }
+    invariant if @pieces >= 0 { short >= 0 }
+    invariant if every count in old arrived { count >= 0 } {
+      every count in arrived { count >= 0 }
+    }
+
+    invariant if short > 0 {
+      from_level(arrived, level) == from_level(old arrived, @level) - @pieces + short
+    }
+
+    invariant every each in 0..=arrived.size {
+      from_level(arrived, each)
+        == if each >= level {
+          from_level(old arrived, each)
+        } else {
+          from_level(old arrived, min(each, @level)) - @pieces + short
+        }
+    }
+
+    if level == arrived.size { return false }
+    used = min(short, arrived[level])
+    spec before = arrived
+    arrived[level] -= used
+    proof one_level_changes(before, arrived, level)
+    short -= used
+    level += 1
   }
 
   true
@@ -183,30 +289,75 @@ pub fn Supply.set_wanted(edit self, slot: Slot, pieces: Int) {
     @wanted_for(each) == if each == slot { pieces } else { (old self).wanted_for(each) }
   }
 
+  claim every plan: List<Pick> { @has_stock_for(plan) == (old self).has_stock_for(plan) }
+
   place = @place_of(slot)
   @shelves[place.shelf].wants[place.at].pieces = pieces
+  prove every pick: Pick { @can_give(pick) == (old self).can_give(pick) }
+  prove every each: Place {
+    identical(lot_at(@shelves, each), lot_at(old @shelves, each))
+  }
 }
 
 // Whether there's enough for all that's wanted of this slot's kind.
-pub fn Supply.is_enough(self, slot: Slot) -> Bool { @shelves[@place_of(slot).shelf].is_enough() }
+pub fn Supply.is_enough(self, slot: Slot) -> Bool {
+  // If there's a way, it finds that there is.
+  claim every plan: List<Pick> {
+    if @has_stock_for(plan) and @is_covered_by(plan) { result }
+  }
+
+  shelf = @place_of(slot).shelf
+  prove every plan: List<Pick> {
+    if @has_stock_for(plan) and @is_covered_by(plan) { @shelves[shelf].never_runs_short() }
+  } by {
+    serves_each_shelf(self, plan, shelf)
+  }
+
+  @shelves[shelf].is_enough()
+}
 
 // Gives the slot an offer that suits it, unless that would leave too little for the rest.
 pub fn Supply.try_give(edit self, slot: Slot, offer: Size) -> Bool {
-  claim result or identical(self, old self)
-  claim if result {
-    every each: Slot {
-      @wanted_for(each) == (old self).wanted_for(each) - Int(each == slot)
+  claim result or (identical(self, old self) and (old self).rules_out(Pick { slot, offer }))
+  claim if result { @has_given(Pick { slot, offer }, old self) }
+
+  @give(slot, offer, 1)
+  prove every plan: List<Pick> {
+    if (old self).has_stock_for(plan)
+        and (old self).is_met_by(plan)
+        and plan.first() == Pick { slot, offer } {
+      @has_stock_for(plan[1..]) and @is_covered_by(plan[1..])
     }
   }
 
+  if @is_enough(slot) { return true }
+  @give(slot, offer, -1)
+  false
+}
+
+inline fn Supply.give(edit self, slot: Slot, offer: Size, pieces: Int) {
+  claim if pieces == 1 { @has_given(Pick { slot, offer }, old self) }
+
   want = @place_of(slot)
   lot = @lot_of.get(offer) else panic("an offer that suits a slot has a lot")
-  edit shelf = @shelves[want.shelf]
-  shelf.wants[want.at].pieces -= 1
-  shelf.lots[lot.at].count -= 1
-  if shelf.is_enough() { return true }
+  @shelves[want.shelf].wants[want.at].pieces -= pieces
+  @shelves[lot.shelf].lots[lot.at].count -= pieces
 
-  shelf.wants[want.at].pieces += 1
-  shelf.lots[lot.at].count += 1
-  false
+  prove every pick: Pick { @can_give(pick) == (old self).can_give(pick) }
+  prove every place: Place {
+    if lot_at(@shelves, place) is some(now) {
+      lot_at(old @shelves, place) is some(was)
+        and now.count == was.count - if place == lot { pieces } else { 0 }
+    }
+  }
+}
+
+// The pick is no longer wanted, and there's stock for the rest of any plan that began with it.
+pub spec fn Supply.has_given(self, pick: Pick, before: Supply) -> Bool {
+  (every slot: Slot {
+    @wanted_for(slot) == before.wanted_for(slot) - Int(slot == pick.slot)
+  })
+    and every plan: List<Pick> {
+      if before.has_stock_for(plan) and plan.first() == pick { @has_stock_for(plan[1..]) }
+    }
 }
