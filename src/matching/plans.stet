@@ -13,6 +13,17 @@ pub spec fn choice_at(slot: Slot, needs: [Need]) -> Choice? {
   need.choices.get(slot.choice)
 }
 
+pub spec fn due_day(slot: Slot, needs: [Need]) -> Int {
+  need = needs.get(slot.need) else return 0
+  need.needed_by.day_number()
+}
+
+pub spec fn is_by_date(slots: [Slot], needs: [Need]) -> Bool {
+  every i in 0..slots.size {
+    every j in 0..i { due_day(slots[j], needs) <= due_day(slots[i], needs) }
+  }
+}
+
 pub spec fn is_fitting(pick: Pick, needs: [Need], offers: [Offer], today: Date) -> Bool {
   need = needs.get(pick.slot.need) else return false
   choice = need.choices.get(pick.slot.choice) else return false
@@ -24,6 +35,11 @@ pub spec fn has_no_repeats(picks: [Pick]) -> Bool {
   every i in 0..picks.size {
     every j in 0..i { picks[i].offer != picks[j].offer }
   }
+}
+
+// The elder could ask for all of it.
+pub spec fn is_possible(plan: [Pick], needs: [Need], offers: [Offer], today: Date) -> Bool {
+  has_no_repeats(plan) and every pick in plan { is_fitting(pick, needs, offers, today) }
 }
 
 pub spec fn pieces_for(slot: Slot, plan: [Pick]) -> Int { plan.count(pick => pick.slot == slot) }

@@ -65,3 +65,119 @@ proof fn serves_each_shelf(supply: Supply, plan: [Pick], shelf: Size) {
 
   served_is_never_short(supply.shelves[shelf], uses)
 }
+
+// Nothing has been given yet, so each lot counts all of its offers.
+spec fn is_untouched(shelves: [Shelf], lot_of: Map<Size, Place>) -> Bool {
+  (every shelf in shelves {
+    every lot in shelf.lots { lot.count == lot.offers.size }
+  })
+    and every offer, place in lot_of {
+      lot_at(shelves, place) is some(lot) and lot.offers.has(offer)
+    }
+}
+
+proof fn fits_in_its_lot(supply: Supply, plan: [Pick], place: Place) {
+  require is_untouched(supply.shelves, supply.lot_of), has_no_repeats(plan)
+  claim if lot_at(supply.shelves, place) is some(lot) {
+    taken_from(place, supply.lot_of, plan) <= lot.count
+  }
+
+  if lot_at(supply.shelves, place) is some(lot) {
+    prove plan.all_distinct(pick => pick.offer)
+    pigeonhole(
+      plan.filter(pick => supply.lot_of.get(pick.offer) == place),
+      pick => pick.offer,
+      lot.offers,
+    )
+  }
+}
+
+proof fn has_stock_at_first(supply: Supply, plan: [Pick]) {
+  require is_untouched(supply.shelves, supply.lot_of), has_no_repeats(plan)
+  require every pick in plan { supply.can_give(pick) }
+  claim supply.has_stock_for(plan)
+
+  prove every place: Place {
+    if lot_at(supply.shelves, place) is some(lot) {
+      taken_from(place, supply.lot_of, plan) <= lot.count
+    }
+  } by {
+    fits_in_its_lot(supply, plan, place)
+  }
+}
+
+spec fn Shelf.can_be_searched(self) -> Bool {
+  (every i in 0..@sizes.size {
+    every j in 0..i { @sizes[j] <= @sizes[i] }
+  })
+    and every i in 0..@wants.size {
+      every j in 0..i { @wants[j].due <= @wants[i].due }
+    }
+}
+
+spec fn Shelf.would_take(self, at: Int, offer: Offer, today: Date) -> Bool {
+  want = @wants.get(at) else return false
+  size = @sizes.get(want.level) else return false
+  size <= offer.size and offer.arrival(today) <= want.due
+}
+
+// A lot with this key is open to every want that the offer suits.
+spec fn Shelf.is_key_for(self, key: (Size, Size), offer: Offer, today: Date) -> Bool {
+  every at, want in @wants {
+    if @would_take(at, offer, today) { key.0 <= at and key.1 >= want.level }
+  }
+}
+
+spec fn Want.stands_for(self, slot: Slot, sizes: [Int], needs: [Need]) -> Bool {
+  choice = choice_at(slot, needs) else return false
+  size = sizes.get(@level) else return false
+  @slot == slot and @pieces == 0 and @due == due_day(slot, needs) and size <= choice.size
+}
+
+spec fn is_of_kind(slot: Slot, kind: Str, needs: [Need]) -> Bool {
+  choice_at(slot, needs) is some(choice) and choice.kind == kind
+}
+
+spec fn Shelf.has_use_for(self, offer: Offer, today: Date) -> Bool {
+  any at in 0..@wants.size { @would_take(at, offer, today) }
+}
+
+// Each offer that a want could use is in a group, and every group has a key that's right for it.
+spec fn Shelf.is_grouped(self, alike: [Alike], kind: Str, offers: [Offer], today: Date) -> Bool {
+  (every lot in alike {
+    every at in lot.value {
+      offers.get(at) is some(offer) and offer.kind == kind and @is_key_for(lot.key, offer, today)
+    }
+  })
+    and every at, offer in offers {
+      if offer.kind == kind and @has_use_for(offer, today) {
+        any lot in alike { lot.value.has(at) }
+      }
+    }
+}
+
+spec fn is_among(offer: Size, found: Place?, shelf: Size, alike: [Alike]) -> Bool {
+  found is some(place)
+    and place.shelf == shelf
+    and alike.get(place.at) is some(lot)
+    and lot.value.has(offer)
+}
+
+spec fn Shelf.is_placed(
+  self,
+  at: Size,
+  found: Place?,
+  shelf: Size,
+  lots: [Lot],
+  kind: Str,
+  offers: [Offer],
+  today: Date,
+) -> Bool {
+  offer = offers.get(at) else return false
+  place = found else return false
+  lot = lots.get(place.at) else return false
+  offer.kind == kind
+    and place.shelf == shelf
+    and lot.offers.has(at)
+    and @is_key_for((lot.first_want, lot.level), offer, today)
+}
