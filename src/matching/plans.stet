@@ -42,6 +42,10 @@ pub spec fn is_possible(plan: [Pick], needs: [Need], offers: [Offer], today: Dat
   has_no_repeats(plan) and every pick in plan { is_fitting(pick, needs, offers, today) }
 }
 
+pub spec fn is_left_over(offer: Size, plan: [Pick]) -> Bool {
+  every pick in plan { pick.offer != offer }
+}
+
 pub spec fn pieces_for(slot: Slot, plan: [Pick]) -> Int { plan.count(pick => pick.slot == slot) }
 
 // How many sets the plan makes whole, counting the pieces that were spoken for already.

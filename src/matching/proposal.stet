@@ -1,12 +1,15 @@
 // Proposes which offers to ask for.
+part proofs/proposal
+
 import time { Date }
 import ./fit { Need, Offer }
 import ./plans {
-  Pick, Slot, choice_at, has_no_repeats, is_fitting, pieces_for, sets_gained, still_lacking,
+  Pick, Slot, choice_at, due_day, has_no_repeats, is_fitting, is_left_over, is_possible, pieces_for,
+  sets_gained, still_lacking,
 }
 import ./shares
 import ./supply { Supply }
-import ./turns { Turns }
+import ./turns { Rank, Turns }
 
 // The offers are those that are free. The picks are in the order of their turns.
 pub fn propose(
@@ -31,43 +34,114 @@ pub fn propose(
   // It asks for no more than is needed, beyond what's promised or awaited.
   claim every need in 0..needs.size { still_lacking(need, result, needs) >= 0 }
 
+  // Each piece is asked of the household that's first in turn, unless there would then be no way to
+  // provide the rest.
+  claim every rival: List<Pick> {
+    if is_possible(rival, needs, offers, today)
+        and (every slot: Slot { pieces_for(slot, rival) == pieces_for(slot, result) }) {
+      is_as_fair(result, rival, old turns, offers, now)
+    }
+  }
+
+  // So nobody is asked while a household that's ahead of them has a suitable offer left over.
+  claim every at, pick in result {
+    every offer: Size {
+      if is_left_over(offer, result) and is_fitting(Pick { ..pick, offer }, needs, offers, today) {
+        not is_ahead_after(result[..at], offer, pick.offer, old turns, offers, now)
+      }
+    }
+  }
+
   var supply = shares.share_out(needs, Supply(needs, offers, today))
-  spec shared_out = supply
+  spec start = Start { needs, offers, turns, supply, today, now }
   var picks = List<Pick>(), is_picked = List.filled(offers.size, false)
   slots = copy supply.slots
   for served, slot in slots {
-    invariant every each: Slot {
-      supply.wanted_for(each) >= 0
-        and pieces_for(each, picks) + supply.wanted_for(each) == shared_out.wanted_for(each)
-    }
-
+    invariant start.leaves(picks, supply) and start.is_fair(picks) and start.has_noted(picks, turns)
     invariant every earlier in slots[..served] { supply.wanted_for(earlier) == 0 }
-    invariant every pick in picks { is_fitting(pick, needs, offers, today) }
-    invariant every pick in picks { is_picked[pick.offer] }
-    invariant has_no_repeats(picks)
+    invariant is_possible(picks, needs, offers, today)
+    invariant is_picked.size == offers.size
+      and every at in 0..offers.size { is_picked[at] != is_left_over(at, picks) }
 
     if supply.wanted(slot) == 0 { continue }
     var candidates = suitable_offers(needs[slot.need], slot.choice, offers, is_picked, today)
     while supply.wanted(slot) > 0 {
-      invariant every each: Slot {
-        supply.wanted_for(each) >= 0
-          and pieces_for(each, picks) + supply.wanted_for(each) == shared_out.wanted_for(each)
-      }
-
+      invariant start.leaves(picks, supply)
+        and start.is_fair(picks)
+        and start.has_noted(picks, turns)
       invariant every earlier in slots[..served] { supply.wanted_for(earlier) == 0 }
-      invariant every at in candidates {
-        is_fitting(Pick { slot, offer: at }, needs, offers, today) and not is_picked[at]
-      }
+      invariant is_possible(picks, needs, offers, today)
+      invariant is_picked.size == offers.size
+        and every at in 0..offers.size { is_picked[at] != is_left_over(at, picks) }
+      invariant start.has_candidates(picks, slot, candidates)
 
+      spec before = supply
+      spec considered = candidates
+      prove is_soonest_wanted(slot, supply, needs)
       offer = give_next(slot, edit candidates, edit supply, turns, offers)
+      proof stays_fair(start, picks, before, turns, considered, Pick { slot, offer })
+      proof keeps_its_candidates(start, picks, before, considered, candidates, Pick { slot, offer })
+      proof still_leaves(start, picks, before, supply, Pick { slot, offer })
       picks.push(Pick { slot, offer })
       is_picked[offer] = true
       turns.note_proposed(offers[offer].household_id, now)
     }
   }
 
-  prove shared_out.is_met_by(picks)
+  prove start.is_a_way(picks)
+  prove every at, pick in picks {
+    every offer: Size {
+      if is_left_over(offer, picks) and is_fitting(Pick { ..pick, offer }, needs, offers, today) {
+        not is_ahead_after(picks[..at], offer, pick.offer, start.turns, offers, now)
+      }
+    }
+  } by {
+    none_left_is_ahead(start, picks, at, offer)
+  }
+
   picks
+}
+
+// Where the rival first fills a slot differently, its household isn't ahead of the plan's.
+spec fn is_as_fair(
+  plan: [Pick],
+  rival: [Pick],
+  turns: Turns,
+  offers: [Offer],
+  now: Moment,
+) -> Bool {
+  every at, pick in plan {
+    if plan[..at].is_prefix_of(rival) and rival.get(at) is some(other) and other.slot == pick.slot {
+      not is_ahead_after(plan[..at], other.offer, pick.offer, turns, offers, now)
+    }
+  }
+}
+
+spec fn is_ahead_after(
+  earlier: [Pick],
+  one: Size,
+  other: Size,
+  turns: Turns,
+  offers: [Offer],
+  now: Moment,
+) -> Bool {
+  offer = offers.get(one) else return false
+  rival = offers.get(other) else return false
+  rank_after(earlier, offer.household_id, turns, offers, now)
+    .is_ahead(rank_after(earlier, rival.household_id, turns, offers, now))
+}
+
+// Each of the earlier picks counts as asking its household now, and as a gift.
+spec fn rank_after(
+  earlier: [Pick],
+  household: Int,
+  turns: Turns,
+  offers: [Offer],
+  now: Moment,
+) -> Rank {
+  pieces = earlier.count(pick => offers.get(pick.offer)?.household_id == household)
+  if pieces == 0 { return turns.rank(household) }
+  Rank { last_asked: now, recent_gifts: turns.rank(household).recent_gifts + pieces }
 }
 
 fn suitable_offers(
@@ -77,11 +151,12 @@ fn suitable_offers(
   is_picked: [Bool],
   today: Date,
 ) -> List<Size> {
-  claim every at in result {
-    at < offers.size
-      and not is_picked[at]
-      and choice < need.choices.size
-      and fit.is_suitable(offers[at], need.choices[choice], need.needed_by, today)
+  claim every at: Size {
+    result.has(at)
+      == (at < offers.size
+        and not is_picked[at]
+        and choice < need.choices.size
+        and fit.is_suitable(offers[at], need.choices[choice], need.needed_by, today))
   }
 
   var found = List<Size>()
@@ -106,8 +181,13 @@ fn give_next(
   claim (old candidates).has(result)
   claim every other in candidates { other != result and (old candidates).has(other) }
 
-  claim every each: Slot {
-    supply.wanted_for(each) == (old supply).wanted_for(each) - Int(each == slot)
+  claim supply.has_given(Pick { slot, offer: result }, old supply)
+  claim is_first_to_spare(Pick { slot, offer: result }, old candidates, old supply, turns, offers)
+
+  claim every offer in old candidates {
+    offer == result
+      or candidates.has(offer)
+      or is_needed_elsewhere(Pick { slot, offer }, old candidates, old supply, offers)
   }
 
   // A household is only passed over if its piece is the larger.
@@ -122,6 +202,11 @@ fn give_next(
       candidates.has(other) or every kept in candidates { offers[kept].size < offers[other].size }
     }
 
+    invariant every other in old candidates {
+      candidates.has(other)
+        or is_needed_elsewhere(Pick { slot, offer: other }, old candidates, old supply, offers)
+    }
+
     first = turns.first(candidates, offers) else panic("there's enough for all that's wanted")
     if supply.try_give(slot, first) {
       candidates.retain(other => other != first)
@@ -131,5 +216,36 @@ fn give_next(
     // Slots are served in order of date, so every candidate is in time for all that remain. It's
     // this one's size that's needed elsewhere, and so is any that's as large.
     candidates.retain(other => offers[other].size < offers[first].size)
+  }
+}
+
+// Every candidate that's ahead of this one is needed elsewhere.
+spec fn is_first_to_spare(
+  pick: Pick,
+  candidates: [Size],
+  supply: Supply,
+  turns: Turns,
+  offers: [Offer],
+) -> Bool {
+  chosen = offers.get(pick.offer) else return false
+  every other in candidates {
+    if offers.get(other) is some(offer) and turns.is_ahead(offer, chosen) {
+      is_needed_elsewhere(Pick { ..pick, offer: other }, candidates, supply, offers)
+    }
+  }
+}
+
+// The other needs can't do without this offer, or without a candidate that's no larger.
+spec fn is_needed_elsewhere(
+  pick: Pick,
+  candidates: [Size],
+  supply: Supply,
+  offers: [Offer],
+) -> Bool {
+  offer = offers.get(pick.offer) else return false
+  any other in candidates {
+    offers.get(other) is some(smaller)
+      and smaller.size <= offer.size
+      and supply.rules_out(Pick { ..pick, offer: other })
   }
 }

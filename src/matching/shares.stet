@@ -29,7 +29,7 @@ type Shares {
       and left + sets_of_need(@sets, need, @needs[need].choices.size) == @needs[need].left_to_ask()
   }
   claim every method {
-    identical(@needs, old @needs) and @supply.slots == (old @supply).slots
+    identical(@needs, old @needs) and @supply.has_same_stock(old @supply)
   }
 
 // Returns the supply with the pieces that are wanted for each slot. It has enough for them all.
@@ -39,7 +39,7 @@ pub fn share_out(needs: [Need], take supply: Supply) -> Supply {
     supply.slots.has(slot) == (choice_at(slot, needs) is not none)
   }
 
-  claim result.slots == (old supply).slots
+  claim result.has_same_stock(old supply)
 
   // Only whole sets are wanted, and no more of them than are lacking.
   claim every slot: Slot {

@@ -62,6 +62,11 @@ pub spec fn Supply.has_stock_for(self, plan: [Pick]) -> Bool {
   }
 }
 
+pub spec fn Supply.has_same_stock(self, other: Supply) -> Bool {
+  @slots == other.slots
+    and every plan: List<Pick> { @has_stock_for(plan) == other.has_stock_for(plan) }
+}
+
 // No way of providing what's wanted begins with this pick.
 pub spec fn Supply.rules_out(self, pick: Pick) -> Bool {
   every plan: List<Pick> {
@@ -487,7 +492,7 @@ pub fn Supply.set_wanted(edit self, slot: Slot, pieces: Int) {
     @wanted_for(each) == if each == slot { pieces } else { (old self).wanted_for(each) }
   }
 
-  claim every plan: List<Pick> { @has_stock_for(plan) == (old self).has_stock_for(plan) }
+  claim @has_same_stock(old self)
 
   place = @place_of(slot)
   @shelves[place.shelf].wants[place.at].pieces = pieces

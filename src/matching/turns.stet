@@ -42,14 +42,24 @@ fn Turns.place_in_line(self, offer: Offer) -> (Bool, Moment, Int, Int) {
   (last_asked is not none, last_asked else Moment.epoch(), recent_gifts, offer.size)
 }
 
-// The offer's household was asked less recently than the rival's, or at the same time and has given
-// less.
 pub spec fn Turns.is_ahead(self, offer: Offer, rival: Offer) -> Bool {
-  (one, other) = (@standing(offer.household_id), @standing(rival.household_id))
-  match (one.last_asked, other.last_asked) {
+  @rank(offer.household_id).is_ahead(@rank(rival.household_id))
+}
+
+// A standing for claims to use, whose count has no limit.
+pub spec data Rank { last_asked: Moment?, recent_gifts: Int }
+
+pub spec fn Turns.rank(self, household_id: Int) -> Rank {
+  Standing { last_asked, recent_gifts } = @standing(household_id)
+  Rank { last_asked, recent_gifts }
+}
+
+// This household was asked less recently than the other, or at the same time and has given less.
+pub spec fn Rank.is_ahead(self, other: Rank) -> Bool {
+  match (@last_asked, other.last_asked) {
     (none, some(_)) => true
     (some(_), none) => false
     (some(first), some(second)) if first != second => first < second
-    else => one.recent_gifts < other.recent_gifts
+    else => @recent_gifts < other.recent_gifts
   }
 }
