@@ -63,3 +63,12 @@ pub spec fn still_lacking(need: Size, plan: [Pick], needs: [Need]) -> Int {
     .sum(choice => sets_gained(Slot { need, choice }, plan, needs))
   needs[need].left_to_ask() - gained
 }
+
+// Wherever the plan leaves something lacking, the rival makes no more sets whole.
+pub spec fn helps_no_more(rival: [Pick], plan: [Pick], needs: [Need]) -> Bool {
+  every slot: Slot {
+    if choice_at(slot, needs) is not none and still_lacking(slot.need, plan, needs) > 0 {
+      sets_gained(slot, rival, needs) <= sets_gained(slot, plan, needs)
+    }
+  }
+}

@@ -4,8 +4,8 @@ part proofs/proposal
 import time { Date }
 import ./fit { Need, Offer }
 import ./plans {
-  Pick, Slot, choice_at, due_day, has_no_repeats, is_fitting, is_left_over, is_possible, pieces_for,
-  sets_gained, still_lacking,
+  Pick, Slot, choice_at, due_day, has_no_repeats, helps_no_more, is_fitting, is_left_over,
+  is_possible, pieces_for, sets_gained, still_lacking,
 }
 import ./shares
 import ./supply { Supply }
@@ -33,6 +33,14 @@ pub fn propose(
 
   // It asks for no more than is needed, beyond what's promised or awaited.
   claim every need in 0..needs.size { still_lacking(need, result, needs) >= 0 }
+
+  // It leaves nothing lacking that could be had as well, even by trading its offers around.
+  claim every rival: List<Pick> {
+    if is_possible(rival, needs, offers, today)
+        and (every slot: Slot { pieces_for(slot, rival) >= pieces_for(slot, result) }) {
+      helps_no_more(rival, result, needs)
+    }
+  }
 
   // Each piece is asked of the household that's first in turn, unless there would then be no way to
   // provide the rest.

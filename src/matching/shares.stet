@@ -6,7 +6,7 @@
 part proofs/shares
 
 import ./fit { Need }
-import ./plans { Pick, Slot, choice_at, pieces_for, sets_gained, still_lacking }
+import ./plans { Pick, Slot, choice_at, helps_no_more, pieces_for, sets_gained, still_lacking }
 import ./supply { Supply }
 
 type Shares {
@@ -56,6 +56,15 @@ pub fn share_out(needs: [Need], take supply: Supply) -> Supply {
     }
   }
 
+  // The stock has no further set for a need that would still be lacking.
+  claim every plan: List<Pick> {
+    every rival: List<Pick> {
+      if result.is_met_by(plan) and result.has_stock_for(rival) and result.is_covered_by(rival) {
+        helps_no_more(rival, plan, needs)
+      }
+    }
+  }
+
   // Where offers are scarce, large pieces are kept for the needs that are as large.
   slots = supply.slots.sorted_by(slot => (slot.choice, -needs[slot.need].choices[slot.choice].size))
   var shares = Shares(needs, supply)
@@ -70,6 +79,18 @@ pub fn share_out(needs: [Need], take supply: Supply) -> Supply {
   shares.settle(slots)
 
   proof wants_its_shares(shares)
+  prove every plan: List<Pick> {
+    every rival: List<Pick> {
+      if shares.supply.is_met_by(plan)
+          and shares.supply.has_stock_for(rival)
+          and shares.supply.is_covered_by(rival) {
+        helps_no_more(rival, plan, needs)
+      }
+    }
+  } by {
+    gains_no_more(shares, plan, rival)
+  }
+
   take shares.supply
 }
 
@@ -86,14 +107,33 @@ fn Shares.new(needs: [Need], take supply: Supply) -> Shares {
 
 // A set that gave way may have freed more pieces than were taken.
 fn Shares.settle(edit self, slots: [Slot]) {
+  claim every slot in slots { @is_full(slot) }
+
   loop {
-    for slot in slots { @fill(slot) }
-    var has_moved = false
-    for slot in slots {
-      while @try_move_up(slot) { has_moved = true }
+    for at, slot in slots {
+      invariant every earlier in slots[..at] { @is_full(earlier) }
+
+      spec before = self
+      @fill(slot)
+      proof stays_full(before, self)
     }
 
-    if not has_moved { return }
+    spec filled = self
+    var has_moved = false
+    for slot in slots {
+      invariant has_moved or @has_no_less(filled)
+
+      while @try_move_up(slot) {
+        invariant has_moved or @has_no_less(filled)
+
+        has_moved = true
+      }
+    }
+
+    if not has_moved {
+      proof stays_full(filled, self)
+      return
+    }
   }
 }
 
@@ -126,19 +166,27 @@ fn Shares.add(edit self, slot: Slot, more: Int) {
 fn Shares.try_add(edit self, slot: Slot, more: Int) -> Bool {
   proved require more > 0
   claim @has_gained(old self, slot, if result { more } else { 0 })
+  claim result or more > 1 or (old self).is_full(slot)
 
   if more > @left[slot.need] { return false }
   @add(slot, more)
   if @supply.is_enough(slot) { return true }
+  prove more > 1 or (old self).is_full(slot)
   @add(slot, -more)
   false
 }
 
 // Adds as many sets as there are offers for.
 fn Shares.fill(edit self, slot: Slot) {
+  claim @is_full(slot) and @has_no_less(old self)
+
   var step = @left[slot.need]
   while step > 0 {
+    invariant @has_no_less(old self) and (step > 0 or @is_full(slot))
+
+    spec before = self
     if not @try_add(slot, step) { step /= 2 }
+    proof stays_full(before, self)
   }
 }
 
@@ -168,6 +216,8 @@ fn Shares.give_way(edit self, from: Slot, to: Slot, slots: [Slot]) {
 
 // Moves one set to a choice that the elder prefers, unless it's finishing a set that was begun.
 fn Shares.try_move_up(edit self, from: Slot) -> Bool {
+  claim result or @has_no_less(old self)
+
   if @sets_of(from) == 1 and @choice(from).loose_pieces() > 0 { return false }
   for choice in 0..from.choice {
     if @try_move(from, Slot { need: from.need, choice }) { return true }

@@ -85,3 +85,57 @@ spec fn Shares.has_gained(self, before: Shares, slot: Slot, more: Int) -> Bool {
       share_of(@sets, each) == share_of(before.sets, each) + if each == slot { more } else { 0 }
     }
 }
+
+// Its need is met, or there's no way to give it one more set beside all that's wanted.
+spec fn Shares.is_full(self, slot: Slot) -> Bool {
+  @left.get(slot.need) == 0 or every plan: List<Pick> {
+    if @supply.has_stock_for(plan) and @supply.is_covered_by(plan) {
+      pieces_for(slot, plan) < pieces_to_gain(share_of(@sets, slot) + 1, slot, @needs)
+    }
+  }
+}
+
+spec fn Shares.has_no_less(self, before: Shares) -> Bool {
+  @left.size == before.left.size
+    and (every need, left in @left { left <= before.left[need] })
+    and every slot: Slot { share_of(@sets, slot) >= share_of(before.sets, slot) }
+}
+
+proof fn stays_full(before: Shares, after: Shares) {
+  require identical(after.needs, before.needs), after.supply.has_same_stock(before.supply)
+  require after.has_no_less(before)
+  claim every slot: Slot {
+    if before.is_full(slot) { after.is_full(slot) }
+  }
+
+  prove every slot: Slot {
+    0 <= before.supply.wanted_for(slot) <= after.supply.wanted_for(slot)
+  }
+
+  prove every slot: Slot {
+    pieces_to_gain(share_of(before.sets, slot) + 1, slot, after.needs)
+      <= pieces_to_gain(share_of(after.sets, slot) + 1, slot, after.needs)
+  }
+}
+
+proof fn gains_no_more(shares: Shares, plan: List<Pick>, rival: List<Pick>) {
+  require every slot: Slot {
+    if choice_at(slot, shares.needs) is not none { shares.is_full(slot) }
+  }
+
+  require shares.supply.is_met_by(plan),
+    shares.supply.has_stock_for(rival),
+    shares.supply.is_covered_by(rival)
+  claim helps_no_more(rival, plan, shares.needs)
+
+  gains_its_shares(shares, plan)
+  prove every slot: Slot {
+    if choice_at(slot, shares.needs) is not none and shares.left[slot.need] > 0 {
+      sets_gained(slot, rival, shares.needs) <= sets_gained(slot, plan, shares.needs)
+    }
+  } by {
+    prove pieces_for(slot, rival)
+      < pieces_to_gain(share_of(shares.sets, slot) + 1, slot, shares.needs)
+    prove sets_gained(slot, plan, shares.needs) == share_of(shares.sets, slot)
+  }
+}
