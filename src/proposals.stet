@@ -79,13 +79,34 @@ fn Facts.describe(self, pick: Pick, today: Date) -> ProposedAsk {
 }
 
 // What would be lacking even if everyone who has been asked, or is proposed, agreed.
-fn gaps(take needs: List<Need>, picks: [Pick]) -> List<Gap> {
-  for pick in picks { needs[pick.slot.need].choices[pick.slot.choice].awaited += 1 }
-  needs.filter(need => need.left_to_ask() > 0).map(need => Gap {
-    need_id: need.id,
-    kind: need.choices[0].kind,
-    size: need.choices[0].size,
-    needed_by: need.needed_by,
-    quantity: need.left_to_ask(),
-  })
+fn gaps(needs: [Need], picks: [Pick]) -> List<Gap> {
+  claim every at, need in needs {
+    lacking = plans.still_lacking(at, picks, needs)
+    if lacking > 0 {
+      any gap in result { gap.need_id == need.id and gap.quantity == lacking }
+    }
+  }
+
+  claim every gap in result {
+    any at, need in needs {
+      gap.need_id == need.id
+        and gap.quantity == plans.still_lacking(at, picks, needs)
+        and gap.quantity > 0
+    }
+  }
+
+  var found = List<Gap>()
+  for at, quantity in plans.shortfalls(picks, needs) {
+    if quantity == 0 { continue }
+    Need { id, needed_by, choices, .. } = needs[at]
+    found.push(Gap {
+      need_id: id,
+      kind: choices[0].kind,
+      size: choices[0].size,
+      needed_by,
+      quantity,
+    })
+  }
+
+  found
 }

@@ -81,15 +81,15 @@ pub fn Need.lacking(self) -> Int {
 
 // How many would still be lacking if every household that has been asked agreed.
 pub fn Need.left_to_ask(self) -> Int {
-  claim result == max(
-    @quantity - @choices.sum(choice => (choice.promised + choice.awaited) / choice.pieces),
-    0,
-  )
-
+  claim result == @uncovered()
   claim 0 <= result <= @lacking()
   claim if @choices.all(choice => choice.awaited == 0) { result == @lacking() }
 
   max(@quantity - @choices.sum(choice => choice.spoken_for() / choice.pieces), 0)
+}
+
+pub spec fn Need.uncovered(self) -> Int {
+  max(@quantity - @choices.sum(choice => (choice.promised + choice.awaited) / choice.pieces), 0)
 }
 
 pub fn Choice.spoken_for(self) -> Int { Int(@promised) + @awaited }

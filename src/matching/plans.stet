@@ -1,4 +1,6 @@
 // A plan is a list of picks. These are the terms in which the matching's claims speak of one.
+part proofs/plans
+
 import time { Date }
 import ./fit { Choice, Need, Offer }
 
@@ -61,7 +63,7 @@ pub spec fn still_lacking(need: Size, plan: [Pick], needs: [Need]) -> Int {
 
   gained = range_list(0, needs[need].choices.size)
     .sum(choice => sets_gained(Slot { need, choice }, plan, needs))
-  needs[need].left_to_ask() - gained
+  needs[need].uncovered() - gained
 }
 
 // Wherever the plan leaves something lacking, the rival makes no more sets whole.
@@ -71,4 +73,25 @@ pub spec fn helps_no_more(rival: [Pick], plan: [Pick], needs: [Need]) -> Bool {
       sets_gained(slot, rival, needs) <= sets_gained(slot, plan, needs)
     }
   }
+}
+
+// How many of each need would be lacking if everyone who has been asked, or is in the plan, agreed.
+pub fn shortfalls(plan: [Pick], needs: [Need]) -> List<Int> {
+  claim result.size == needs.size
+  claim every need in 0..needs.size { result[need] == max(still_lacking(need, plan, needs), 0) }
+
+  var asked = copy needs
+  for at, pick in plan {
+    invariant has_asked_for(plan[..at], asked, needs)
+
+    asked[pick.slot.need].choices[pick.slot.choice].awaited += 1
+  }
+
+  prove every need in 0..needs.size {
+    asked[need].uncovered() == max(still_lacking(need, plan, needs), 0)
+  } by {
+    lacks_what_is_left(plan, asked, needs, need)
+  }
+
+  asked.map(need => need.left_to_ask())
 }

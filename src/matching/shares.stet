@@ -26,7 +26,7 @@ type Shares {
   claim every need in 0..@needs.size {
     @left.get(need) is some(left)
       and left >= 0
-      and left + sets_of_need(@sets, need, @needs[need].choices.size) == @needs[need].left_to_ask()
+      and left + sets_of_need(@sets, need, @needs[need].choices.size) == @needs[need].uncovered()
   }
   claim every method {
     identical(@needs, old @needs) and @supply.has_same_stock(old @supply)
