@@ -81,11 +81,7 @@ pub fn shortfalls(plan: [Pick], needs: [Need]) -> List<Int> {
   claim every need in 0..needs.size { result[need] == max(still_lacking(need, plan, needs), 0) }
 
   var asked = copy needs
-  for at, pick in plan {
-    invariant has_asked_for(plan[..at], asked, needs)
-
-    asked[pick.slot.need].choices[pick.slot.choice].awaited += 1
-  }
+  for pick in plan { asked[pick.slot.need].choices[pick.slot.choice].awaited += 1 }
 
   prove every need in 0..needs.size {
     asked[need].uncovered() == max(still_lacking(need, plan, needs), 0)

@@ -74,13 +74,8 @@ pub fn propose(
     if supply.wanted(slot) == 0 { continue }
     var candidates = suitable_offers(needs[slot.need], slot.choice, offers, is_picked, today)
     while supply.wanted(slot) > 0 {
-      invariant start.leaves(picks, supply)
-        and start.is_fair(picks)
-        and start.has_noted(picks, turns)
       invariant every earlier in slots[..served] { supply.wanted_for(earlier) == 0 }
       invariant is_possible(picks, needs, offers, today)
-      invariant is_picked.size == offers.size
-        and every at in 0..offers.size { is_picked[at] != is_left_over(at, picks) }
       invariant start.has_candidates(picks, slot, candidates)
 
       spec before = supply

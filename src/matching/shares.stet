@@ -182,8 +182,6 @@ fn Shares.fill(edit self, slot: Slot) {
 
   var step = @left[slot.need]
   while step > 0 {
-    invariant @has_no_less(old self) and (step > 0 or @is_full(slot))
-
     spec before = self
     if not @try_add(slot, step) { step /= 2 }
     proof stays_full(before, self)

@@ -91,7 +91,6 @@ pub fn Supply.new(needs: [Need], offers: [Offer], today: Date) -> Supply {
   var supply = Supply { slots: slots_in_order(needs), shelves: [], want_of: Map(), lot_of: Map() }
   by_kind = slots_by_kind(supply.slots, needs)
   for kind, slots in by_kind {
-    invariant wants_nothing(supply.shelves) and is_untouched(supply.shelves, supply.lot_of)
     invariant every pick: Pick {
       if is_fitting(pick, needs, offers, today) and not _rest.has(offers[pick.offer].kind) {
         supply.can_give(pick)
@@ -207,7 +206,6 @@ fn Shelf.new(slots: [Slot], needs: [Need]) -> Shelf {
 
     need = needs[slot.need]
     level = sizes.partition_point(size => size < need.choices[slot.choice].size)
-    prove sizes.has(need.choices[slot.choice].size)
     wants.push(Want { slot: proof_only(slot), due: need.needed_by.day_number(), level })
   }
 
@@ -223,17 +221,7 @@ fn place_wants(slots: [Slot], shelf: Size, edit want_of: Map<Slot, Place>) {
     want_of.get(slot) is some(place) and place.shelf == shelf and slots.get(place.at) == slot
   }
 
-  for at, slot in slots {
-    invariant every each: Slot {
-      slots.has(each) or want_of.get(each) == (old want_of).get(each)
-    }
-
-    invariant every each in slots[..at] {
-      want_of.get(each) is some(place) and place.shelf == shelf and slots.get(place.at) == each
-    }
-
-    want_of[slot] = Place { shelf, at }
-  }
+  for at, slot in slots { want_of[slot] = Place { shelf, at } }
 }
 
 // Returns the first want and the level of the offer's lot, or none if it suits nothing.
@@ -277,10 +265,7 @@ fn Shelf.group_alike(
 
     if offer.kind != kind { continue }
     key = @key_of(offer, today) else continue
-    spec before = alike
     alike.get_or_insert(key, []).push(at)
-    prove alike.get(key) is some(members) and members == (before.get(key) else []) + [at]
-    prove every other: (Size, Size) { other == key or alike.get(other) == before.get(other) }
   }
 
   alike
@@ -333,15 +318,6 @@ fn place_lots(alike: [Alike], shelf: Size, edit lot_of: Map<Size, Place>) {
   }
 
   for at, lot in alike {
-    invariant every offer: Size {
-      lot_of.get(offer) == (old lot_of).get(offer)
-        or is_among(offer, lot_of.get(offer), shelf, alike)
-    }
-
-    invariant every earlier in alike[..at] {
-      every offer in earlier.value { is_among(offer, lot_of.get(offer), shelf, alike) }
-    }
-
     spec before = lot_of
     for placed, offer in lot.value {
       invariant every each: Size {
@@ -366,7 +342,6 @@ fn Shelf.is_enough(self) -> Bool {
 
   var arrived = List.filled(@sizes.size, 0), next_lot: Size = 0
   for at, want in @wants {
-    invariant arrived.size == @sizes.size and next_lot <= @lots.size
     invariant if @is_in_order() { @starts_lots_for(at, next_lot) }
     invariant if @never_runs_short() {
       (every count in arrived { count >= 0 }) and every level in 0..=arrived.size {
@@ -397,20 +372,15 @@ inline fn Shelf.add_arrivals(self, at: Size, first_lot: Size, edit arrived: List
 
   var next_lot = first_lot
   while next_lot < @lots.size and @lots[next_lot].first_want == at {
-    invariant first_lot <= next_lot <= @lots.size and arrived.size == old arrived.size
-    invariant every lot in first_lot..next_lot { @lots[lot].first_want == at }
     invariant every level in 0..=arrived.size {
       from_level(arrived, level)
         == from_level(old arrived, level) + arriving(@lots[first_lot..next_lot], at, level)
     }
 
-    spec before = arrived
     arrived[@lots[next_lot].level] += @lots[next_lot].count
-    proof one_level_changes(before, arrived, @lots[next_lot].level)
     next_lot += 1
   }
 
-  prove if @is_in_order() and @starts_lots_for(at, first_lot) { @starts_lots_for(at + 1, next_lot) }
   prove every level in 0..=arrived.size {
     if @is_in_order() and @starts_lots_for(at, first_lot) {
       arriving(@lots[first_lot..next_lot], at, level) == arriving(@lots, at, level)
@@ -442,15 +412,6 @@ inline fn Want.take_smallest(self, edit arrived: List<Int>) -> Bool {
 
   var short = @pieces, level = @level
   while short > 0 {
-    invariant arrived.size == old arrived.size
-      and level >= @level
-      and (level == @level or level <= arrived.size)
-    invariant if level == @level { short == @pieces and arrived == old arrived }
-    invariant if @pieces >= 0 { short >= 0 }
-    invariant if every count in old arrived { count >= 0 } {
-      every count in arrived { count >= 0 }
-    }
-
     invariant if short > 0 {
       from_level(arrived, level) == from_level(old arrived, @level) - @pieces + short
     }
@@ -496,10 +457,6 @@ pub fn Supply.set_wanted(edit self, slot: Slot, pieces: Int) {
 
   place = @place_of(slot)
   @shelves[place.shelf].wants[place.at].pieces = pieces
-  prove every pick: Pick { @can_give(pick) == (old self).can_give(pick) }
-  prove every each: Place {
-    identical(lot_at(@shelves, each), lot_at(old @shelves, each))
-  }
 }
 
 // Whether there's enough for all that's wanted of this slot's kind.

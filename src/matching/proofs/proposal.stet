@@ -91,16 +91,12 @@ proof fn smaller_would_do(
     },
   })
 
-  prove every at in 0..next { moved[at] == plan[at] }
-  prove has_no_repeats(moved)
   prove every at in 0..plan.size {
     is_fitting(moved[at], start.needs, start.offers, start.today)
   }
 
-  prove every slot: Slot { pieces_for(slot, moved) == pieces_for(slot, plan) }
   prove start.is_a_way(moved) and picks.is_prefix_of(moved)
   prove supply.is_met_by(moved[next..])
-  prove supply.has_stock_for(moved[next..]) and moved[next..].first() == smaller
 }
 
 // An offer that some plan goes on to give this slot isn't needed elsewhere.
@@ -118,7 +114,8 @@ proof fn can_be_spared(
   claim not is_needed_elsewhere(plan[at], candidates, supply, start.offers)
 
   sooner = plan.with_item_at(at, plan[picks.size]).with_item_at(picks.size, plan[at])
-  prove every slot: Slot { pieces_for(slot, sooner) == pieces_for(slot, plan) }
+
+  // The order of the remaining picks doesn't matter, so this one could as well come next.
   prove start.is_a_way(sooner) and picks.is_prefix_of(sooner)
   prove every offer in candidates {
     if start.offers[offer].size <= start.offers[plan[at].offer].size {
@@ -151,10 +148,7 @@ proof fn stays_fair(
     if picks.is_prefix_of(rival)
         and rival.get(picks.size) is some(other)
         and other.slot == pick.slot {
-      prove candidates.has(other.offer)
       can_be_spared(start, picks, supply, candidates, rival, picks.size)
-      prove not turns.is_ahead(start.offers[other.offer], start.offers[pick.offer])
-      prove not is_ahead_after(picks, other.offer, pick.offer, start.turns, start.offers, start.now)
     }
   }
 }
@@ -187,7 +181,6 @@ proof fn keeps_its_candidates(
       }
     }
   } by {
-    prove plan[picks.size] == pick and picks.is_prefix_of(plan)
     can_be_spared(start, picks, supply, before, plan, at)
   }
 }
@@ -214,5 +207,4 @@ proof fn none_left_is_ahead(start: Start, picks: List<Pick>, at: Size, offer: Si
 
   rival = picks.with_item_at(at, Pick { slot: picks[at].slot, offer })
   prove every slot: Slot { pieces_for(slot, rival) == pieces_for(slot, picks) }
-  prove start.is_a_way(rival) and picks[..at].is_prefix_of(rival)
 }

@@ -111,11 +111,6 @@ proof fn stays_full(before: Shares, after: Shares) {
   prove every slot: Slot {
     0 <= before.supply.wanted_for(slot) <= after.supply.wanted_for(slot)
   }
-
-  prove every slot: Slot {
-    pieces_to_gain(share_of(before.sets, slot) + 1, slot, after.needs)
-      <= pieces_to_gain(share_of(after.sets, slot) + 1, slot, after.needs)
-  }
 }
 
 proof fn gains_no_more(shares: Shares, plan: List<Pick>, rival: List<Pick>) {

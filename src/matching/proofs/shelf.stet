@@ -56,9 +56,6 @@ proof fn only_these_arrive(shelf: Shelf, at: Int, level: Int, from: Int, to: Int
     shelf.starts_lots_for(at, from),
     shelf.starts_lots_for(at + 1, to)
   claim arriving(shelf.lots[from..to], at, level) == arriving(shelf.lots, at, level)
-
-  prove arriving(shelf.lots[..from], at, level) == 0
-  prove arriving(shelf.lots[to..], at, level) == 0
 }
 
 // One pick as a shelf sees it: the positions of its want and its lot, and that lot's key. They're
@@ -95,16 +92,7 @@ proof fn uses_what_arrives(shelf: Shelf, uses: [Use], lots: Int, at: Int, level:
   decreases lots
   claim used_of_lots(uses, lots, at, level) <= arriving(shelf.lots[..lots], at, level)
 
-  if lots > 0 {
-    uses_what_arrives(shelf, uses, lots - 1, at, level)
-    last = shelf.lots[lots - 1]
-    if last.first_want == at and last.level >= level {
-      prove used_of_lots(uses, lots, at, level)
-        <= used_of_lots(uses, lots - 1, at, level) + uses.count(use => use.lot == lots - 1)
-    } else {
-      prove used_of_lots(uses, lots, at, level) <= used_of_lots(uses, lots - 1, at, level)
-    }
-  }
+  if lots > 0 { uses_what_arrives(shelf, uses, lots - 1, at, level) }
 }
 
 // Taking the smallest pieces leaves as many large ones as any other way of serving the wants does.
@@ -117,8 +105,10 @@ proof fn leaves_as_much(shelf: Shelf, uses: [Use], at: Int, level: Int) {
     least = shelf.wants[at - 1].level
     leaves_as_much(shelf, uses, at - 1, level)
     leaves_as_much(shelf, uses, at - 1, least)
-    serves_one_want(shelf, uses, at - 1, level)
     serves_one_want(shelf, uses, at - 1, least)
+
+    // The want takes larger pieces only once the smaller are gone, and then all that's left is
+    // large.
     if level > least {
       prove kept_for_later(uses, at, at, level) <= kept_for_later(uses, at, at, least)
     }
@@ -132,9 +122,6 @@ proof fn serves_one_want(shelf: Shelf, uses: [Use], at: Int, level: Int) {
     <= kept_for_later(uses, at, at, level) + arriving(shelf.lots, at, level)
 
   uses_what_arrives(shelf, uses, shelf.lots.size, at, level)
-  prove kept_for_later(uses, at, at + 1, level)
-    <= kept_for_later(uses, at, at, level) + used_of_lots(uses, shelf.lots.size, at, level)
-  prove kept_for_later(uses, at + 1, at + 1, level) <= kept_for_later(uses, at, at + 1, level)
   if level <= shelf.wants[at].level {
     prove kept_for_later(uses, at + 1, at + 1, level) + uses.count(use => use.want == at)
       <= kept_for_later(uses, at, at + 1, level)

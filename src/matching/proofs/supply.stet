@@ -83,7 +83,6 @@ proof fn fits_in_its_lot(supply: Supply, plan: [Pick], place: Place) {
   }
 
   if lot_at(supply.shelves, place) is some(lot) {
-    prove plan.all_distinct(pick => pick.offer)
     pigeonhole(
       plan.filter(pick => supply.lot_of.get(pick.offer) == place),
       pick => pick.offer,
