@@ -11,6 +11,10 @@
   Each piece in a proposal counts as asking that household, so the next piece goes to the next in turn.
 - **Does the journey depend on where the occasion is?** An offer has one travel time for every occasion,
   so a household should give its longest, or decline an ask from too far away.
+- **May an elder work out a little of what they aren't shown?** Here they may. They can tell that an item
+  they were once shown is no longer free. Their lapsed ask turns to released when another elder asks for
+  its item, and an ended ask loses its `offer_id` when the item is withdrawn or given. With alternatives,
+  an offer that isn't proposed can change which mix is.
 
 ## Rules that must always hold
 1. Smaller pieces, or another kind, never stand in for what's needed unless the elder has allowed it.
@@ -37,6 +41,8 @@
 - If two households stand equal, the smaller piece is proposed.
 - The elder has the last word on turns, and may ask for any suitable free item that a proposal has shown.
 - An elder who lists more needs, or spares households, is shown more of the offers. Nothing limits that.
+  An offer's id is random, and knowing it is taken for having been shown it.
+- The whole family sees how many pieces are promised and awaited for each choice, but not from whom.
 - Asks that are sent together are made at one moment, and all or none succeed. Each counts as having
   asked, however it ends.
 - Recent gifts are the pieces promised, received or recorded for occasions that are to come, or were

@@ -71,24 +71,46 @@ A list has `items`, and if there are more, a `next` to send as `?after=`. An err
 often a `code`. A write can be retried safely under an `Idempotency-Key` header.
 
 ## What's proved, and what's tested
-The proofs are about src/matching/, for whatever needs, offers and standings it's given:
-- Each proposed item is of a kind and size that the elder listed, and can arrive in time. No item is
-  in a proposal twice.
+The proofs are about the decisions, for whatever needs, offers, standings and date they're given.
+
+Of every proposal:
+- Each item is of a kind and size that the elder listed, and can arrive in time. None is there twice.
+- It asks only for pieces that make sets whole, and for no more than is needed beyond what's promised
+  or awaited.
+- If it leaves a need short, no further piece or whole set for that need could be had as well, even by
+  trading its offers around.
+- Each piece is asked of the household that was asked least recently, and then of the one that has given
+  least, counting the proposal's own earlier pieces. A household is passed over only if asking it would
+  leave no way to provide the rest of the proposal. So none that's ahead has a suitable offer left over.
+- `still_lacking` has just the needs that would be short, and how many of each.
+
+Of asks and promises:
 - An ask for a free item is accepted exactly when the item fits, can arrive in time, and the need isn't
   covered. A promise for an open ask is accepted exactly when it can still arrive and something is lacking.
-- Of the offers considered for a piece, the first in turn is from the household asked least recently, and
-  then from the one that has given least. A household is passed over only if its piece is the larger.
-- What's lacking is the quantity less the whole sets promised. Asking never lessens it.
-- An ask that has ended never starts again, and only a promised item is received.
+- A promise names the first day that its item could arrive.
+- What's lacking is the quantity less the whole sets promised, and asking never lessens it. What's left
+  to ask counts the awaited pieces too.
+- No answer starts an ended ask again, and only a promised item is received.
 
-The database itself refuses an item that's held for two occasions, an ask that's too small or of the
-wrong kind, and a promise that's later than its need.
+The proofs stop at the SQL and the replies: reading those facts, saving a decision and showing it aren't
+proved. Nor is it proved that the matching always finishes with an answer.
+
+The database checks these at every commit, whichever route made it:
+- An item is held for only one occasion, and an ask that has ended stays ended.
+- An ask has its offer's household, kind and size, and an offer never changes.
+- An ask is for a choice of its own occasion, and is of that choice's kind and at least its size.
+- The day of arrival on a new ask or a promise is no later than its need, and no need is later than its
+  occasion. It doesn't check that this day allows for the journey.
 
 Only tested:
-- That a proposal considers every suitable offer, passes over one only when another need depends on it,
-  asks for whole sets and no more than is needed, and leaves nothing lacking that the remaining offers
-  could supply. With no alternatives it covers as much as any proposal could. With them it may miss a
-  better mix that takes several exchanges at once.
-- Everything between the routes and the database: who may see and do what, which offers are free, when
-  an ask lapses, and the counts of promises and gifts. Races are tested too, also across two servers.
+- Which mix of choices a proposal takes: the thing itself before an alternative, and which need goes
+  short. With no alternatives it covers as much as any proposal could. With them it may miss a better
+  mix that takes several exchanges at once.
+- Which offers are free, when an unanswered ask would arrive or lapses, the counts, and the standings.
+  Generated histories of asks, answers, changed dates and passing days go through the routes, and are
+  compared with a plain model after each step. Recorded gifts and the 730 days have only examples.
+- Who may see and do what. Every route is tried as another household, another elder and the keeper,
+  who must be sent the same replies when offers or asks that they may not see are changed. NOTES.md says
+  what an elder can still work out.
+- Races, also across two servers.
 - Size: 20,000 offers against 100 needs take about two seconds to match.
