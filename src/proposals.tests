@@ -52,3 +52,21 @@ test "an offer drops out at midnight in Tonga, once it couldn't arrive in time" 
     expect wedding.proposed().is_empty()
   })
 }
+
+test "a launima is asked for as itself, and not as a small piece of a set that's begun" {
+  with_wedding(wedding => {
+    _ = wedding.need(
+      `{"wanted":{"kind":"ngatu","size":50},"alternatives":[{"kind":"ngatu","size":10,"pieces":5}]}`
+    )
+    fifita = add_household("Fifita")
+    _ = wedding.ask([(offer(fifita, "ngatu", 10), 2)])
+    expect fifita.post("/asks/1/promise", "").status() == 200
+    households = ["Tupou", "Vea", "Latu", "Moala"].map(name => add_household(name))
+    for household in households { _ = offer(household, "ngatu", 50) }
+
+    expect wedding.proposed() == ["Tupou ngatu 50"]
+    _ = wedding.ask_as_proposed()
+    expect households[0].post("/asks/2/promise", "").status() == 200
+    expect wedding.lacking_and_left_to_ask() == (0, 0)
+  })
+}
