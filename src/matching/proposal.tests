@@ -177,6 +177,22 @@ test "no alternative is begun while the thing itself is left over" (family: Fami
   }
 }
 
+test "no set takes pieces that would by themselves meet its need in a more fitting way" (
+  family: Family,
+) {
+  picks = family.picks()
+  for Pick { slot, .. } in picks {
+    choices = family.needs[slot.need].need().choices
+    for rank, better in choices[..slot.choice] {
+      would_do = picks.count(pick => {
+        pick.slot == slot and family.fits(pick.offer, Slot { ..slot, choice: rank })
+      })
+
+      expect min(would_do, choices[slot.choice].pieces) < better.pieces
+    }
+  }
+}
+
 test "no offer is left over while a household asked more recently gives its like" (family: Family) {
   picks = family.picks()
 
