@@ -9,6 +9,9 @@
   time. So a closer size doesn't put a household ahead of its turn.
 - **Is a household asked for all that it offers before the next is asked for anything?** Here it isn't.
   Each piece in a proposal counts as asking that household, so the next piece goes to the next in turn.
+- **When a launima is offered after a set of small pieces is begun, which is asked for?** Here the
+  launima, even if small pieces are on offer too, and the elder releases the rest. Otherwise the turns
+  could ask for a launima as one of the small pieces, since a piece has no largest size.
 - **Does the journey depend on where the occasion is?** An offer has one travel time for every occasion,
   so a household should give its longest, or decline an ask from too far away.
 - **May an elder work out a little of what they aren't shown?** Here they may. They can tell that an item
@@ -33,8 +36,10 @@
 - Nothing is needed later than its occasion. What's needed on the day itself moves with the day. No date
   can be brought forward past a promised item's arrival.
 - A kind is the same whatever its case, and whichever apostrophe stands for the fakauʻa.
-- The thing itself is proposed before an alternative, and alternatives in the elder's order. But a set
-  that's begun is finished first, and a need takes its alternative if that lets another be met.
+- The thing itself is proposed before an alternative, and alternatives in the elder's order. But a need
+  takes its alternative if that lets another be met.
+- A set that's begun is finished first, unless a more fitting choice of the same kind can be had in no
+  more pieces than the set is missing.
 - Where offers are scarce, the larger need comes first, and then the sooner.
 - The pieces of a set may come from different households. Part of a set counts for nothing, and stays
   held until the elder releases it or its household declines.

@@ -212,16 +212,24 @@ fn Shares.give_way(edit self, from: Slot, to: Slot, slots: [Slot]) {
   }
 }
 
-// Moves one set to a choice that the elder prefers, unless it's finishing a set that was begun.
+// Moves one set to a choice that the elder prefers.
 fn Shares.try_move_up(edit self, from: Slot) -> Bool {
   claim result or @has_no_less(old self)
 
-  if @sets_of(from) == 1 and @choice(from).loose_pieces() > 0 { return false }
   for choice in 0..from.choice {
-    if @try_move(from, Slot { need: from.need, choice }) { return true }
+    to = Slot { need: from.need, choice }
+    if @sets_of(from) == 1 and is_finished_first(@choice(from), @choice(to)) { continue }
+    if @try_move(from, to) { return true }
   }
 
   false
+}
+
+// A set that's begun comes before a more fitting choice, unless finishing it could take the very
+// pieces that would make that choice. The turns pay no heed to how much too large a piece is.
+fn is_finished_first(set: fit.Choice, more_fitting: fit.Choice) -> Bool {
+  missing = set.pieces - set.loose_pieces()
+  set.loose_pieces() > 0 and (set.kind != more_fitting.kind or missing < more_fitting.pieces)
 }
 
 fn Shares.try_move(edit self, from: Slot, to: Slot) -> Bool {

@@ -33,6 +33,14 @@ test "a set that's begun is finished first, and passed over if it can't be" {
   expect pieces_wanted([begun], [offer(1, "kie", 20)]) == [[1, 0]]
 }
 
+test "a begun set gives way to a more fitting one of its kind, unless that takes more pieces" {
+  for (promised, wanted) in [(u32(3), [0, 2, 0]), (4, [0, 0, 1])] {
+    fifths = Choice { ..choice("ngatu", 10, pieces: 5), promised }
+    needs = [need(1, 9, launima_or_halves() + [fifths])]
+    expect pieces_wanted(needs, ngatu([10, 10, 25, 25]))[0] == wanted
+  }
+}
+
 test "the only large piece is kept for the large need" {
   needs = [need(1, 5, [choice("ngatu", 10)]), need(1, 9, [choice("ngatu", 50)])]
   expect pieces_wanted(needs, ngatu([50])) == [[0], [1]]
