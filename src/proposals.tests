@@ -70,3 +70,19 @@ test "a launima is asked for as itself, and not as a small piece of a set that's
     expect wedding.lacking_and_left_to_ask() == (0, 0)
   })
 }
+
+test "nothing is left lacking when two pieces have to give way to make one pair" {
+  with_wedding(wedding => {
+    _ = wedding.need(launima_or_halves)
+    _ = wedding.need(
+      `{"wanted":{"kind":"ngatu","size":25},"quantity":2,"alternatives":[{"kind":"kie","size":20}]}`
+    )
+    for household in ["Fifita", "Tupou"].map(name => add_household(name)) {
+      _ = offer(household, "ngatu", 25)
+      _ = offer(household, "kie", 20)
+    }
+
+    expect wedding.proposal().json_at("still_lacking") == "[]"
+    expect wedding.ask_as_proposed().body == `{"asked":4}`
+  })
+}

@@ -58,6 +58,20 @@ test "pieces that a set gives up replace another need's alternative" {
   expect pieces_wanted(needs, ngatu([25, 25, 25, 50, 50])) == [[2, 0], [1, 0]]
 }
 
+test "pieces that a set gives up let an earlier need give way too" {
+  needs = [
+    need(2, 9, [choice("puaka", 30)]),
+    need(1, 9, [choice("puaka", 30), choice("kie", 20, pieces: 3), choice("ngatu", 25, pieces: 2)]),
+    need(2, 9, [choice("ngatu", 50), choice("kie", 10)]),
+    need(1, 9, [choice("ngatu", 50)]),
+  ]
+
+  offers = ngatu([25, 25, 50])
+    + List.filled(2, offer(1, "puaka", 30))
+    + List.filled(3, offer(1, "kie", 20))
+  expect pieces_wanted(needs, offers) == [[2], [0, 0, 2], [0, 2], [1]]
+}
+
 test "a large quantity takes just what there is" {
   offers = List.filled(each(0, 1, 333, 1000, 1001), offer(1, "kie", 20))
   expect pieces_wanted([need(1000, 9, [choice("kie", 20)])], offers) == [[min(offers.size, 1000)]]
