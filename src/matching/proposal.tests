@@ -258,3 +258,24 @@ test "offers that aren't proposed change nothing but the mix of alternatives" (g
   has_other_mix = others.map(pick => pick.slot) != picks.map(pick => pick.slot)
   expect others == picks or (has_alternatives and has_other_mix)
 }
+
+// ## Families that are built from a known answer
+
+// A need, and the choice by which each one of its quantity is to be met.
+data Provided { need: SmallNeed, by: [Spoken; 3] }
+
+test "when the offers could meet every need, nothing is left lacking" (family: [Provided; 3]) {
+  var needs = List<Need>(), offers = List<Offer>()
+  for Provided { need: small, by } in family {
+    listed = SmallNeed { ..small, sooner_by: none, answers: none }.need()
+    for rank, wanted in listed.choices {
+      sets = by[..small.quantity].count(each => each % listed.choices.size == rank)
+      just_in_time = offer(0, wanted.kind, wanted.size, travel_days: small.due_in)
+      offers.grow_by(max(sets * wanted.pieces - wanted.promised, 0), just_in_time)
+    }
+
+    needs.push(listed)
+  }
+
+  expect plans.shortfalls(picks_for(needs, offers, []), needs) == [0, 0, 0]
+}
