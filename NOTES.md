@@ -37,7 +37,7 @@
   can be brought forward past a promised item's arrival.
 - A kind is the same whatever its case, and whichever apostrophe stands for the fakauʻa.
 - The thing itself is proposed before an alternative, and alternatives in the elder's order. But a need
-  takes its alternative if that lets another be met.
+  takes its alternative if that lets another be met, as far as a search of 20,000 mixes can find.
 - A set that's begun is finished first, unless a more fitting choice of the same kind can be had in no
   more pieces than the set is missing.
 - Where offers are scarce, the larger need comes first, and then the sooner.

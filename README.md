@@ -104,8 +104,8 @@ The database checks these at every commit, whichever route made it:
 
 Only tested:
 - Which mix of choices a proposal takes: the thing itself before an alternative, and which need goes
-  short. With no alternatives it covers as much as any proposal could. With them it may miss a better
-  mix that takes several exchanges at once.
+  short. With no alternatives it covers as much as any proposal could. With them it tries up to 20,000
+  other mixes, so with many needs and few offers to spare it can still miss a better one.
 - Which offers are free, when an unanswered ask would arrive or lapses, the counts, and the standings.
   Generated histories of asks, answers, changed dates and passing days go through the routes, and are
   compared with a plain model after each step. Recorded gifts and the 730 days have only examples.

@@ -1,11 +1,11 @@
 // Decides how much of each need to meet by each of its choices, before any household is chosen.
 //
 // It covers as much as can be covered by the things themselves, and then turns to alternatives.
-// Finding the very best mix of sets is a packing problem, so this may miss one that takes several
-// exchanges at once.
+// Single exchanges are quick, so it makes those itself, and leaves the rest to the search in mixes.
 part proofs/shares
 
 import ./fit { Need }
+import ./mixes
 import ./plans { Pick, Slot, choice_at, helps_no_more, pieces_for, sets_gained, still_lacking }
 import ./supply { Supply }
 
@@ -76,6 +76,8 @@ pub fn share_out(needs: [Need], take supply: Supply) -> Supply {
 
   for slot in slots { shares.fill(slot) }
   for slot in slots { shares.make_room(slot, slots) }
+  shares.settle(slots)
+  shares.remix(slots)
   shares.settle(slots)
 
   proof wants_its_shares(shares)
@@ -148,7 +150,7 @@ fn Shares.add(edit self, slot: Slot, more: Int) {
   claim @has_gained(old self, slot, more)
 
   sets = @sets_of(slot) + more
-  pieces = if sets == 0 { 0 } else { sets * @choice(slot).pieces - @choice(slot).loose_pieces() }
+  pieces = @choice(slot).pieces_to_finish(sets)
   @sets[slot] = sets
   prove pieces == pieces_to_gain(sets, slot, @needs)
   prove every need in 0..@needs.size {
@@ -209,6 +211,15 @@ fn Shares.give_way(edit self, from: Slot, to: Slot, slots: [Slot]) {
         break
       }
     }
+  }
+}
+
+// Takes the best mix that the search can find from this one.
+fn Shares.remix(edit self, slots: [Slot]) {
+  mix = mixes.improve(slots.map(slot => u16(@sets_of(slot))), slots, @needs, @supply)
+  for slot in slots { @add(slot, -@sets_of(slot)) }
+  for at, slot in slots {
+    if mix[at] > 0 and not @try_add(slot, mix[at]) { panic("the search finds a mix that works") }
   }
 }
 

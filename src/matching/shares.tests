@@ -72,6 +72,19 @@ test "pieces that a set gives up let an earlier need give way too" {
   expect pieces_wanted(needs, offers) == [[2], [0, 0, 2], [0, 2], [1]]
 }
 
+test "needs give way in a chain, even after one with more mixes than can be tried" {
+  sizes = [choice("ngatu", 40), choice("ngatu", 30), choice("ngatu", 20)]
+  hopeless = List.filled(6, need(5, 9, sizes)) + [need(1, 9, [choice("ngatu", 100)])]
+  chain: List<Need> = [
+    need(1, 9, [choice("fala", 20), choice("kie", 20)]),
+    need(1, 9, [choice("kie", 20), choice("puaka", 20)]),
+    need(1, 9, [choice("fala", 10)]),
+  ]
+
+  offers = ngatu([40; 30]) + ["fala", "kie", "puaka"].map(kind => offer(1, kind, 20))
+  expect pieces_wanted(hopeless + chain, offers)[6..] == [[0], [0, 1], [0, 1], [1]]
+}
+
 test "a large quantity takes just what there is" {
   offers = List.filled(each(0, 1, 333, 1000, 1001), offer(1, "kie", 20))
   expect pieces_wanted([need(1000, 9, [choice("kie", 20)])], offers) == [[min(offers.size, 1000)]]
