@@ -19,3 +19,13 @@ test "elders list the kinds, once each however they're typed" {
     expect fifita.get("/kinds").json_at("items") == `[{"id":1,"name":"ʻufi","unit":"kg"}]`
   })
 }
+
+test "an offer meets a need whose kind was typed with another apostrophe" {
+  scenes.with_wedding(wedding => {
+    _ = wedding.elder.post("/kinds", `{"name":"taʻovala","unit":"feet"}`)
+    _ = add_elder("Sione").post("/kinds", `{"name":"taʼovala","unit":"feet"}`)
+    _ = wedding.need(`{"wanted":{"kind":"taʻovala","size":8}}`)
+    _ = scenes.offer(add_household("Fifita"), "taʼovala", 8)
+    expect wedding.proposed() == ["Fifita taʻovala 8"]
+  })
+}
