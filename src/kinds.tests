@@ -29,3 +29,17 @@ test "an offer meets a need whose kind was typed with another apostrophe" {
     expect wedding.proposed() == ["Fifita taʻovala 8"]
   })
 }
+
+// Unicode's apostrophes, single quotation marks, lone accents, primes and marks for a glottal stop.
+const marks: [u32] = [
+  0x27, 0x60, 0xb4, 0x2b9, 0x2bb, 0x2bc, 0x2bd, 0x2be, 0x2bf, 0x2018, 0x2019, 0x201b, 0x2032,
+  0xa78b, 0xa78c, 0xff07,
+]
+
+fn mark(code: u32) -> Char { Char.of(code) else panic("it's a character") }
+
+test "a kind is the same whichever mark is its fakauʻa, and is another without one" {
+  (one, other) = (mark(each(marks)), mark(each(marks)))
+  expect key_of("{one}Ufi Ta{other}u") == key_of("ʻufi taʻu")
+  expect key_of("{one}ufi tau") != key_of("ʻufi taʻu")
+}
