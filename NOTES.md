@@ -35,7 +35,8 @@
   whichever is later, and may arrive on the very day that it's needed.
 - Nothing is needed later than its occasion. What's needed on the day itself moves with the day. No date
   can be brought forward past a promised item's arrival.
-- A kind is the same whatever its case, and whichever apostrophe stands for the fakauʻa.
+- A kind is the same whatever its case, and whichever apostrophe stands for the fakauʻa. If an older
+  database lists two such spellings, they stay two kinds, and each is found by its exact spelling.
 - The thing itself is proposed before an alternative, and alternatives in the elder's order. But a need
   takes its alternative if that lets another be met, as far as a search of 20,000 mixes can find.
 - A set that's begun is finished first, unless a more fitting choice of the same kind can be had in no

@@ -74,6 +74,7 @@ pub Migrations is db.Schema {
       "ask",
       "old.status in ('asked', 'promised') or new.status = old.status",
     ),
+    db.step("key_kinds_by_any_apostrophe", key_kinds_by_any_apostrophe),
   ]
 }
 
@@ -180,4 +181,14 @@ const ask_copies_its_offer: Sql = """
   alter table ask add constraint copies_its_offer
     foreign key (household_id, kind, size, offer_id) references offer (household_id, kind, size, id)
     deferrable initially deferred
+  """
+
+// Of kinds that would share a key, only one takes it. They aren't merged, since their units may
+// differ.
+const key_kinds_by_any_apostrophe: Sql = """
+  update kind set name_key = earliest.new_key
+  from (
+    select min(id) as id, regexp_replace(name_key, '‛|`|´|ʹ|ʼ|ʽ|ʾ|ʿ|′|ꞌ|＇', 'ʻ', 'g') as new_key
+    from kind group by new_key) earliest
+  where kind.id = earliest.id and earliest.new_key not in (select name_key from kind)
   """

@@ -138,3 +138,25 @@ test "a database from before these rules takes them, and keeps its asks" {
     expect breaks("copies_its_offer", "update ask set size = 22 where id = 1")
   })
 }
+
+const earlier_kinds: Sql = """
+  insert into kind (name, name_key, unit)
+  select name, name, 'feet' from unnest(array['taʼovala', 'taʻovala', '`ufi', '´ufi']) name
+  """
+
+test "kinds that were listed with other apostrophes are still found, each by its own spelling" {
+  test_db.run(app.main, Migrations.steps[..19], inserts: [earlier_kinds], () => {
+    for (typed, listed) in [
+      ("taʼovala", "taʼovala"),
+      ("taʻovala", "taʻovala"),
+      ("ta'ovala", "taʻovala"),
+      ("´ufi", "´ufi"),
+      ("`Ufi", "`ufi"),
+      ("ʻufi", "`ufi"),
+    ] {
+      household = add_household("Fifita")
+      _ = offer(household, typed, 8)
+      expect household.get("/offers").text_at("items.0.kind") == listed
+    }
+  })
+}

@@ -32,13 +32,23 @@ fn add_kind(elder: Elder, edit tx: Tx, new: NewKind) -> Created<Added> {
   Created(added else fail error.conflict("That kind is already listed.", code: "kind_exists"))
 }
 
-// Returns the listed spelling of a kind that someone has typed.
+// Returns the listed spelling of a kind that someone has typed. An older database may list two
+// spellings of one name, and each is then found by its own.
 pub fn listed_name(edit tx: Tx, typed: Str) -> Text {
-  tx.one<Text>("select name from {access.kinds()} where name_key = {key_of(typed)}")
+  tx.one<Text>("select name from {access.kinds()} where name = {unicode.trim(typed)}")
+    else tx.one<Text>("select name from {access.kinds()} where name_key = {key_of(typed)}")
     else fail error.bad_request("That kind isn't listed.", code: "unknown_kind")
 }
 
-// Few keyboards have the fakauʻa (ʻ), so people type an apostrophe or a quotation mark for it.
+// Few keyboards have the fakauʻa (ʻ), so people type whichever of these they have. Keys are saved,
+// so adding one takes a migration.
+const like_fakaua: Str = "'‘’‛`´ʹʼʽʾʿ′ꞌ＇"
+
 fn key_of(name: Str) -> Text {
-  unicode.name_key(name).replace("'", "ʻ").replace("‘", "ʻ").replace("’", "ʻ")
+  var key = ""
+  for char in unicode.name_key(name).chars {
+    key.push_char(if like_fakaua.chars.has(char) { 'ʻ' } else { char })
+  }
+
+  key
 }
