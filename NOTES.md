@@ -12,6 +12,16 @@
 - **When a launima is offered after a set of small pieces is begun, which is asked for?** Here the
   launima, even if small pieces are on offer too, and the elder releases the rest. Otherwise the turns
   could ask for a launima as one of the small pieces, since a piece has no largest size.
+- **Which need should go short, when one must?** Here a need for the thing itself comes before another's
+  alternative. So a small ngatu can take half of the only pair that could stand in for a launima. The
+  elder could rank the needs instead.
+- **Should a piece count toward any choice that it fits?** Here it counts only toward the one that it was
+  asked for. Half of a broken pair doesn't join a set of smaller pieces, or another need's pair, until
+  the elder releases it and asks again.
+- **May the elder receive an item whose household never answered?** Here they may not. Once the ask has
+  lapsed they can only record a gift, and the need is still shown as lacking.
+- **Should an elder be kept from seeing every offer?** Here any elder can list needs for 1,000 of size 1,
+  and be shown every free offer of a kind. Nobody is told, though the family can see those needs.
 - **Does the journey depend on where the occasion is?** An offer has one travel time for every occasion,
   so a household should give its longest, or decline an ask from too far away.
 - **May an elder work out a little of what they aren't shown?** Here they may. They can tell that an item
@@ -33,15 +43,16 @@
 ## Other rules
 - Dates are Tonga's (UTC+13), in the years 1900 to 2999. An item sets out today or when it's ready,
   whichever is later, and may arrive on the very day that it's needed.
-- Nothing is needed later than its occasion. What's needed on the day itself moves with the day. No date
-  can be brought forward past a promised item's arrival.
+- Nothing is needed later than its occasion. What's needed on the day itself moves with the day, even if
+  the day was first moved onto it. No date can be brought forward past a promised item's arrival.
 - A kind is the same whatever its case, and whichever apostrophe stands for the fakauʻa. If an older
   database lists two such spellings, they stay two kinds, and each is found by its exact spelling.
 - The thing itself is proposed before an alternative, and alternatives in the elder's order. But a need
   takes its alternative if that lets another be met, as far as a search of 20,000 mixes can find.
 - A set that's begun is finished first, unless a more fitting choice of the same kind can be had in no
   more pieces than the set is missing.
-- Where offers are scarce, the larger need comes first, and then the sooner.
+- Where offers are scarce, the things themselves are served first, then the first alternatives, and so
+  on. Among those, the choice of the larger piece comes first, and then the sooner need.
 - The pieces of a set may come from different households. Part of a set counts for nothing, and stays
   held until the elder releases it or its household declines.
 - If two households stand equal, the smaller piece is proposed.

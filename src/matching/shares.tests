@@ -46,6 +46,15 @@ test "the only large piece is kept for the large need" {
   expect pieces_wanted(needs, ngatu([50])) == [[0], [1]]
 }
 
+test "a scarce piece goes to the choice that ranks higher, and then to the one that's larger" {
+  halves = need(1, 9, launima_or_halves())
+  small = need(1, 9, [choice("ngatu", 5)])
+  expect pieces_wanted([halves, small], ngatu([25, 25])) == [[0, 0], [1]]
+
+  middling = need(1, 9, [choice("ngatu", 40), choice("ngatu", 30)])
+  expect pieces_wanted([halves, middling], ngatu([25, 30])) == [[0, 0], [0, 1]]
+}
+
 test "a need that has an alternative gives way to one that has none" {
   needs = [need(1, 9, launima_or_halves()), need(1, 9, [choice("ngatu", 50)])]
   expect pieces_wanted(needs, ngatu([25, 25, 50])) == [[0, 2], [1]]
