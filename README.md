@@ -75,10 +75,10 @@ The proofs are about the decisions, for whatever needs, offers, standings and da
 
 Of every proposal:
 - Each item is of a kind and size that the elder listed, and can arrive in time. None is there twice.
-- It asks only for pieces that make sets whole, and for no more than is needed beyond what's promised
-  or awaited.
+- It asks only for pieces that make sets whole, and for no more sets than are needed beyond what's
+  promised or awaited.
 - If it leaves a need short, no further piece or whole set for that need could be had as well, even by
-  trading its offers around.
+  trading its offers around. That takes its mix of choices as given.
 - Each piece is asked of the household that was asked least recently, and then of the one that has given
   least, counting the proposal's own earlier pieces. A household is passed over only if asking it would
   leave no way to provide the rest of the proposal. So none that's ahead has a suitable offer left over.
@@ -103,9 +103,10 @@ The database checks these at every commit, whichever route made it:
   occasion. It doesn't check that this day allows for the journey.
 
 Only tested:
-- Which mix of choices a proposal takes: the thing itself before an alternative, and which need goes
-  short. With no alternatives it covers as much as any proposal could. With them it tries up to 20,000
-  other mixes, so with many needs and few offers to spare it can still miss a better one.
+- Which mix of choices a proposal takes: the thing itself before an alternative, no set whose pieces
+  would by themselves be a more fitting gift, and which need goes short. With no alternatives it covers
+  as much as any proposal could. With them it tries up to 20,000 other mixes, so with many needs and few
+  offers to spare it can still call something lacking that could be had.
 - Which offers are free, when an unanswered ask would arrive or lapses, the counts, and the standings.
   Generated histories of asks, answers, changed dates and passing days go through the routes, and are
   compared with a plain model after each step. Recorded gifts and the 730 days have only examples.
@@ -113,4 +114,5 @@ Only tested:
   who must be sent the same replies when offers or asks that they may not see are changed. NOTES.md says
   what an elder can still work out.
 - Races, also across two servers.
-- Size: 20,000 offers against 100 needs take about two seconds to match.
+- Size: 20,000 offers against 100 needs take about two seconds to match. Promises slow down as an
+  occasion grows. Timed by hand, 100 at once took 2 seconds among 2,000 asks, and 22 among 18,000.
