@@ -1,33 +1,7 @@
 # Notes
 
 ## Open questions about the spec
-- **Should generous giving ever outrank being asked least recently?** The spec asks for both, but is
-  exact only about the second. So that comes first, and recent giving decides between households that
-  were last asked at the same time, or never. The elder sees both, and may spare any household.
-- **How is generosity measured?** Mats, barkcloth and food share no measure, so each piece counts as one.
-- **When are two offers equally suitable?** Here, when both are of the kind, at least the size, and in
-  time. So a closer size doesn't put a household ahead of its turn.
-- **Is a household asked for all that it offers before the next is asked for anything?** Here it isn't.
-  Each piece in a proposal counts as asking that household, so the next piece goes to the next in turn.
-- **When a launima is offered after a set of small pieces is begun, which is asked for?** Here the
-  launima, even if small pieces are on offer too, and the elder releases the rest. Otherwise the turns
-  could ask for a launima as one of the small pieces, since a piece has no largest size.
-- **Which need should go short, when one must?** Here a need for the thing itself comes before another's
-  alternative. So a small ngatu can take half of the only pair that could stand in for a launima. The
-  elder could rank the needs instead.
-- **Should a piece count toward any choice that it fits?** Here it counts only toward the one that it was
-  asked for. Half of a broken pair doesn't join a set of smaller pieces, or another need's pair, until
-  the elder releases it and asks again.
-- **May the elder receive an item whose household never answered?** Here they may not. Once the ask has
-  lapsed they can only record a gift, and the need is still shown as lacking.
-- **Should an elder be kept from seeing every offer?** Here any elder can list needs for 1,000 of size 1,
-  and be shown every free offer of a kind. Nobody is told, though the family can see those needs.
-- **Does the journey depend on where the occasion is?** An offer has one travel time for every occasion,
-  so a household should give its longest, or decline an ask from too far away.
-- **May an elder work out a little of what they aren't shown?** Here they may. They can tell that an item
-  they were once shown is no longer free. Their lapsed ask turns to released when another elder asks for
-  its item, and an ended ask loses its `offer_id` when the item is withdrawn or given. With alternatives,
-  an offer that isn't proposed can change which mix is.
+None.
 
 ## Rules that must always hold
 1. Smaller pieces, or another kind, never stand in for what's needed unless the elder has allowed it.
@@ -50,15 +24,28 @@
 - The thing itself is proposed before an alternative, and alternatives in the elder's order. But a need
   takes its alternative if that lets another be met, as far as a search of 20,000 mixes can find.
 - A set that's begun is finished first, unless a more fitting choice of the same kind can be had in no
-  more pieces than the set is missing.
+  more pieces than the set is missing. So a launima comes first, even if small pieces are on offer too.
 - Where offers are scarce, the things themselves are served first, then the first alternatives, and so
-  on. Among those, the choice of the larger piece comes first, and then the sooner need.
+  on. Among those, the choice of the larger piece comes first, and then the sooner need. So a need for
+  a small ngatu can take half of the only pair that could stand in for a launima.
 - The pieces of a set may come from different households. Part of a set counts for nothing, and stays
   held until the elder releases it or its household declines.
+- A piece counts only toward the choice that it was asked for. To use it for another, the elder releases
+  it and asks again.
+- Offers are equally suitable when they're of the kind, at least the size, and in time. A closer size
+  doesn't put a household ahead of its turn.
+- Being asked least recently comes before generosity. Between households that were last asked at the
+  same time, or never, the one with fewer recent gifts is first. Each piece counts as one gift.
+- Each piece in a proposal counts as asking its household, so the next piece goes to the next in turn.
 - If two households stand equal, the smaller piece is proposed.
 - The elder has the last word on turns, and may ask for any suitable free item that a proposal has shown.
-- An elder who lists more needs, or spares households, is shown more of the offers. Nothing limits that.
-  An offer's id is random, and knowing it is taken for having been shown it.
+- Elders are trusted with what large needs would show them. Any elder who lists enough needs, or spares
+  households, can find every free offer, and nobody is told. An offer's id is random, and knowing it is
+  taken for having been shown it.
+- Elders are also trusted with what they can work out. They can tell that an item they were once shown
+  is no longer free. Their lapsed ask turns to released when another elder asks for its item, and an
+  ended ask loses its `offer_id` when the item is withdrawn or given. With alternatives, an offer that
+  isn't proposed can change which mix is.
 - The whole family sees how many pieces are promised and awaited for each choice, but not from whom.
 - Asks that are sent together are made at one moment, and all or none succeed. Each counts as having
   asked, however it ends.
@@ -70,6 +57,8 @@
   for that occasion.
 - A promise counts until it's declined or released, even if the item is overdue. Receiving is final, and
   removes the offer.
+- An offer has one travel time for every occasion, so a household should give its longest, or decline an
+  ask from too far away.
 - An offer can't be edited. Withdraw it, and offer it again.
 - A need or an alternative can't be removed while an item is asked for, promised or received for it.
 - Canceling an occasion is final, and releases all that hasn't been received.

@@ -2,8 +2,11 @@
 
 An HTTP service, on Postgres, that matches what a Tongan family's households can offer to what a
 ceremony calls for. The elder in charge lists what's needed and which alternatives are fitting.
-Households privately record their offers. The service proposes whom to ask, remembering who was asked
-last and who has given, and shows what's still lacking. NOTES.md has the rules, and the open questions.
+Households record their offers. The service proposes whom to ask, remembering who was asked
+last and who has given, and shows what's still lacking. NOTES.md has the rules.
+
+**If you're a household:** your offers are hidden from other households, but any elder can find the ones
+that are free, and you won't be told. An offer is free unless it's being held for an occasion.
 
 ## Running it
 Build it with `stet build`. It needs Postgres 14 or later, and creates its own tables.
