@@ -5,14 +5,15 @@ None.
 
 ## Rules that must always hold
 1. Smaller pieces, or another kind, never stand in for what's needed unless the elder has allowed it.
-2. An item is promised to only one occasion, and only by the household that offered it.
+2. An item is promised or given to only one occasion. Only the household that offered it can promise it.
 3. Nothing is proposed, asked for or promised unless it can arrive in time.
 4. Between equally suitable offers, the household asked least recently comes first. Two aren't equally
    suitable if asking for one would leave another need short.
 5. No household sees another's offers or answers. An elder sees only those that are proposed or asked
    for, for an occasion in their charge, and each household's standing.
-6. What's shown as lacking is the truth: only whole, promised gifts count, and nobody is asked for
-   something that's already covered.
+6. What's shown as lacking is the truth: every whole gift that's promised or received counts, and
+   nothing else does. Nobody is asked for something that's already covered.
+7. A lapsed ask never counts as awaited again.
 
 ## Other rules
 - Dates are Tonga's (UTC+13), in the years 1900 to 2999. An item sets out today or when it's ready,
@@ -46,17 +47,23 @@ None.
   is no longer free. Their lapsed ask turns to released when another elder asks for its item, and an
   ended ask loses its `offer_id` when the item is withdrawn or given. With alternatives, an offer that
   isn't proposed can change which mix is.
+- Each entry of `still_lacking` has the kind and size of the thing itself, and its own need's date.
 - The whole family sees how many pieces are promised and awaited for each choice, but not from whom.
 - Asks that are sent together are made at one moment, and all or none succeed. Each counts as having
   asked, however it ends.
 - Recent gifts are the pieces promised, received or recorded for occasions that are to come, or were
   held in the last 730 days. A recorded gift meets no need.
 - An item is held from when it's asked for, and can't be withdrawn meanwhile. An unanswered ask lapses,
-  and frees the item, once it couldn't arrive in time.
+  and frees the item, once it couldn't arrive in time. It's still `asked`, but can't be promised.
+- A lapsed ask is released when its item is asked for again or withdrawn. Changing an occasion or its
+  needs releases it only if its own need's date changes, or its own need or choice is removed. The
+  change that makes an ask lapse doesn't release it.
+- The elder in charge may receive an unanswered ask, lapsed or not, even if its need has been met or its
+  date has passed. It keeps the day of arrival that was worked out when it was asked for.
 - A household may take back a promise until the item is received. A declined item isn't proposed again
   for that occasion.
-- A promise counts until it's declined or released, even if the item is overdue. Receiving is final, and
-  removes the offer.
+- A promise counts until it's declined or released, even if the item is overdue. Receiving is final,
+  removes the offer, and changes no other ask.
 - An offer has one travel time for every occasion, so a household should give its longest, or decline an
   ask from too far away.
 - An offer can't be edited. Withdraw it, and offer it again.
