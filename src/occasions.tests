@@ -1,7 +1,10 @@
 import keys
 import tasks
 import server/scenarios { anonymous }
-import ./scenes { a_mat, add_elder, add_household, announce, offer, with_server, with_wedding }
+import ./scenes {
+  a_mat, add_elder, add_household, announce, ngatu_by_the_10th, offer, with_server, with_wedding,
+  with_wedding_in_2030,
+}
 
 with scenarios, Keys, keys.KeyChecks = scenes.fake_keys()
 
@@ -44,6 +47,46 @@ test "what's needed on the day moves with it, but never ahead of a promise" {
     expect wedding.needs().text_at("items.0.needed_by") == "2027-08-01"
     expect wedding.needs().text_at("items.1.needed_by") == "2027-04-01"
     expect add_elder("Sione").patch(wedding.path, `{"name":"Mine"}`).status() == 403
+  })
+}
+
+test "a need keeps its own date when the occasion is moved onto it and on again" {
+  with_wedding_in_2030(wedding => {
+    ngatu = wedding.need(ngatu_by_the_10th)
+    _ = wedding.need(a_mat)
+    _ = wedding.need(`{"wanted":{"kind":"fala","size":10},"needed_by":"2030-06-15"}`)
+    too_late = `{"kind":"ngatu","size":50,"ready_on":"2030-06-13","travel_days":0}`
+    expect add_household("Sela").post("/offers", too_late).status() == 201
+
+    wedding.move_to("2030-06-10")
+    wedding.change(ngatu, `{"quantity":2}`)
+    wedding.move_to("2030-06-20")
+    expect wedding.dates() == ["2030-06-10", "2030-06-20", "2030-06-20"]
+    expect wedding.proposed().is_empty()
+  })
+}
+
+test "the date that a need was last given decides whether it moves with the occasion" {
+  with_wedding_in_2030(wedding => {
+    (ngatu, kie) = (wedding.need(ngatu_by_the_10th), wedding.need(a_mat))
+    wedding.change(ngatu, `{"needed_by":"2030-06-15"}`)
+    wedding.change(kie, `{"needed_by":"2030-06-12"}`)
+
+    wedding.move_to("2030-06-12")
+    wedding.move_to("2030-06-20")
+    expect wedding.dates() == ["2030-06-20", "2030-06-12"]
+  })
+}
+
+test "an occasion can't be moved ahead of a need's own date, until that's given as the day itself" {
+  with_wedding_in_2030(wedding => {
+    ngatu = wedding.need(ngatu_by_the_10th)
+    wedding.move_to("2030-06-10")
+    expect wedding.elder.patch(wedding.path, `{"held_on":"2030-06-08"}`).status() == 409
+
+    wedding.change(ngatu, `{"needed_by":"2030-06-10"}`)
+    wedding.move_to("2030-06-08")
+    expect wedding.dates() == ["2030-06-08"]
   })
 }
 

@@ -42,15 +42,25 @@ pub fn announce(elder: TestClient, name: Str, held_on: Str = "2027-06-12") -> Te
 // An occasion, as its elder deals with it.
 pub data Gathering { elder: TestClient, path: Text }
 
-// Mele is in charge of a wedding on 2027-06-12, and has listed the kinds ngatu and kie.
-pub fn with_wedding(scene: fn(Gathering)) {
+// Mele is in charge of a wedding, and has listed the kinds ngatu and kie.
+pub fn with_wedding(held_on: Str = "2027-06-12", scene: fn(Gathering)) {
   with_server(() => {
     elder = add_elder("Mele")
     _ = elder.post("/kinds", `{"name":"ngatu","unit":"langanga"}`)
     _ = elder.post("/kinds", `{"name":"kie","unit":"feet"}`)
-    scene(Gathering { elder, path: announce(elder, "Wedding") })
+    scene(Gathering { elder, path: announce(elder, "Wedding", held_on) })
   })
 }
+
+// This one is on 2030-06-15, and fala is a kind too.
+pub fn with_wedding_in_2030(scene: fn(Gathering)) {
+  with_wedding("2030-06-15", wedding => {
+    _ = wedding.elder.post("/kinds", `{"name":"fala","unit":"feet"}`)
+    scene(wedding)
+  })
+}
+
+pub const ngatu_by_the_10th: Str = `{"wanted":{"kind":"ngatu","size":50},"needed_by":"2030-06-10"}`
 
 // A launima is a ngatu of 50 langanga.
 pub const launima_or_halves: Str =
@@ -62,6 +72,21 @@ pub fn Gathering.need(self, body: Str) -> Text {
 }
 
 pub fn Gathering.needs(self) -> Reply { @elder.get("{@path}/needs") }
+
+// The day that each of its needs is needed by.
+pub fn Gathering.dates(self) -> List<Text> {
+  seen = @needs()
+  List.filled_by(seen.int_at("items.size"), at => seen.text_at("items.{at}.needed_by"))
+}
+
+// Takes the path of the occasion or of a need. The change has to be accepted.
+pub fn Gathering.change(self, path: Str, body: Str) {
+  expect @elder.patch(path, body).status() == 204
+}
+
+pub fn Gathering.move_to(self, held_on: Str) {
+  @change(@path, json.object().text("held_on", held_on).finish())
+}
 
 // Returns the new offer's id.
 pub fn offer(household: TestClient, kind: Str, size: Int, travel_days: Int = 0) -> Text {
