@@ -9,7 +9,7 @@ import ./matching/fit
 import ./matching/proposal
 import ./matching/samples { day }
 import ./matching/turns { Standing, Turns }
-import ./model { Ask, Choice, Item, Model, Need, Occasion, Step }
+import ./model { Ask, Choice, GivenDate, Item, Model, Need, Occasion, Step }
 import ./scenes { Gathering, add_household }
 
 with scenarios, Keys, keys.KeyChecks = scenes.fake_keys()
@@ -41,6 +41,14 @@ fn Family.any_kind(edit self) -> Text {
 // From yesterday to five days ahead.
 fn Family.any_day(edit self) -> Int { @model.today - 1 + @dice.below(7) }
 
+// Half of the time it's a day that's already in the plans, so that dates meet and part again.
+fn Family.likely_day(edit self, occasion: Size) -> Int {
+  if @dice.below(2) == 0 { return @any_day() }
+  var days = @model.needs.filter(need => need.occasion == occasion).map(need => need.needed_by)
+  days.push(@model.occasions[occasion].held_on)
+  days[@dice.below(days.size)]
+}
+
 // One of the last few of that many things, since the older ones have mostly ended.
 fn Family.any_recent(edit self, count: Size) -> Size? {
   if count == 0 { none } else { count - 1 - @dice.below(min(count, 5)) }
@@ -48,15 +56,20 @@ fn Family.any_recent(edit self, count: Size) -> Size? {
 
 fn Family.add_need(edit self, occasion: Size) {
   if @model.occasions[occasion].is_canceled { return }
-  needed_by = @model.occasions[occasion].held_on - @dice.below(2)
+  held_on = @model.occasions[occasion].held_on
+  needed_by = held_on - @dice.below(2)
+  is_dated = needed_by != held_on or @dice.below(2) == 0
+  date: Text = if is_dated { "\"needed_by\":\"{day(needed_by)}\"," } else { "" }
   (need, quantity) = (@model.needs.size, 1 + @dice.below(3))
   itself = Choice { need, kind: @any_kind(), size: 1 + @dice.below(3), pieces: 1 }
   pair = Choice { need, kind: @any_kind(), size: 1, pieces: 2 }
   _ = @gatherings[occasion].need("""
     \{"wanted":\{"kind":"{itself.kind}","size":{itself.size}},"quantity":{quantity},
-    "needed_by":"{day(needed_by)}","alternatives":[\{"kind":"{pair.kind}","size":1,"pieces":2}]}
+    {date}"alternatives":[\{"kind":"{pair.kind}","size":1,"pieces":2}]}
     """)
-  @model.needs.push(Need { occasion, quantity, needed_by })
+
+  last_given = if is_dated { some(GivenDate { needed_by, held_on }) } else { none }
+  @model.needs.push(Need { occasion, quantity, needed_by, last_given })
   @model.choices.extend([itself, pair])
 }
 
@@ -117,11 +130,17 @@ fn Family.take_step(edit self, step: Step) {
   }
 }
 
+data NeedChanges is Json { quantity: Int?, needed_by: Date? }
+
 fn Family.change_need(edit self) {
-  (need, quantity, needed_by) = (@dice.below(@model.needs.size), 1 + @dice.below(3), @any_day())
-  Gathering { elder, path } = @gatherings[@model.needs[need].occasion]
-  body = json.object().int("quantity", quantity).text("needed_by", "{day(needed_by)}")
-  reply = elder.patch("{path}/needs/{need + 1}", body.finish())
+  need = @dice.below(@model.needs.size)
+  occasion = @model.needs[need].occasion
+  quantity = if @dice.below(4) == 0 { none } else { some(1 + @dice.below(3)) }
+  needed_by = if @dice.below(4) == 0 { none } else { some(@likely_day(occasion)) }
+
+  Gathering { elder, path } = @gatherings[occasion]
+  body = json.encode(NeedChanges { quantity, needed_by: needed_by.map(number => day(number)) })
+  reply = elder.patch("{path}/needs/{need + 1}", body)
   expect outcome(reply) == @model.change_need(need, quantity, needed_by)
 }
 
@@ -158,14 +177,23 @@ fn Family.do_anything(edit self) {
     22 => @take_step(:release)
     23..=25 => @change_need()
     26 => @remove_choice()
-    27..=28 => @move(occasion, @any_day())
+    27..=28 => @move(occasion, @likely_day(occasion))
     else => {
       move_clock(24h)
       @model.today += 1
     }
   }
+}
 
-  wait(1s)  // So that no two batches of asks are made at one moment.
+// Some slips only show after several changes to one need and its occasion.
+fn Family.mostly_change_plans(edit self) {
+  occasion = @dice.below(2)
+  match @dice.below(8) {
+    0..=2 => @change_need()
+    3..=5 => @move(occasion, @likely_day(occasion))
+    6 => @ask_as_proposed(occasion)
+    else => @do_anything()
+  }
 }
 
 // ## What's seen
@@ -310,7 +338,7 @@ fn Family.check(self) {
   }
 }
 
-fn play(seed: u64) {
+fn play(seed: u64, take_turn: fn(edit Family)) {
   scenes.with_wedding(wedding => {
     var family = Family {
       gatherings: [copy wedding, wedding.another("Funeral")],
@@ -330,7 +358,8 @@ fn play(seed: u64) {
     for _ in 0..6 { family.add_offer() }
 
     for turn in 0..50 {
-      if turn == 42 { family.cancel(0) } else { family.do_anything() }
+      if turn == 42 { family.cancel(0) } else { take_turn(edit family) }
+      wait(1s)  // So that no two batches of asks are made at one moment.
       family.check()
     }
   })
@@ -340,5 +369,10 @@ type Seed = u8 where it < 24
 
 test "any history goes as the plain model says" (seed: Seed) {
   set_time_limit(5m)
-  play(seed)
+  play(seed, Family.do_anything)
+}
+
+test "a history with many changes of plan goes as the plain model says" (seed: Seed) {
+  set_time_limit(5m)
+  play(seed, Family.mostly_change_plans)
 }

@@ -5,7 +5,18 @@
 // Each change returns "ok", or the refusal's code, or its status if it has no code.
 
 pub data Occasion { held_on: Int, is_canceled: Bool = false }
-pub data Need { occasion: Size, quantity: Int, needed_by: Int, is_gone: Bool = false }
+
+// A date that the elder gave a need, and the occasion's day at that time.
+pub data GivenDate { needed_by: Int, held_on: Int }
+
+pub data Need {
+  occasion: Size,
+  quantity: Int,
+  needed_by: Int,
+  last_given: GivenDate?,
+  is_gone: Bool = false,
+}
+
 pub data Choice { need: Size, kind: Text, size: Int, pieces: Int, is_gone: Bool = false }
 
 pub data Item {
@@ -43,6 +54,11 @@ pub fn Model.arrival(self, item: Size) -> Int {
   var sets_out = @today
   while sets_out < @items[item].ready_on { sets_out += 1 }
   sets_out + @items[item].travel_days
+}
+
+fn Need.moves(self) -> Bool {
+  given = @last_given else return true
+  given.needed_by == given.held_on
 }
 
 pub fn Model.need_of(self, ask: Ask) -> Need { @needs[@choices[ask.choice].need] }
@@ -178,18 +194,23 @@ fn Model.replan(edit self, occasion: Size, change: fn(edit Model)) -> Text {
   "ok"
 }
 
-pub fn Model.change_need(edit self, need: Size, quantity: Int, needed_by: Int) -> Text {
-  if @needs[need].is_gone { return "404" }
-  @replan(@needs[need].occasion, after => {
-    after.needs[need] = Need { ..after.needs[need], quantity, needed_by }
+pub fn Model.change_need(edit self, at: Size, quantity: Int?, date: Int?) -> Text {
+  if @needs[at].is_gone { return "404" }
+  @replan(@needs[at].occasion, after => {
+    edit need = after.needs[at]
+    need.quantity = quantity else need.quantity
+    if date is some(needed_by) {
+      need.needed_by = needed_by
+      need.last_given = GivenDate { needed_by, held_on: after.occasions[need.occasion].held_on }
+    }
   })
 }
 
 pub fn Model.move(edit self, occasion: Size, held_on: Int) -> Text {
   @replan(occasion, after => {
-    was_on = replace(edit after.occasions[occasion].held_on, held_on)
+    after.occasions[occasion].held_on = held_on
     for edit need in after.needs {
-      if need.occasion == occasion and need.needed_by == was_on { need.needed_by = held_on }
+      if need.occasion == occasion and need.moves() { need.needed_by = held_on }
     }
   })
 }
