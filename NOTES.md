@@ -14,12 +14,16 @@ None.
 6. What's shown as lacking is the truth: every whole gift that's promised or received counts, and
    nothing else does. Nobody is asked for something that's already covered.
 7. A lapsed ask never counts as awaited again.
+8. A need with a date of its own keeps it until the elder changes that need's date.
 
 ## Other rules
 - Dates are Tonga's (UTC+13), in the years 1900 to 2999. An item sets out today or when it's ready,
   whichever is later, and may arrive on the very day that it's needed.
-- Nothing is needed later than its occasion. What's needed on the day itself moves with the day, even if
-  the day was first moved onto it. No date can be brought forward past a promised item's arrival.
+- A need moves with its occasion exactly when it has never been given a date, or the date that it was
+  last given was the occasion's day at that time. Any other date is its own. A need from an older
+  database moves if it was on its occasion's day when that was upgraded.
+- Nothing is needed later than its occasion, so that can't be moved ahead of a need's own date. No date
+  can be brought forward past a promised item's arrival.
 - A kind is the same whatever its case, and whichever apostrophe stands for the fakauʻa. If an older
   database lists two such spellings, they stay two kinds, and each is found by its exact spelling.
 - The thing itself is proposed before an alternative, and alternatives in the elder's order. But a need

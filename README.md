@@ -16,6 +16,7 @@ Build it with `stet build`. It needs Postgres 14 or later, and creates its own t
 
 Or, to try it on a development database, `kit/bin/with-database tmp/main`. It listens on
 127.0.0.1:8080, unless HOST and PORT say otherwise. If it's called by a domain name, list that in HOSTS.
+To upgrade, stop the older copies first.
 
 ## A wedding
 ADMIN_TOKEN belongs to the *keeper*, who adds an account for each *elder* and each *household*.

@@ -75,6 +75,8 @@ pub Migrations is db.Schema {
       "old.status in ('asked', 'promised') or new.status = old.status",
     ),
     db.step("key_kinds_by_any_apostrophe", key_kinds_by_any_apostrophe),
+    // An older build would change a need's date and leave this column as it was.
+    db.step("add_has_own_date", add_has_own_date).block_rollback(),
   ]
 }
 
@@ -191,4 +193,13 @@ const key_kinds_by_any_apostrophe: Sql = """
     select min(id) as id, regexp_replace(name_key, '‛|`|´|ʹ|ʼ|ʽ|ʾ|ʿ|′|ꞌ|＇', 'ʻ', 'g') as new_key
     from kind group by new_key) earliest
   where kind.id = earliest.id and earliest.new_key not in (select name_key from kind)
+  """
+
+// A need without a date of its own moves with its occasion. Of those that are already saved, that's
+// each one that's on its occasion's day.
+const add_has_own_date: Sql = """
+  alter table need add has_own_date boolean not null default false;
+  alter table need alter has_own_date drop default;
+  update need set has_own_date = true
+  where needed_by <> (select held_on from occasion where occasion.id = need.occasion_id)
   """

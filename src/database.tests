@@ -160,3 +160,26 @@ test "kinds that were listed with other apostrophes are still found, each by its
     }
   })
 }
+
+// The funeral is on the day of the wedding's second need.
+const earlier_needs: Sql = """
+  insert into account (name, role) values ('Mele', 'elder');
+  insert into kind (name, name_key, unit) values ('kie', 'kie', 'feet');
+  insert into occasion (elder_id, name, place, held_on)
+  values (2, 'Wedding', 'Vavaʻu', '2030-06-15'), (2, 'Funeral', 'Vavaʻu', '2030-06-10');
+  insert into need (occasion_id, quantity, needed_by)
+  values (1, 1, '2030-06-15'), (1, 1, '2030-06-10'), (2, 1, '2030-06-10');
+  insert into choice (need_id, kind, size, pieces) select id, 'kie', 20, 1 from need
+  """
+
+test "a need that was saved earlier moves with its occasion if it was on that day" {
+  test_db.run(app.main, Migrations.steps[..20], inserts: [earlier_needs], () => {
+    elder = scenes.sign_in("Mele", 2)
+    wedding = scenes.Gathering { elder, path: "/occasions/1" }
+    funeral = scenes.Gathering { elder, path: "/occasions/2" }
+    wedding.move_to("2030-06-10")
+    wedding.move_to("2030-06-20")
+    funeral.move_to("2030-06-11")
+    expect wedding.dates() == ["2030-06-20", "2030-06-10"] and funeral.dates() == ["2030-06-11"]
+  })
+}

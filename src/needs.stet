@@ -91,6 +91,9 @@ data NewNeed {
 
 NewNeed is Json
 
+// This is decided when a date is given, and saved, since the occasion may later be moved onto it.
+fn is_own_date(given: Date, occasion: access.Occasion) -> Bool { given != occasion.held_on }
+
 fn add_need(elder: InCharge, edit tx: Tx, new: NewNeed) -> Created<Added> {
   needs = access.editable_needs(elder)
   if row.required(tx.one<Int>("select count(*) from {needs}")) >= max_needs {
@@ -98,9 +101,10 @@ fn add_need(elder: InCharge, edit tx: Tx, new: NewNeed) -> Created<Added> {
   }
 
   needed_by: Date = new.needed_by else elder.occasion.held_on
+  has_own_date = is_own_date(needed_by, elder.occasion)
   need = row.required(tx.execute_one<Added>("""
-    insert into {needs} (occasion_id, quantity, needed_by)
-    values ({elder.occasion.id}, {new.quantity}, {needed_by}) returning id
+    insert into {needs} (occasion_id, quantity, needed_by, has_own_date)
+    values ({elder.occasion.id}, {new.quantity}, {needed_by}, {has_own_date}) returning id
     """))
 
   itself = Alternative { kind: new.wanted.kind, size: new.wanted.size }
@@ -124,19 +128,24 @@ fn find(elder: InCharge, edit tx: Tx, id: Int) -> Need {
   error.found(load(edit tx, elder.occasion.id).first_where(need => need.id == id))
 }
 
-data Terms is Json { quantity: Quantity, needed_by: Day }
+// The date is none unless the elder sends one, since even the same date again can change whether
+// the need moves.
+data Terms { quantity: Quantity, needed_by: Day? = none }
+Terms is Json { null_is_none = false }
 
 // The database refuses a date that a promised item couldn't meet.
 fn change_need(elder: InCharge, edit tx: Tx, id: Int, patch: http.Patch<Terms>) {
   need = find(elder, edit tx, id)
-  terms = patch.applied_to(Terms { quantity: need.quantity, needed_by: need.needed_by })
+  terms = patch.applied_to(Terms { quantity: need.quantity })
 
   // Its need may have been met by others since, so a later date mustn't bring a lapsed ask back.
   tx.execute(access.release_lapsed_asks_by(elder))
-  tx.must_change("""
-    update {access.editable_needs(elder)} set quantity = {terms.quantity}, needed_by = {terms.needed_by}
-    where id = {id}
-    """)
+  var changes: sql.Assign<access.Needs, sql.Everyone> = "quantity = {terms.quantity}"
+  if terms.needed_by is some(date) {
+    changes.add("needed_by = {date}, has_own_date = {is_own_date(date, elder.occasion)}")
+  }
+
+  tx.must_change("update {access.editable_needs(elder)} set {changes} where id = {id}")
 }
 
 fn remove_need(elder: InCharge, edit tx: Tx, id: Int) {

@@ -120,3 +120,23 @@ test "a later date doesn't revive a lapsed ask, and a smaller quantity turns a p
     expect fifita.post("/asks/3/promise", "").text_at("code") == "covered"
   })
 }
+
+test "a change to a need that makes no sense is refused, and an empty one changes nothing" {
+  with_wedding(wedding => {
+    need = wedding.need(`{"wanted":{"kind":"kie","size":20},"needed_by":"2027-06-01"}`)
+    before = wedding.needs().body
+    for (body, status) in [
+      (`{"needed_by":null}`, 400),
+      (`{"needed_by":"0027-06-01"}`, 400),
+      (`{"quantity":null}`, 400),
+      (`{"has_own_date":false}`, 400),
+      (`{"quantity":2,"needed_by":"2027-06-13"}`, 409),
+      (`{}`, 204),
+    ] {
+      expect wedding.elder.patch(need, body).status() == status
+    }
+
+    wedding.move_to("2027-07-01")
+    expect wedding.needs().body == before
+  })
+}

@@ -56,12 +56,12 @@ fn add_occasion(elder: Elder, edit tx: Tx, new: Details) -> Created<Added> {
     """)))
 }
 
-// Whatever was needed on the day itself moves with the day. The database refuses a day that comes
-// before another need's date, or before a promised item's arrival.
+// Each need moves with the day, unless it has a date of its own. The database refuses a day that
+// comes before such a date, or before a promised item's arrival.
 fn change_occasion(elder: InCharge, edit tx: Tx, patch: http.Patch<Details>) {
   occasion = access.editable_occasion(elder)
   before = row.required(tx.one<Details>("select name, place, held_on from {occasion}"))
-  after = patch.applied_to(copy before)
+  after = patch.applied_to(before)
 
   tx.execute(access.release_lapsed_asks_by(elder))
   tx.must_change("""
@@ -69,7 +69,7 @@ fn change_occasion(elder: InCharge, edit tx: Tx, patch: http.Patch<Details>) {
     """)
   tx.execute("""
     update {access.editable_needs(elder)} set needed_by = {after.held_on}
-    where needed_by = {before.held_on}
+    where not has_own_date
     """)
 }
 

@@ -23,10 +23,13 @@ fn with_token(name: Str, token: Str) -> TestClient {
 
 pub fn keeper() -> TestClient { with_token("keeper", admin_token) }
 
+pub fn sign_in(name: Str, id: Int) -> TestClient {
+  with_token(name, keeper().post("/accounts/{id}/token", "").text_at("token"))
+}
+
 fn add_account(name: Str, role: Str) -> TestClient {
   body = json.object().text("name", name).text("role", role).finish()
-  id = keeper().post("/accounts", body).int_at("id")
-  with_token(name, keeper().post("/accounts/{id}/token", "").text_at("token"))
+  sign_in(name, keeper().post("/accounts", body).int_at("id"))
 }
 
 pub fn add_household(name: Str) -> TestClient { add_account(name, "household") }
