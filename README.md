@@ -66,7 +66,7 @@ api $tupou /occasions/1/needs    # "lacking":1
 | | `DELETE …/needs/:id/alternatives/:choice` | |
 | | `GET …/proposal` | Whom to ask, and what's `still_lacking`. `?spare=4&spare=9` leaves those households out |
 | | `GET`, `POST …/asks` | `asks: [{offer_id, choice_id}]`: a proposal, or any part of one |
-| | `POST …/asks/:id/receive`, `/release` | The item has come, or is no longer wanted |
+| | `POST …/asks/:id/receive`, `/release` | The item has come, with or without an answer, or is no longer wanted |
 | | `GET`, `POST …/gifts`, `DELETE …/gifts/:id` | `household_id`, `kind`, `size` of a gift that wasn't asked for here |
 | Household | `GET`, `POST /offers`, `DELETE /offers/:id` | `kind`, `size`, `travel_days`, `ready_on?` of one item |
 | | `GET /asks`, `POST /asks/:id/promise`, `/decline` | |
@@ -92,9 +92,10 @@ Of asks and promises:
 - An ask for a free item is accepted exactly when the item fits, can arrive in time, and the need isn't
   covered. A promise for an open ask is accepted exactly when it can still arrive and something is lacking.
 - A promise names the first day that its item could arrive.
-- What's lacking is the quantity less the whole sets promised, and asking never lessens it. What's left
-  to ask counts the awaited pieces too.
-- No answer starts an ended ask again, and only a promised item is received.
+- What's lacking is the quantity less the whole sets promised or received, and asking never lessens it.
+  What's left to ask counts the awaited pieces too.
+- No answer starts an ended ask again. An ask's status lets it be received exactly when it's unanswered
+  or promised.
 
 The proofs stop at the SQL and the replies: reading those facts, saving a decision and showing it aren't
 proved. Nor is it proved that the matching always finishes with an answer.

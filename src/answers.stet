@@ -63,6 +63,7 @@ fn decline(household: Household, edit tx: Tx, id: Int) {
   _ = take_step(edit tx, access.own_asks(household), id, :decline)
 }
 
+// The item has come, so it doesn't matter whether its ask has lapsed or its need is met.
 fn receive(elder: InCharge, edit tx: Tx, id: Int) {
   _ = take_step(edit tx, access.asks_by(elder), id, :receive)
   tx.must_change(access.remove_given_offer(elder, id))

@@ -1,7 +1,10 @@
 import keys
 import tasks
-import server/scenarios { wait }
-import ./scenes { a_mat, add_household, launima_or_halves, offer, with_wedding }
+import server/scenarios { move_clock, wait }
+import ./scenes {
+  a_mat, add_household, launima_or_halves, offer, with_ana_asked, with_anas_ask_lapsed,
+  with_wedding,
+}
 
 with scenarios, Keys, keys.KeyChecks = scenes.fake_keys()
 
@@ -12,7 +15,6 @@ test "an item is promised, is received, and is never offered again" {
     fifita = add_household("Fifita")
     id = offer(fifita, "kie", 20, travel_days: 3)
     _ = wedding.ask_as_proposed()
-    expect wedding.step(1, "receive").text_at("code") == "wrong_status"
 
     expect fifita.post("/asks/1/promise", "").body == `{"arrives_on":"2027-03-04"}`
     expect wedding.lacking_and_left_to_ask() == (0, 0)
@@ -75,6 +77,7 @@ test "a promise that's taken back or released leaves the need lacking and the it
 
     expect ended.status() == 204 and wedding.lacking_and_left_to_ask() == (1, 1)
     expect fifita.post("/asks/1/promise", "").text_at("code") == "wrong_status"
+    expect wedding.step(1, "receive").text_at("code") == "wrong_status"
     expect fifita.delete("/offers/{id}").status() == 204
   })
 }
@@ -107,5 +110,84 @@ test "a release and a promise at once leave the household released" {
     })
 
     expect statuses[0] == 204 and wedding.asks().text_at("items.0.status") == "released"
+  })
+}
+
+test "the elder in charge receives an item whose household never answered" {
+  with_ana_asked((wedding, _, ana) => {
+    expect scenes.add_elder("Sione").post("{wedding.path}/asks/1/receive", "").status() == 403
+    expect wedding.step(1, "receive").status() == 204
+
+    expect wedding.lacking_and_left_to_ask() == (0, 0)
+    expect ana.get("/offers").int_at("items.size") == 0
+    expect wedding.elder.get("/households").int_at("items.0.recent_gifts") == 1
+    expect wedding.step(1, "receive").text_at("code") == "wrong_status"
+    expect ana.post("/asks/1/decline", "").text_at("code") == "wrong_status"
+  })
+}
+
+test "a lapsed ask is received though another has met its need, and that one stays promised" {
+  with_anas_ask_lapsed((wedding, _, ana) => {
+    sela = add_household("Sela")
+    _ = wedding.ask([(offer(sela, "ngatu", 50), 1)])
+    expect sela.post("/asks/2/promise", "").status() == 200
+    expect wedding.step(1, "receive").status() == 204
+
+    seen = ana.get("/asks")
+    expect seen.text_at("items.0.status") == "received"
+    expect seen.text_at("items.0.arrives_on") == "2030-06-08"
+    expect seen.json_at("items.0.is_too_late") == "false"
+    expect sela.get("/asks").text_at("items.0.status") == "promised"
+    expect wedding.needs().int_at("items.0.wanted.promised") == 2
+    expect wedding.lacking_and_left_to_ask() == (0, 0)
+  })
+}
+
+test "an item that's received after its date shows the arrival from when it was asked for" {
+  with_wedding(wedding => {
+    _ = wedding.need(`{"wanted":{"kind":"kie","size":20},"needed_by":"2027-03-05"}`)
+    _ = wedding.ask([(offer(add_household("Fifita"), "kie", 20, travel_days: 3), 1)])
+    move_clock(24h * 10)
+    expect wedding.asks().text_at("items.0.arrives_on") == "2027-03-14"
+
+    expect wedding.step(1, "receive").status() == 204
+    expect wedding.asks().text_at("items.0.arrives_on") == "2027-03-04"
+    expect wedding.lacking_and_left_to_ask() == (0, 0)
+  })
+}
+
+const a_launima: Str = `{"wanted":{"kind":"ngatu","size":50}}`
+
+test "a lapsed ask can't be received once another occasion has asked for its item" {
+  with_anas_ask_lapsed((wedding, _, ana) => {
+    birthday = wedding.another("Birthday", "2030-07-01")
+    _ = birthday.need(a_launima)
+    expect birthday.ask_as_proposed().body == `{"asked":1}`
+
+    expect wedding.step(1, "receive").text_at("code") == "wrong_status"
+    expect wedding.lacking_and_left_to_ask() == (1, 1)
+    expect ana.post("/asks/2/promise", "").status() == 200
+  })
+}
+
+test "when a lapsed ask's item is received, asked for and withdrawn at once, just one succeeds" {
+  with_anas_ask_lapsed((wedding, _, ana) => {
+    birthday = wedding.another("Birthday", "2030-07-01")
+    _ = birthday.need(a_launima)
+    id = ana.get("/offers").text_at("items.0.id")
+    first = each(0..3)
+    statuses = tasks.map_index(3, at => {
+      match (first + at) % 3 {
+        0 => wedding.step(1, "receive").status()
+        1 => birthday.ask([(id, 2)]).status()
+        else => ana.delete("/offers/{id}").status()
+      }
+    })
+
+    [received, asked, withdrawn] =
+      [0, 1, 2].map(step => statuses[(step + 3 - first) % 3]) else panic("there are three")
+    expect (received, asked, withdrawn) is (204, 409, 404) | (409, 201, 409) | (409, 409, 204)
+    expect wedding.lacking_and_left_to_ask() == if received == 204 { (0, 0) } else { (1, 1) }
+    expect birthday.lacking_and_left_to_ask() == if asked == 201 { (1, 0) } else { (1, 1) }
   })
 }

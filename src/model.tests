@@ -163,7 +163,7 @@ pub fn Model.take_step(edit self, at: Size, step: Step) -> Text {
       @asks[at].arrives_on = @arrival(ask.item)
       :promised
     }
-    (:receive, :promised) => {
+    (:receive, :asked | :promised) => {
       @items[ask.item].is_gone = true
       :received
     }

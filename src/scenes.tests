@@ -110,10 +110,10 @@ pub fn Gathering.proposed(self, query: Str = "") -> List<Text> {
 
 pub const a_mat: Str = `{"wanted":{"kind":"kie","size":20}}`
 
-// Another occasion on the same day, with an elder of its own.
-pub fn Gathering.another(self, name: Str) -> Gathering {
+// Another occasion, with an elder of its own.
+pub fn Gathering.another(self, name: Str, held_on: Str = "2027-06-12") -> Gathering {
   elder = add_elder("Elder of {name}")
-  Gathering { elder, path: announce(elder, name) }
+  Gathering { elder, path: announce(elder, name, held_on) }
 }
 
 // Takes pairs of an offer's id and a choice's.
@@ -124,6 +124,26 @@ pub fn Gathering.ask(self, wanted: [(Text, Int)]) -> Reply {
 }
 
 pub fn Gathering.ask_as_proposed(self) -> Reply { @elder.post("{@path}/asks", @proposal().body) }
+
+// Ask 1 is for Ana's ngatu, which would arrive on 2030-06-08. The scene gets the wedding, the path
+// of its need for a ngatu by the 10th, and Ana.
+pub fn with_ana_asked(scene: fn(Gathering, Str, TestClient)) {
+  with_wedding_in_2030(wedding => {
+    (ngatu, ana) = (wedding.need(ngatu_by_the_10th), add_household("Ana"))
+    _ = ana.post("/offers", `{"kind":"ngatu","size":50,"ready_on":"2030-06-01","travel_days":7}`)
+    expect wedding.ask_as_proposed().body == `{"asked":1}`
+    scene(wedding, ngatu, ana)
+  })
+}
+
+// The same, once the ngatu's date has been changed to the 5th.
+pub fn with_anas_ask_lapsed(scene: fn(Gathering, Str, TestClient)) {
+  with_ana_asked((wedding, ngatu, ana) => {
+    wedding.change(ngatu, `{"needed_by":"2030-06-05"}`)
+    expect wedding.asks().json_at("items.0.is_too_late") == "true"
+    scene(wedding, ngatu, ana)
+  })
+}
 
 pub fn Gathering.asks(self) -> Reply { @elder.get("{@path}/asks") }
 

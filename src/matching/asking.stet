@@ -64,7 +64,7 @@ pub type Step = promise | decline | receive | release
 pub table status_after(status: Status, step: Step) -> Status? {
   :asked              | :promise => :promised
   :asked or :promised | :decline => :declined
-  :promised           | :receive => :received
+  :asked or :promised | :receive => :received
   :asked or :promised | :release => :released
   _                   | _        => none
 }
@@ -76,13 +76,18 @@ claim every step: Step {
     and status_after(:released, step) is none
 }
 
-// Nothing is promised but by the household's own step, or taken without that promise.
+// Nothing is promised but by the household's own step, or received but by the elder's.
 claim every status: Status {
   every step: Step {
     match status_after(status, step) {
       some(:promised) => step == :promise
-      some(:received) => status == :promised
+      some(:received) => step == :receive
       else => true
     }
   }
+}
+
+// An item that comes can be received, with or without an answer, unless its ask has ended.
+claim every status: Status {
+  (status_after(status, :receive) is some(:received)) == (status is :asked | :promised)
 }
