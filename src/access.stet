@@ -283,7 +283,11 @@ pub fn release_lapsed_asks(offer_ids: [Uuid]) -> sql.Statement {
   release_lapsed(Asks.rows().where("offer_id = any({offer_ids}::uuid[])"))
 }
 
-pub fn release_lapsed_asks_by(elder: InCharge) -> sql.Statement { release_lapsed(asks_by(elder)) }
+// Send this before these choices are removed, or their need's date changes. The need may have been
+// met by others since, so a later date mustn't bring a lapsed ask back.
+pub fn release_lapsed_asks_by(elder: InCharge, choice_ids: [Int]) -> sql.Statement {
+  release_lapsed(asks_by(elder).where("choice_id = any({choice_ids})"))
+}
 
 fn release_lapsed(asks: sql.Writable<Asks, sql.Everyone>) -> sql.Statement {
   """

@@ -20,6 +20,7 @@ type Family {
   households: List<TestClient>,
   offer_ids: List<Text> = [],
   model: Model = Model {},
+  once_lapsed: Set<Int> = Set(),  // The ids of the asks that the server has shown as lapsed.
   dice: Rng,
 }
 
@@ -158,6 +159,11 @@ fn Family.move(edit self, occasion: Size, held_on: Int) {
   expect outcome(reply) == @model.move(occasion, held_on)
 }
 
+fn Family.rename(edit self, occasion: Size) {
+  Gathering { elder, path } = @gatherings[occasion]
+  expect outcome(elder.patch(path, `{"name":"Kātoanga"}`)) == @model.rename(occasion)
+}
+
 fn Family.cancel(edit self, occasion: Size) {
   Gathering { elder, path } = @gatherings[occasion]
   expect outcome(elder.post("{path}/cancel", "")) == @model.cancel(occasion)
@@ -188,10 +194,12 @@ fn Family.do_anything(edit self) {
 // Some slips only show after several changes to one need and its occasion.
 fn Family.mostly_change_plans(edit self) {
   occasion = @dice.below(2)
-  match @dice.below(8) {
+  match @dice.below(12) {
     0..=2 => @change_need()
     3..=5 => @move(occasion, @likely_day(occasion))
-    6 => @ask_as_proposed(occasion)
+    6..=7 => @ask_as_proposed(occasion)
+    8 => @rename(occasion)
+    9 => @remove_choice()
     else => @do_anything()
   }
 }
@@ -338,6 +346,19 @@ fn Family.check(self) {
   }
 }
 
+// This goes by the server's replies alone, in case the model makes the same mistake.
+fn Family.check_none_revived(edit self) {
+  for gathering in @gatherings {
+    for ask in list_at<AskSeen>(gathering.asks(), "items") {
+      if ask.is_too_late {
+        @once_lapsed.add(ask.id)
+      } else if ask.status is "asked" | "promised" {
+        expect not @once_lapsed.has(ask.id)
+      }
+    }
+  }
+}
+
 fn play(seed: u64, take_turn: fn(edit Family)) {
   scenes.with_wedding(wedding => {
     var family = Family {
@@ -361,6 +382,7 @@ fn play(seed: u64, take_turn: fn(edit Family)) {
       if turn == 42 { family.cancel(0) } else { take_turn(edit family) }
       wait(1s)  // So that no two batches of asks are made at one moment.
       family.check()
+      family.check_none_revived()
     }
   })
 }

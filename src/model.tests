@@ -123,10 +123,6 @@ fn Model.release_lapsed_for(edit self, item: Size) {
   @release((model, ask) => ask.item == item and model.has_lapsed(ask))
 }
 
-fn Model.release_lapsed_of(edit self, occasion: Size) {
-  @release((model, ask) => model.need_of(ask).occasion == occasion and model.has_lapsed(ask))
-}
-
 pub fn Model.withdraw(edit self, item: Size) -> Text {
   if @items[item].is_gone { return "404" }
   if @is_held(item) { return "asked_for" }
@@ -179,8 +175,12 @@ pub fn Model.take_step(edit self, at: Size, step: Step) -> Text {
 fn Model.replan(edit self, occasion: Size, change: fn(edit Model)) -> Text {
   if @occasions[occasion].is_canceled { return "canceled" }
   var after = copy self
-  after.release_lapsed_of(occasion)
   change(edit after)
+  after.release((changed, ask) => {
+    is_redated = changed.need_of(ask).needed_by != @need_of(ask).needed_by
+    @has_lapsed(ask) and (is_redated or changed.choices[ask.choice].is_gone)
+  })
+
   if after.needs.any(
     need => not need.is_gone and need.needed_by > after.occasions[need.occasion].held_on
   )
@@ -213,6 +213,10 @@ pub fn Model.move(edit self, occasion: Size, held_on: Int) -> Text {
       if need.occasion == occasion and need.moves() { need.needed_by = held_on }
     }
   })
+}
+
+pub fn Model.rename(edit self, occasion: Size) -> Text {
+  @replan(occasion, _ => {})
 }
 
 pub fn Model.is_first_choice(self, choice: Size) -> Bool {

@@ -138,10 +138,9 @@ fn change_need(elder: InCharge, edit tx: Tx, id: Int, patch: http.Patch<Terms>) 
   need = find(elder, edit tx, id)
   terms = patch.applied_to(Terms { quantity: need.quantity })
 
-  // Its need may have been met by others since, so a later date mustn't bring a lapsed ask back.
-  tx.execute(access.release_lapsed_asks_by(elder))
   var changes: sql.Assign<access.Needs, sql.Everyone> = "quantity = {terms.quantity}"
   if terms.needed_by is some(date) {
+    if date != need.needed_by { release_lapsed_asks(elder, edit tx, need.choices) }
     changes.add("needed_by = {date}, has_own_date = {is_own_date(date, elder.occasion)}")
   }
 
@@ -177,5 +176,9 @@ fn prepare_to_remove(elder: InCharge, edit tx: Tx, choices: [Choice]) {
     fail error.conflict("Households have been asked for that, or have given it.", code: "asked_for")
   }
 
-  tx.execute(access.release_lapsed_asks_by(elder))
+  release_lapsed_asks(elder, edit tx, choices)
+}
+
+fn release_lapsed_asks(elder: InCharge, edit tx: Tx, choices: [Choice]) {
+  tx.execute(access.release_lapsed_asks_by(elder, choices.map(choice => choice.id)))
 }

@@ -2,7 +2,8 @@ import keys
 import tasks
 import server/scenarios { wait }
 import ./scenes {
-  a_mat, add_elder, add_household, announce, keeper, launima_or_halves, offer, with_wedding,
+  a_mat, add_elder, add_household, announce, keeper, launima_or_halves, offer, with_anas_ask_lapsed,
+  with_wedding,
 }
 
 with scenarios, Keys, keys.KeyChecks = scenes.fake_keys()
@@ -138,5 +139,60 @@ test "a change to a need that makes no sense is refused, and an empty one change
 
     wedding.move_to("2027-07-01")
     expect wedding.needs().body == before
+  })
+}
+
+test "a lapsed ask outlasts the changes that leave its need's date and its choice alone" {
+  with_anas_ask_lapsed((wedding, ngatu, ana) => {
+    kie = wedding.need(a_mat)
+    wedding.change(wedding.path, `{"name":"Sione's wedding"}`)
+    wedding.move_to("2030-06-20")
+    wedding.change(kie, `{"needed_by":"2030-06-12"}`)
+    expect wedding.elder.delete(kie).status() == 204
+
+    wedding.change(ngatu, `{"quantity":2}`)
+    wedding.change(ngatu, `{"needed_by":"2030-06-05"}`)
+    other = wedding.elder.post("{ngatu}/alternatives", `{"kind":"kie","size":20}`).int_at("id")
+    expect wedding.elder.delete("{ngatu}/alternatives/{other}").status() == 204
+
+    seen = wedding.asks()
+    expect seen.text_at("items.0.status") == "asked"
+    expect seen.json_at("items.0.is_too_late") == "true"
+    expect wedding.lacking_and_left_to_ask() == (2, 2)
+    expect ana.post("/asks/1/promise", "").text_at("code") == "too_late"
+
+    expect wedding.step(1, "receive").status() == 204
+    expect wedding.lacking_and_left_to_ask() == (1, 1)
+  })
+}
+
+test "a lapsed ask is released when its need's date changes, even to one that's still too soon" {
+  with_anas_ask_lapsed((wedding, ngatu, _) => {
+    date = each("2030-06-10", "2030-06-06", "2030-06-04")
+    wedding.change(ngatu, "\{\"needed_by\":\"{date}\"}")
+
+    expect wedding.asks().text_at("items.0.status") == "released"
+    expect wedding.step(1, "receive").text_at("code") == "wrong_status"
+    expect wedding.lacking_and_left_to_ask() == (1, 1)
+    expect wedding.proposed().has("Ana ngatu 50") == (date == "2030-06-10")
+  })
+}
+
+test "a lapsed ask is released when its need moves with the occasion, or its choice is removed" {
+  with_wedding(wedding => {
+    need = wedding.need(launima_or_halves)
+    _ = wedding.ask([(offer(add_household("Fifita"), "ngatu", 25, travel_days: 10), 2)])
+
+    // The first move makes the ask lapse, and the second changes no date.
+    for _ in 0..2 { wedding.move_to("2027-03-10") }
+    expect wedding.asks().json_at("items.0.is_too_late") == "true"
+
+    reply = match each(0..3) {
+      0 => wedding.elder.patch(wedding.path, `{"held_on":"2027-06-12"}`)
+      1 => wedding.elder.delete("{need}/alternatives/2")
+      else => wedding.elder.delete(need)
+    }
+
+    expect reply.status() == 204 and wedding.asks().text_at("items.0.status") == "released"
   })
 }

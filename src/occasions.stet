@@ -61,16 +61,22 @@ fn add_occasion(elder: Elder, edit tx: Tx, new: Details) -> Created<Added> {
 fn change_occasion(elder: InCharge, edit tx: Tx, patch: http.Patch<Details>) {
   occasion = access.editable_occasion(elder)
   before = row.required(tx.one<Details>("select name, place, held_on from {occasion}"))
-  after = patch.applied_to(before)
+  after = patch.applied_to(copy before)
 
-  tx.execute(access.release_lapsed_asks_by(elder))
   tx.must_change("""
     update {occasion} set name = {after.name}, place = {after.place}, held_on = {after.held_on}
     """)
-  tx.execute("""
-    update {access.editable_needs(elder)} set needed_by = {after.held_on}
-    where not has_own_date
+  if after.held_on != before.held_on { move_needs(elder, edit tx, after.held_on) }
+}
+
+fn move_needs(elder: InCharge, edit tx: Tx, held_on: Date) {
+  moving = access.editable_needs(elder).where("not has_own_date")
+  choice_ids = tx.all<Int>("""
+    select id from {access.choices_of(elder.occasion.id)} where need_id in (select need.id from {moving})
     """)
+
+  tx.execute(access.release_lapsed_asks_by(elder, choice_ids))
+  tx.execute("update {moving} set needed_by = {held_on}")
 }
 
 // Frees every item that hasn't been received.
