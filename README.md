@@ -86,7 +86,8 @@ Of every proposal:
 - Each piece is asked of the household that was asked least recently, and then of the one that has given
   least, counting the proposal's own earlier pieces. A household is passed over only if asking it would
   leave no way to provide the rest of the proposal. So none that's ahead has a suitable offer left over.
-- `still_lacking` has just the needs that would be short, and how many of each.
+- `still_lacking` has just the needs that would be short, and how many of each. Each entry has the kind
+  and size of the thing itself, and its own need's date.
 
 Of asks and promises:
 - An ask for a free item is accepted exactly when the item fits, can arrive in time, and the need isn't

@@ -225,7 +225,7 @@ data NeedSeen is Json {
 }
 
 data PickSeen is Json { offer_id: Text, choice_id: Int, arrives_on: Date }
-data GapSeen is Json { need_id: Int, quantity: Int }
+data GapSeen is Json { need_id: Int, kind: Text, size: Int, needed_by: Date, quantity: Int }
 
 fn list_at<T: Json + Owned>(reply: Reply, field: Str) -> List<T> {
   json.decode<List<T>>(reply.json_at(field)) catch _ { panic("that reply has another shape") }
@@ -325,8 +325,14 @@ fn Family.check_proposal(self, occasion: Size) {
 
   var after = copy @model
   expect after.ask(occasion, picks) == "ok"
-  gaps =
-    needs_in(after, occasion).map(need => GapSeen { need_id: need.id, quantity: need.left_to_ask })
+  gaps = needs_in(after, occasion).map(need => GapSeen {
+    need_id: need.id,
+    kind: need.wanted.kind,
+    size: need.wanted.size,
+    needed_by: need.needed_by,
+    quantity: need.left_to_ask,
+  })
+
   expect list_at<GapSeen>(seen, "still_lacking") == gaps.filter(gap => gap.quantity > 0)
 }
 

@@ -87,9 +87,14 @@ fn gaps(needs: [Need], picks: [Pick]) -> List<Gap> {
     }
   }
 
+  // Each shows the thing itself, and not an alternative, by its own need's date.
   claim every gap in result {
     any at, need in needs {
       gap.need_id == need.id
+        and need.choices.first() is some(itself)
+        and gap.kind == itself.kind
+        and gap.size == itself.size
+        and gap.needed_by == need.needed_by
         and gap.quantity == plans.still_lacking(at, picks, needs)
         and gap.quantity > 0
     }

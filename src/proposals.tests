@@ -86,3 +86,20 @@ test "nothing is left lacking when two pieces have to give way to make one pair"
     expect wedding.ask_as_proposed().body == `{"asked":4}`
   })
 }
+
+test "what's still lacking is shown as the thing itself, by its own need's date" {
+  scenes.with_wedding_in_2030(wedding => {
+    ngatu = wedding.need(scenes.ngatu_by_the_10th)
+    two_kie = `{"kind":"kie","size":20,"pieces":2}`
+    expect wedding.elder.post("{ngatu}/alternatives", two_kie).status() == 201
+    _ = wedding.need(`{"wanted":{"kind":"fala","size":10},"quantity":3}`)
+
+    seen = wedding.proposal()
+    expect seen.int_at("still_lacking.size") == 2
+    expect seen.json_at("still_lacking.0")
+      == `{"need_id":1,"kind":"ngatu","size":50,"needed_by":"2030-06-10","quantity":1}`
+
+    expect seen.json_at("still_lacking.1")
+      == `{"need_id":2,"kind":"fala","size":10,"needed_by":"2030-06-15","quantity":3}`
+  })
+}
