@@ -72,6 +72,13 @@ with server():
     with timed("promising"):
         for asked in call(household, "GET", "/asks?limit=5")["items"]:
             call(household, "POST", f"/asks/{asked['id']}/promise")
+    with timed("receiving five that are promised and five that aren't"):
+        for asked in call(household, "GET", "/asks?limit=10")["items"]:
+            call(elder, "POST", f"{wedding}/asks/{asked['id']}/receive")
+    held_on = call(elder, "GET", wedding)["held_on"]
+    with timed("giving ten needs the occasion's day"):
+        for need in needs[:10]:
+            call(elder, "PATCH", f"{wedding}/needs/{need['id']}", {"needed_by": held_on})
     with timed("moving"):
         call(elder, "PATCH", wedding, {"held_on": in_days(300)})
     with timed("canceling"):
