@@ -114,6 +114,7 @@ Only tested:
   as much as any proposal could. With them it tries up to 20,000 other mixes, so with many needs and few
   offers to spare it can still call something lacking that could be had.
 - Which offers are free, when an unanswered ask would arrive or lapses, the counts, and the standings.
+  Which needs move with their occasion, what releases a lapsed ask, and that it's never awaited again.
   Generated histories of asks, answers, changed dates and passing days go through the routes, and are
   compared with a plain model after each step. Recorded gifts and the 730 days have only examples.
 - Who may see and do what. Every route is tried as another household, another elder and the keeper,
