@@ -8,13 +8,17 @@ None.
 2. An item is promised or given to only one occasion. Only the household that offered it can promise it.
 3. Nothing is proposed, asked for or promised unless it can arrive in time.
 4. Between equally suitable offers, the household asked least recently comes first. Two aren't equally
-   suitable if asking for one would leave another need short.
+   suitable if they differ in `over_share`, or if asking for one would leave another need short.
 5. No household sees another's offers or answers. An elder sees only those that are proposed or asked
    for, for an occasion in their charge, and each household's standing.
 6. What's shown as lacking is the truth: every whole gift that's promised or received counts, and
    nothing else does. Nobody is asked for something that's already covered.
 7. A lapsed ask never counts as awaited again.
 8. A need with a date of its own keeps it until the elder changes that need's date.
+9. Worths and shares never change how many pieces are proposed for each choice, or what's lacking.
+10. No offer is proposed while a fitting, timely one is left over that would have been less over the
+    share in its place, unless that household is spared.
+11. A share never refuses an ask, a promise or a gift. Changing a share or a worth alters no ask.
 
 ## Other rules
 - Dates are Tonga's (UTC+13), in the years 1900 to 2999. An item sets out today or when it's ready,
@@ -37,12 +41,17 @@ None.
   held until the elder releases it or its household declines.
 - A piece counts only toward the choice that it was asked for. To use it for another, the elder releases
   it and asks again.
-- Offers are equally suitable when they're of the kind, at least the size, and in time. A closer size
-  doesn't put a household ahead of its turn.
-- Being asked least recently comes before generosity. Between households that were last asked at the
-  same time, or never, the one with fewer recent gifts is first. Each piece counts as one gift.
-- Each piece in a proposal counts as asking its household, so the next piece goes to the next in turn.
-- If two households stand equal, the smaller piece is proposed.
+- A proposal's pieces are taken, and listed, by their need's date. Within a date, the choice whose listed
+  size times its kind's worth is greatest comes first, however many pieces make its set. Then comes the
+  larger size, and then the elder's order.
+- Each piece goes to the fitting, timely offer with the least `over_share`. Ties go to the household
+  asked least recently, then the least `recent_worth`, then the fewest `recent_gifts`, and then the
+  smaller piece. So a closer size puts a household ahead of its turn only by being less over the share.
+- Each piece in a proposal counts as asking its household, and as its gift, when the next is chosen. The
+  standing that's shown beside it is the saved one.
+- A household's load is its `recent_worth`, plus the worth of its unanswered asks for this occasion that
+  haven't lapsed, plus that of its earlier pieces in the proposal. An offer's `over_share` is that load,
+  plus its own worth, less the fair share. It's 0 if that's negative, or if there's no share.
 - The elder has the last word on turns, and may ask for any suitable free item that a proposal has shown.
 - Elders are trusted with what large needs would show them. Any elder who lists enough needs, or spares
   households, can find every free offer, and nobody is told. An offer's id is random, and knowing it is
@@ -50,13 +59,16 @@ None.
 - Elders are also trusted with what they can work out. They can tell that an item they were once shown
   is no longer free. Their lapsed ask turns to released when another elder asks for its item, and an
   ended ask loses its `offer_id` when the item is withdrawn or given. With alternatives, an offer that
-  isn't proposed can change which mix is.
+  isn't proposed can change which mix is. By watching `recent_worth`, or changing a worth, they can work
+  out the kinds and sizes that a household has promised or given to other elders' occasions.
 - Each entry of `still_lacking` has the kind and size of the thing itself, and its own need's date.
 - The whole family sees how many pieces are promised and awaited for each choice, but not from whom.
 - Asks that are sent together are made at one moment, and all or none succeed. Each counts as having
   asked, however it ends.
 - Recent gifts are the pieces promised, received or recorded for occasions that are to come, or were
-  held in the last 730 days. A recorded gift meets no need.
+  held in the last 730 days. Each piece counts as one gift. A recorded gift meets no need.
+- A piece's worth is its own size times its kind's present worth, so a change revalues earlier gifts.
+  `recent_worth` is the total for just the recent gifts. A kind from an older database is worth 1.
 - An item is held from when it's asked for, and can't be withdrawn meanwhile. An unanswered ask lapses,
   and frees the item, once it couldn't arrive in time. It's still `asked`, but can't be promised.
 - A lapsed ask is released when its item is asked for again or withdrawn. Changing an occasion or its
@@ -77,3 +89,4 @@ None.
   ADMIN_TOKEN itself ends only when that setting is changed.
 - Limits: 200 offers for a household, 100 needs for an occasion, 4 alternatives for a need, a quantity
   of 1,000, 100 pieces in a set, a whole-number size of 100,000, 365 days of travel, and 2,000 asks at once.
+  A worth is a whole number from 1 to 10,000, and a fair share from 1 to 1,000,000,000.
