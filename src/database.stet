@@ -77,6 +77,7 @@ pub Migrations is db.Schema {
     db.step("key_kinds_by_any_apostrophe", key_kinds_by_any_apostrophe),
     // An older build would change a need's date and leave this column as it was.
     db.step("add_has_own_date", add_has_own_date).block_rollback(),
+    db.step("add_worth", "alter table kind add worth int not null default 1 check (worth > 0)"),
   ]
 }
 

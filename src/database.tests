@@ -183,3 +183,9 @@ test "a need that was saved earlier moves with its occasion if it was on that da
     expect wedding.dates() == ["2030-06-20", "2030-06-10"] and funeral.dates() == ["2030-06-11"]
   })
 }
+
+test "a kind that was saved earlier is worth 1" {
+  test_db.run(app.main, Migrations.steps[..21], inserts: [earlier_kinds], () => {
+    expect scenes.keeper().get("/kinds").int_at("items.0.worth") == 1
+  })
+}

@@ -1,5 +1,6 @@
-// The kinds of things that the family gives, each with the unit of its sizes. Needs and offers have
-// to name one of these, so that two spellings can't keep them from meeting.
+// The kinds of things that the family gives, each with the unit of its sizes and what one unit is
+// worth. Needs and offers have to name one of these, so that two spellings can't keep them from
+// meeting.
 import error
 import json { Json }
 import sql { Row }
@@ -8,28 +9,38 @@ import server/db { Page, Tx }
 import server/http { Created, SignedIn }
 import server/verbs { Verbs }
 import ./access { Elder }
+import ./matching/turns { Worth }
 import ./values { Added, Name, Paging }
 
 pub fn add_routes(edit router: http.Router<Text>) {
   router.read("GET /kinds", list_kinds)
   router.change("POST /kinds", add_kind)
+  router.change("PATCH /kinds/:id", change_worth)
 }
 
-data Kind is Json, Row { id: Int, name: Text, unit: Text }
+data Kind is Json, Row { id: Int, name: Text, unit: Text, worth: Worth }
 
 fn list_kinds(_: SignedIn<Text>, paging: Paging) -> Page<Kind> {
   db.page<Kind>(access.kinds(), "id", paging.page())
 }
 
-data NewKind is Json { name: Name, unit: Name }
+data NewKind is Json { name: Name, unit: Name, worth: Worth = 1 }
 
 fn add_kind(elder: Elder, edit tx: Tx, new: NewKind) -> Created<Added> {
   added = tx.execute_one<Added>("""
-    insert into {access.editable_kinds(elder)} (name, name_key, unit)
-    values ({unicode.trim(new.name)}, {key_of(new.name)}, {new.unit})
+    insert into {access.editable_kinds(elder)} (name, name_key, unit, worth)
+    values ({unicode.trim(new.name)}, {key_of(new.name)}, {new.unit}, {new.worth})
     on conflict do nothing returning id
     """)
   Created(added else fail error.conflict("That kind is already listed.", code: "kind_exists"))
+}
+
+data Valuation is Json, Row { worth: Worth }
+
+fn change_worth(elder: Elder, edit tx: Tx, id: Int, patch: http.Patch<Valuation>) {
+  kind = access.editable_kinds(elder).where("id = {id}")
+  after = patch.applied_to(error.found(tx.one<Valuation>("select worth from {kind}")))
+  tx.must_change("update {kind} set worth = {after.worth}")
 }
 
 // Returns the listed spelling of a kind that someone has typed. An older database may list two

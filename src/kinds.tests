@@ -16,7 +16,42 @@ test "elders list the kinds, once each however they're typed" {
       expect other.post("/kinds", `{"name":"kie","unit":"feet"}`).status() == 403
     }
 
-    expect fifita.get("/kinds").json_at("items") == `[{"id":1,"name":"ʻufi","unit":"kg"}]`
+    expect fifita.get("/kinds").json_at("items") == `[{"id":1,"name":"ʻufi","unit":"kg","worth":1}]`
+  })
+}
+
+test "any elder may change a kind's worth, and nothing else about it" {
+  with_server(() => {
+    (mele, sione) = (add_elder("Mele"), add_elder("Sione"))
+    _ = mele.post("/kinds", `{"name":"ngatu","unit":"langanga","worth":10}`)
+    _ = mele.post("/kinds", `{"name":"kie","unit":"feet","worth":5}`)
+    expect sione.patch("/kinds/1", `{"worth":10000}`).status() == 204
+
+    expect sione.patch("/kinds/1", `{}`).status() == 204
+    expect sione.patch("/kinds/3", `{"worth":2}`).status() == 404
+    for more in [`{"worth":2,"name":"fala"}`, `{"worth":2,"unit":"feet"}`] {
+      expect sione.patch("/kinds/1", more).status() == 400
+    }
+
+    for other in [add_household("Fifita"), keeper()] {
+      expect other.patch("/kinds/1", `{"worth":2}`).status() == 403
+    }
+
+    seen = mele.get("/kinds")
+    expect seen.json_at("items.0") == `{"id":1,"name":"ngatu","unit":"langanga","worth":10000}`
+    expect seen.int_at("items.1.worth") == 5
+  })
+}
+
+test "a worth is a whole number from 1 to 10,000" {
+  with_server(() => {
+    mele = add_elder("Mele")
+    expect mele.post("/kinds", `{"name":"ufi","unit":"kg","worth":1}`).status() == 201
+    for bad in ["0", "-1", "1.5", "10001", "null"] {
+      expect mele.post("/kinds", "\{\"name\":\"kie\",\"unit\":\"feet\",\"worth\":{bad}}").status()
+        == 400
+      expect mele.patch("/kinds/1", "\{\"worth\":{bad}}").status() == 400
+    }
   })
 }
 

@@ -33,6 +33,7 @@ fn set_up_household(name: Str) -> Customer {
       "/accounts/*",
       "/households",
       "POST /kinds",
+      "PATCH /kinds/:id",
       "POST PATCH DELETE /occasions/*",
       "GET /occasions/:occasion/proposal",
       "GET /occasions/:occasion/asks",

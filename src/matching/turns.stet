@@ -1,6 +1,9 @@
 // Whose turn it is to be asked.
 import ./fit { Offer }
 
+// What a kind is worth for each unit of its size.
+pub type Worth = Int where 1 <= it <= 10_000
+
 // What the family remembers of a household.
 pub data Standing { last_asked: Moment? = none, recent_gifts: Int = 0 }
 
