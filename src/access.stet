@@ -332,12 +332,13 @@ pub fn times_last_asked() -> sql.Rows<LastAsked> {
   "select household_id, max(asked_at) as last_asked from {Asks.rows()} group by household_id"
 }
 
-pub data Contribution is Row { household_id: Int, occasion_id: Int }
+pub data Contribution is Row { household_id: Int, occasion_id: Int, kind: Text, size: Int }
 
 // A row for each piece that's promised or given.
 pub fn contributions() -> sql.Rows<Contribution> {
   """
-    select household_id, occasion_id from {Asks.rows()} where status in ('promised', 'received')
-    union all select household_id, occasion_id from {Gifts.rows()}
+    select household_id, occasion_id, kind, size from {Asks.rows()}
+    where status in ('promised', 'received')
+    union all select household_id, occasion_id, kind, size from {Gifts.rows()}
     """
 }

@@ -24,6 +24,8 @@ type Family {
   dice: Rng,
 }
 
+const kinds: List<Text> = ["ngatu", "kie"]  // In the order of their ids.
+
 // The keeper and the two elders have the first accounts.
 fn account_of(household: Size) -> Int { household + 4 }
 
@@ -169,9 +171,15 @@ fn Family.cancel(edit self, occasion: Size) {
   expect outcome(elder.post("{path}/cancel", "")) == @model.cancel(occasion)
 }
 
+fn Family.change_worth(edit self) {
+  (at, worth) = (@dice.below(2), 1 + @dice.below(4))
+  @gatherings[@dice.below(2)].change("/kinds/{at + 1}", json.object().int("worth", worth).finish())
+  @model.worths[kinds[at]] = worth
+}
+
 fn Family.do_anything(edit self) {
   occasion = @dice.below(2)
-  match @dice.below(32) {
+  match @dice.below(33) {
     0..=3 => @add_offer()
     4 => @withdraw()
     5 => @add_need(occasion)
@@ -184,6 +192,7 @@ fn Family.do_anything(edit self) {
     23..=25 => @change_need()
     26 => @remove_choice()
     27..=28 => @move(occasion, @likely_day(occasion))
+    29 => @change_worth()
     else => {
       move_clock(24h)
       @model.today += 1
@@ -273,7 +282,7 @@ fn needs_in(model: Model, occasion: Size) -> List<NeedSeen> {
 }
 
 fn Family.standing(self, household: Size) -> Standing {
-  own = @model.asks.filter(ask => @model.items[ask.item].household == household)
+  own = @model.asks_of(household)
   last_asked = own.last().map(ask => Moment.from_seconds(ask.batch))
   Standing { last_asked, recent_gifts: own.count(ask => ask.is_given()) }
 }
@@ -349,6 +358,7 @@ fn Family.check(self) {
     expect list_at<AskSeen>(household.get("/asks"), "items")
       == @asks(ask => @model.items[ask.item].household == at)
     expect standings.int_at("items.{at}.recent_gifts") == @standing(at).recent_gifts
+    expect standings.int_at("items.{at}.recent_worth") == @model.recent_worth(at)
   }
 }
 
@@ -383,6 +393,7 @@ fn play(seed: u64, take_turn: fn(edit Family)) {
     for occasion in 0..2 { family.move(occasion, family.model.today + 3 + occasion) }
     for occasion in [0, 1, 0] { family.add_need(occasion) }
     for _ in 0..6 { family.add_offer() }
+    family.change_worth()
 
     for turn in 0..50 {
       if turn == 42 { family.cancel(0) } else { take_turn(edit family) }

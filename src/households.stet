@@ -3,6 +3,7 @@ import json { Json }
 import sql { Row }
 import server/db { Page, Tx }
 import server/http
+import server/row
 import server/verbs { Verbs }
 import ./access { Elder }
 import ./calendar
@@ -14,20 +15,31 @@ const recent_days = 730
 
 pub fn add_routes(edit router: http.Router<Text>) {
   router.read("GET /households", list_households)
+  router.read("GET /standing", show_own)
 }
 
-pub data Household { id: Int, name: Text, last_asked: Moment?, recent_gifts: Int }
+pub data Household {
+  id: Int,
+  name: Text,
+  last_asked: Moment?,
+  recent_gifts: Int,
+  recent_worth: Int,
+}
+
 pub Household is Json { writes_null = true }
 Household is Row
 
 fn remembered() -> sql.Rows<Household> {
   """
-    select h.id, h.name, asked.last_asked, coalesce(given.pieces, 0) as recent_gifts
+    select h.id, h.name, asked.last_asked, coalesce(given.pieces, 0) as recent_gifts,
+      coalesce(given.worth, 0) as recent_worth
     from {access.household_names()} h
     left join {access.times_last_asked()} asked on asked.household_id = h.id
     left join (
-      select g.household_id, count(*) as pieces
-      from {access.contributions()} g join {access.occasions()} o on o.id = g.occasion_id
+      select g.household_id, count(*) as pieces, sum(g.size::bigint * k.worth)::bigint as worth
+      from {access.contributions()} g
+      join {access.occasions()} o on o.id = g.occasion_id
+      join {access.kinds()} k on k.name = g.kind
       where o.held_on >= {calendar.today()}::date - {recent_days}::int
       group by g.household_id) given on given.household_id = h.id
     """
@@ -35,6 +47,10 @@ fn remembered() -> sql.Rows<Household> {
 
 fn list_households(_: Elder, paging: Paging) -> Page<Household> {
   db.page<Household>(remembered(), "id", paging.page())
+}
+
+fn show_own(household: access.Household) -> Household {
+  row.required(db.find<Household>(remembered(), household.id))
 }
 
 pub fn load(edit tx: Tx) -> Map<Int, Household> {

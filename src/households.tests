@@ -1,6 +1,6 @@
 import keys
 import server/scenarios { day, kill, start, wait }
-import ./scenes { a_mat, add_household, keeper, offer, with_wedding }
+import ./scenes { a_mat, add_household, keeper, offer, with_wedding, with_worths }
 
 with scenarios, Keys, keys.KeyChecks = scenes.fake_keys()
 
@@ -20,7 +20,7 @@ test "being asked for one occasion sends a household to the back for the next, e
 
     expect funeral.proposed() == ["Vea kie 20", "Tupou kie 20", "Fifita kie 20"]
     expect funeral.proposal().json_at("asks.0.household")
-      == `{"id":6,"name":"Vea","last_asked":null,"recent_gifts":0}`
+      == `{"id":6,"name":"Vea","last_asked":null,"recent_gifts":0,"recent_worth":0}`
   })
 }
 
@@ -59,6 +59,37 @@ test "only elders see the households' standings" {
     }
 
     expect wedding.elder.get("/households").json_at("items")
-      == `[{"id":3,"name":"Fifita","last_asked":null,"recent_gifts":0}]`
+      == `[{"id":3,"name":"Fifita","last_asked":null,"recent_gifts":0,"recent_worth":0}]`
+  })
+}
+
+test "a household sees its own standing, and no other account has one" {
+  with_worths((wedding, ana, sela) => {
+    wedding.record_gift(ana, "ngatu", 50)
+    _ = wedding.need(a_mat)
+    expect wedding.ask([(offer(sela.client, "kie", 20), 1)]).status() == 201
+
+    listed = wedding.elder.get("/households")
+    expect ana.client.get("/standing").body == listed.json_at("items.0")
+    expect sela.client.get("/standing").body == listed.json_at("items.1")
+    for other in [wedding.elder, keeper()] { expect other.get("/standing").status() == 403 }
+  })
+}
+
+test "a new worth revalues earlier gifts, however large" {
+  with_worths((wedding, ana, _) => {
+    for _ in 0..3 { wedding.record_gift(ana, "ngatu", 100_000) }
+    expect ana.recent_gifts_and_worth() == (3, 3_000_000)
+    wedding.change("/kinds/1", `{"worth":10000}`)
+    expect ana.recent_gifts_and_worth() == (3, 3_000_000_000)
+  })
+}
+
+test "a gift's worth is remembered for just as long as the gift" {
+  with_worths((wedding, ana, _) => {
+    // These were 730 and 731 days ago.
+    wedding.another("Funeral", "2025-03-01").record_gift(ana, "kie", 20)
+    wedding.another("Birthday", "2025-02-28").record_gift(ana, "ngatu", 50)
+    expect ana.recent_gifts_and_worth() == (1, 100)
   })
 }

@@ -41,6 +41,7 @@ pub data Ask {
 
 pub data Model {
   today: Int = 0,
+  worths: Map<Text, Int> = Map(),  // Of the kinds that have been given one.
   occasions: List<Occasion> = [],
   needs: List<Need> = [],
   choices: List<Choice> = [],
@@ -86,6 +87,18 @@ pub fn Model.is_on_offer(self, item: Size, occasion: Size) -> Bool {
 }
 
 pub fn Ask.is_given(self) -> Bool { @status is :promised | :received }
+
+pub fn Model.worth(self, item: Size) -> Int {
+  @items[item].size * (@worths.get(@items[item].kind) else 1)
+}
+
+pub fn Model.asks_of(self, household: Size) -> List<Ask> {
+  @asks.filter(ask => @items[ask.item].household == household)
+}
+
+pub fn Model.recent_worth(self, household: Size) -> Int {
+  @asks_of(household).filter(ask => ask.is_given()).sum(ask => @worth(ask.item))
+}
 
 pub fn Model.promised(self, choice: Size) -> Int {
   @asks.count(ask => ask.choice == choice and ask.is_given())

@@ -37,7 +37,8 @@ test "no elder, keeper or other household can tell of offers that aren't propose
 
 const four_ngatu: Str = `{"wanted":{"kind":"ngatu","size":50},"quantity":4}`
 
-// Leaves one ask received, one promised, one unanswered and one ended, and records a gift.
+// Leaves one ask received, one promised, one unanswered and one ended, and records a gift. Whatever
+// the size, what the household gives comes to 200 langanga.
 fn Gathering.deal_with(self, household: TestClient, size: Int, declines: Bool) -> Reply {
   expect @ask([0, 1, 2, 3].map(_ => (offer(household, "ngatu", size, size), 1))).status() == 201
   for id in [1, 2] {
@@ -48,8 +49,8 @@ fn Gathering.deal_with(self, household: TestClient, size: Int, declines: Bool) -
   ended = if declines { household.post("/asks/4/decline", "") } else { @step(4, "release") }
   expect ended.status() == 204
 
-  account = @asks().int_at("items.0.household_id")
-  @elder.post("{@path}/gifts", "\{\"household_id\":{account},\"kind\":\"ngatu\",\"size\":{size}}")
+  (account, rest) = (@asks().int_at("items.0.household_id"), 200 - 2 * size)
+  @elder.post("{@path}/gifts", "\{\"household_id\":{account},\"kind\":\"ngatu\",\"size\":{rest}}")
 }
 
 // The counts and the household's standing are the same in both worlds, since an elder may see

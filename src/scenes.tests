@@ -63,6 +63,33 @@ pub fn with_wedding_in_2030(scene: fn(Gathering)) {
   })
 }
 
+// An account, with the id that an elder knows it by.
+pub data Giver { id: Int, client: TestClient }
+
+// The wedding is on 2030-06-15. Kinds 1 to 3 are ngatu, kie and ufi, which are worth 10, 5 and 1.
+// The scene gets the wedding, Ana and Sela.
+pub fn with_worths(scene: fn(Gathering, Giver, Giver)) {
+  with_server(() => {
+    elder = add_elder("Mele")
+    _ = elder.post("/kinds", `{"name":"ngatu","unit":"langanga","worth":10}`)
+    _ = elder.post("/kinds", `{"name":"kie","unit":"feet","worth":5}`)
+    _ = elder.post("/kinds", `{"name":"ufi","unit":"kg"}`)
+    ana = Giver { id: 3, client: add_household("Ana") }
+    sela = Giver { id: 4, client: add_household("Sela") }
+    scene(Gathering { elder, path: announce(elder, "Wedding", "2030-06-15") }, ana, sela)
+  })
+}
+
+pub fn Giver.recent_gifts_and_worth(self) -> (Int, Int) {
+  seen = @client.get("/standing")
+  (seen.int_at("recent_gifts"), seen.int_at("recent_worth"))
+}
+
+pub fn Gathering.record_gift(self, from: Giver, kind: Str, size: Int) {
+  body = json.object().int("household_id", from.id).text("kind", kind).int("size", size)
+  expect @elder.post("{@path}/gifts", body.finish()).status() == 201
+}
+
 pub const ngatu_by_the_10th: Str = `{"wanted":{"kind":"ngatu","size":50},"needed_by":"2030-06-10"}`
 
 // A launima is a ngatu of 50 langanga.
