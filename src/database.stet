@@ -78,6 +78,7 @@ pub Migrations is db.Schema {
     // An older build would change a need's date and leave this column as it was.
     db.step("add_has_own_date", add_has_own_date).block_rollback(),
     db.step("add_worth", "alter table kind add worth int not null default 1 check (worth > 0)"),
+    db.step("add_fair_share", "alter table occasion add fair_share int check (fair_share > 0)"),
   ]
 }
 

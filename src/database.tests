@@ -184,8 +184,9 @@ test "a need that was saved earlier moves with its occasion if it was on that da
   })
 }
 
-test "a kind that was saved earlier is worth 1" {
-  test_db.run(app.main, Migrations.steps[..21], inserts: [earlier_kinds], () => {
+test "a kind that was saved earlier is worth 1, and an occasion has no fair share" {
+  test_db.run(app.main, Migrations.steps[..20], inserts: [earlier_needs], () => {
     expect scenes.keeper().get("/kinds").int_at("items.0.worth") == 1
+    expect scenes.keeper().get("/occasions/1").json_at("fair_share") == "null"
   })
 }

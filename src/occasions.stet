@@ -9,6 +9,7 @@ import server/row
 import server/verbs { Verbs }
 import ./access { Elder, InCharge }
 import ./calendar { Day }
+import ./matching/turns { FairShare }
 import ./values { Added, Name, Paging }
 
 pub fn add_routes(edit router: http.Router<Text>) {
@@ -26,14 +27,15 @@ data OccasionView {
   held_on: Date,
   elder: Text,
   is_canceled: Bool,
+  fair_share: FairShare?,
 }
 
-OccasionView is Json
+OccasionView is Json { writes_null = true }
 OccasionView is Row
 
 fn views() -> sql.Rows<OccasionView> {
   """
-    select o.id, o.name, o.place, o.held_on, e.name as elder, o.is_canceled
+    select o.id, o.name, o.place, o.held_on, e.name as elder, o.is_canceled, o.fair_share
     from {access.occasions()} o join {access.names()} e on e.id = o.elder_id
     """
 }
@@ -47,12 +49,12 @@ fn show_occasion(_: SignedIn<Text>, occasion: Int) -> OccasionView {
   error.found(db.find<OccasionView>(views(), occasion))
 }
 
-data Details is Json, Row { name: Name, place: Name, held_on: Day }
+data Details is Json, Row { name: Name, place: Name, held_on: Day, fair_share: FairShare? }
 
 fn add_occasion(elder: Elder, edit tx: Tx, new: Details) -> Created<Added> {
   Created(row.required(tx.execute_one<Added>("""
-    insert into {access.own_occasions(elder)} (elder_id, name, place, held_on)
-    values ({elder.id}, {new.name}, {new.place}, {new.held_on}) returning id
+    insert into {access.own_occasions(elder)} (elder_id, name, place, held_on, fair_share)
+    values ({elder.id}, {new.name}, {new.place}, {new.held_on}, {new.fair_share}) returning id
     """)))
 }
 
@@ -60,11 +62,12 @@ fn add_occasion(elder: Elder, edit tx: Tx, new: Details) -> Created<Added> {
 // comes before such a date, or before a promised item's arrival.
 fn change_occasion(elder: InCharge, edit tx: Tx, patch: http.Patch<Details>) {
   occasion = access.editable_occasion(elder)
-  before = row.required(tx.one<Details>("select name, place, held_on from {occasion}"))
+  before = row.required(tx.one<Details>("select name, place, held_on, fair_share from {occasion}"))
   after = patch.applied_to(copy before)
 
   tx.must_change("""
-    update {occasion} set name = {after.name}, place = {after.place}, held_on = {after.held_on}
+    update {occasion} set name = {after.name}, place = {after.place}, held_on = {after.held_on},
+      fair_share = {after.fair_share}
     """)
   if after.held_on != before.held_on { move_needs(elder, edit tx, after.held_on) }
 }

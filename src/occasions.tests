@@ -14,7 +14,7 @@ test "an elder adds an occasion, and the whole family sees it" {
     wedding = announce(mele, "Wedding", "2027-06-12")
     _ = announce(mele, "Birthday", "2026-11-01")
     expect fifita.get(wedding).body
-      == `{"id":1,"name":"Wedding","place":"Nukuʻalofa","held_on":"2027-06-12","elder":"Mele","is_canceled":false}`
+      == `{"id":1,"name":"Wedding","place":"Nukuʻalofa","held_on":"2027-06-12","elder":"Mele","is_canceled":false,"fair_share":null}`
 
     expect fifita.get("/occasions").text_at("items.1.name") == "Birthday"
     expect fifita.get("/occasions/9").status() == 404
@@ -30,6 +30,31 @@ test "an occasion needs an elder, and a date that could be meant" {
     mele = add_elder("Mele")
     for bad in ["0027-06-12", "9999-12-31", "2027-02-30"] {
       expect mele.post("/occasions", body.replace("2027-06-12", bad)).status() == 400
+    }
+  })
+}
+
+test "a fair share stays until its elder changes or removes it" {
+  with_server(() => {
+    (mele, fifita) = (add_elder("Mele"), add_household("Fifita"))
+    body = `{"name":"Wedding","place":"Auckland","held_on":"2027-06-12","fair_share":1000000000}`
+    expect mele.post("/occasions", body).status() == 201
+    expect fifita.get("/occasions").int_at("items.0.fair_share") == 1_000_000_000
+
+    for bad in ["0", "-1", "1.5", "1000000001"] {
+      expect mele.post("/occasions", body.replace("1000000000", bad)).status() == 400
+      expect mele.patch("/occasions/1", "\{\"fair_share\":{bad}}").status() == 400
+    }
+
+    expect add_elder("Sione").patch("/occasions/1", `{"fair_share":1}`).status() == 403
+    for (change, shown) in [
+      (`{"fair_share":1}`, "1"),
+      (`{"name":"Kātoanga","held_on":"2027-07-01"}`, "1"),
+      (`{"fair_share":null}`, "null"),
+      (`{"fair_share":500}`, "500"),
+    ] {
+      expect mele.patch("/occasions/1", change).status() == 204
+      expect fifita.get("/occasions/1").json_at("fair_share") == shown
     }
   })
 }

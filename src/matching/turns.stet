@@ -4,6 +4,9 @@ import ./fit { Offer }
 // What a kind is worth for each unit of its size.
 pub type Worth = Int where 1 <= it <= 10_000
 
+// The most that an occasion's elder would like any household to have given lately.
+pub type FairShare = Int where 1 <= it <= 1_000_000_000
+
 // What the family remembers of a household.
 pub data Standing { last_asked: Moment? = none, recent_gifts: Int = 0 }
 
