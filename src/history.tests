@@ -8,7 +8,7 @@ import server/scenarios { Reply, TestClient, move_clock, wait }
 import ./matching/fit
 import ./matching/proposal
 import ./matching/samples { day }
-import ./matching/turns { Standing, Turns }
+import ./matching/turns { Standing, Turns, Worth }
 import ./model { Ask, Choice, GivenDate, Item, Model, Need, Occasion, Step }
 import ./scenes { Gathering, add_household }
 
@@ -284,7 +284,18 @@ fn needs_in(model: Model, occasion: Size) -> List<NeedSeen> {
 fn Family.standing(self, household: Size) -> Standing {
   own = @model.asks_of(household)
   last_asked = own.last().map(ask => Moment.from_seconds(ask.batch))
-  Standing { last_asked, recent_gifts: own.count(ask => ask.is_given()) }
+  Standing {
+    last_asked,
+    recent_gifts: own.count(ask => ask.is_given()),
+    recent_worth: @model.recent_worth(household),
+  }
+}
+
+fn Family.turns(self) -> Turns {
+  Turns(
+    Map.of([0, 1, 2], household => (household, @standing(household))),
+    Map.of(kinds, kind => (copy kind, Worth(@model.unit_worth(kind)))),
+  )
 }
 
 // The matching has its own proofs and tests, so here it's only given the model's facts in place of
@@ -310,9 +321,8 @@ fn Family.picks(self, occasion: Size) -> List<(Size, Size)> {
   free.sort_by(
     ((at, offer)) => ((offer.household_id, offer.ready_on), offer.travel_days, copy @offer_ids[at])
   )
-  turns = Turns(Map.of([0, 1, 2], household => (household, @standing(household))))
   today = day(@model.today)
-  proposal.propose(needs, free.map(each => copy each.1), turns, today, today.start_of_day())
+  proposal.propose(needs, free.map(each => copy each.1), @turns(), today, today.start_of_day())
     .map(pick => {
       (free[pick.offer].0, Size(needs[pick.slot.need].choices[pick.slot.choice].id - 1))
     })

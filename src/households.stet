@@ -7,7 +7,7 @@ import server/row
 import server/verbs { Verbs }
 import ./access { Elder }
 import ./calendar
-import ./matching/turns { Standing, Turns }
+import ./matching/turns { Standing }
 import ./values { Paging }
 
 // An occasion is recent if it's still to come, or was held within this many days.
@@ -57,10 +57,9 @@ pub fn load(edit tx: Tx) -> Map<Int, Household> {
   Map.of(tx.all<Household>("select * from {remembered()} h"), each => (each.id, copy each))
 }
 
-pub fn turns(households: Map<Int, Household>) -> Turns {
-  standings = households.map((id, each) => {
-    (id, Standing { last_asked: each.last_asked, recent_gifts: each.recent_gifts })
-  })
-
-  Turns(Map.of_pairs(standings))
+pub fn standings(households: Map<Int, Household>) -> Map<Int, Standing> {
+  Map.of_pairs(households.map((id, each) => {
+    Household { last_asked, recent_gifts, recent_worth, .. } = each
+    (id, Standing { last_asked, recent_gifts, recent_worth })
+  }))
 }

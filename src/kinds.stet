@@ -43,6 +43,15 @@ fn change_worth(elder: Elder, edit tx: Tx, id: Int, patch: http.Patch<Valuation>
   tx.must_change("update {kind} set worth = {after.worth}")
 }
 
+// Returns the worth of each kind that an occasion could use.
+pub fn worths_for(edit tx: Tx, occasion_id: Int) -> Map<Text, Worth> {
+  wanted = tx.all<Kind>("""
+    select id, name, unit, worth from {access.kinds()}
+    where name in (select choice.kind from {access.choices_of(occasion_id)})
+    """)
+  Map.of(wanted, kind => (copy kind.name, kind.worth))
+}
+
 // Returns the listed spelling of a kind that someone has typed. An older database may list two
 // spellings of one name, and each is then found by its own.
 pub fn listed_name(edit tx: Tx, typed: Str) -> Text {

@@ -88,9 +88,9 @@ pub fn Model.is_on_offer(self, item: Size, occasion: Size) -> Bool {
 
 pub fn Ask.is_given(self) -> Bool { @status is :promised | :received }
 
-pub fn Model.worth(self, item: Size) -> Int {
-  @items[item].size * (@worths.get(@items[item].kind) else 1)
-}
+pub fn Model.unit_worth(self, kind: Str) -> Int { @worths.get(kind) else 1 }
+
+pub fn Model.worth(self, item: Size) -> Int { @items[item].size * @unit_worth(@items[item].kind) }
 
 pub fn Model.asks_of(self, household: Size) -> List<Ask> {
   @asks.filter(ask => @items[ask.item].household == household)

@@ -8,9 +8,11 @@ import server/verbs { Verbs }
 import ./access { InCharge }
 import ./calendar
 import ./households { Household }
+import ./kinds
 import ./matching/fit { Need, Offer }
 import ./matching/plans { Pick }
 import ./matching/proposal
+import ./matching/turns { Turns }
 import ./needs
 
 pub fn add_routes(edit router: http.Router<Text>) {
@@ -36,7 +38,13 @@ data ProposedAsk {
 data Gap { need_id: Int, kind: Text, size: Int, needed_by: Date, quantity: Int }
 data Proposal is Json { asks: List<ProposedAsk>, still_lacking: List<Gap> }
 
-data Facts { needs: List<Need>, offers: List<Offer>, households: Map<Int, Household>, now: Moment }
+data Facts {
+  needs: List<Need>,
+  offers: List<Offer>,
+  households: Map<Int, Household>,
+  turns: Turns,
+  now: Moment,
+}
 
 // The matching runs after the snapshot has ended, so that a long one holds no connection.
 fn show_proposal(elder: InCharge, wishes: Wishes, request: http.Request) -> Proposal {
@@ -51,17 +59,20 @@ fn load_facts(edit tx: Tx, elder: InCharge, spare: [Int], now: Moment) -> Facts 
     order by household_id, ready_on, travel_days, id
     """)
 
+  remembered = households.load(edit tx)
+  turns = Turns(households.standings(remembered), kinds.worths_for(edit tx, elder.occasion.id))
   Facts {
     needs: needs.load(edit tx, elder.occasion.id),
     offers,
-    households: households.load(edit tx),
+    households: remembered,
+    turns,
     now,
   }
 }
 
 fn Facts.proposal(self) -> Proposal {
   today = calendar.day_of(@now)
-  picks = proposal.propose(@needs, @offers, households.turns(@households), today, @now)
+  picks = proposal.propose(@needs, @offers, @turns, today, @now)
   Proposal { asks: picks.map(pick => @describe(pick, today)), still_lacking: gaps(@needs, picks) }
 }
 

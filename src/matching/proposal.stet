@@ -63,7 +63,7 @@ pub fn propose(
   var supply = shares.share_out(needs, Supply(needs, offers, today))
   spec start = Start { needs, offers, turns, supply, today, now }
   var picks = List<Pick>(), is_picked = List.filled(offers.size, false)
-  slots = copy supply.slots
+  slots = in_order_of_turns(supply.slots, needs, turns)
   for served, slot in slots {
     invariant start.leaves(picks, supply) and start.is_fair(picks) and start.has_noted(picks, turns)
     invariant every earlier in slots[..served] { supply.wanted_for(earlier) == 0 }
@@ -87,7 +87,7 @@ pub fn propose(
       proof still_leaves(start, picks, before, supply, Pick { slot, offer })
       picks.push(Pick { slot, offer })
       is_picked[offer] = true
-      turns.note_proposed(offers[offer].household_id, now)
+      turns.note_proposed(offers[offer], now)
     }
   }
 
@@ -143,8 +143,22 @@ spec fn rank_after(
   now: Moment,
 ) -> Rank {
   pieces = earlier.count(pick => offers.get(pick.offer)?.household_id == household)
-  if pieces == 0 { return turns.rank(household) }
-  Rank { last_asked: now, recent_gifts: turns.rank(household).recent_gifts + pieces }
+  worth = earlier.sum(pick => worth_from(household, pick, turns, offers))
+  turns.rank(household).after_giving(pieces, worth, now)
+}
+
+spec fn worth_from(household: Int, pick: Pick, turns: Turns, offers: [Offer]) -> Int {
+  offer = offers.get(pick.offer) else return 0
+  if offer.household_id == household { turns.worth_of(offer.kind, offer.size) } else { 0 }
+}
+
+// Within a date, what's worth most comes first, so that yams don't use up the turns. The supply
+// keeps its own order, since the mix depends on that, and mustn't depend on worths.
+fn in_order_of_turns(slots: [Slot], needs: [Need], turns: Turns) -> List<Slot> {
+  slots.sorted_by(slot => {
+    choice = needs[slot.need].choices[slot.choice]
+    (needs[slot.need].needed_by, -choice.size * turns.unit_worth(choice.kind))
+  })
 }
 
 fn suitable_offers(

@@ -1,5 +1,5 @@
 import ./samples { Few, Kind, SmallOffer, choice, need, offer, today }
-import ./turns { Standing }
+import ./turns { Standing, Worth }
 
 fn now() -> Moment { today.start_of_day() }
 
@@ -7,11 +7,26 @@ fn asked(days_ago: Int, recent_gifts: Int = 0) -> Standing {
   Standing { last_asked: now() - 24h * days_ago, recent_gifts }
 }
 
+data Terms { ngatu_worth: Few = 1, kie_worth: Few = 1 }
+
+fn Terms.unit_worth(self, kind: Str) -> Worth {
+  if kind == "ngatu" { @ngatu_worth } else { @kie_worth }
+}
+
 // The households are numbered by their standings' positions.
-fn picks_for(needs: [Need], offers: [Offer], standings: [Standing]) -> List<Pick> {
+fn Terms.turns(self, standings: [Standing]) -> Turns {
   var by_id = Map<Int, Standing>()
   for id, standing in standings { by_id[id] = standing }
-  propose(needs, offers, Turns(by_id), today, now())
+  Turns(by_id, Map.of(Kind.all, kind => (copy kind.name, @unit_worth(kind.name))))
+}
+
+fn picks_for(
+  needs: [Need],
+  offers: [Offer],
+  standings: [Standing],
+  terms: Terms = Terms {},
+) -> List<Pick> {
+  propose(needs, offers, terms.turns(standings), today, now())
 }
 
 fn households_asked(needs: [Need], offers: [Offer], standings: [Standing]) -> List<Int> {
@@ -30,6 +45,14 @@ test "the household asked least recently comes first, whatever it has given" {
 test "of households that were asked together, the most generous comes last" {
   standings = [asked(30, recent_gifts: 5), asked(30), asked(30, recent_gifts: 2)]
   expect households_asked(mats(3), a_mat_from([0, 1, 2]), standings) == [1, 2, 0]
+}
+
+test "what a household's gifts were worth counts before how many there were" {
+  standings = [
+    Standing { recent_gifts: 1, recent_worth: 61 },
+    Standing { recent_gifts: 3, recent_worth: 60 },
+  ]
+  expect households_asked(mats(2), a_mat_from([0, 1]), standings) == [1, 0]
 }
 
 test "a household that offers much isn't asked for everything" {
@@ -87,9 +110,14 @@ data SmallNeed {
   answers: [Answers?; 3]?,  // For each choice. These can make whole sets, and more than is needed.
 }
 
-data SmallStanding { days_ago: Few?, recent_gifts: Few }
+data SmallStanding { days_ago: Few?, recent_gifts: Few, recent_worth: Few }
 
-data Family { needs: [SmallNeed; 3], offers: [SmallOffer; 9], standings: [SmallStanding; 4] }
+data Family {
+  needs: [SmallNeed; 3],
+  offers: [SmallOffer; 9],
+  standings: [SmallStanding; 4],
+  terms: Terms,
+}
 
 fn SmallNeed.need(self) -> Need {
   var choices: List<fit.Choice> = [choice(@kind.name, @size)]
@@ -110,7 +138,11 @@ fn SmallNeed.need(self) -> Need {
 fn SmallNeed.days_left(self) -> Int { @due_in - (@sooner_by else 0) }
 
 fn SmallStanding.standing(self) -> Standing {
-  asked(@days_ago else return Standing { recent_gifts: @recent_gifts }, @recent_gifts)
+  Standing {
+    last_asked: @days_ago.map(days => now() - 24h * days),
+    recent_gifts: @recent_gifts,
+    recent_worth: @recent_worth,
+  }
 }
 
 fn Family.picks(self) -> List<Pick> {
@@ -118,6 +150,7 @@ fn Family.picks(self) -> List<Pick> {
     @needs.map(small => small.need()),
     @offers.map(small => small.offer()),
     @standings.map(small => small.standing()),
+    @terms,
   )
 }
 
@@ -127,6 +160,10 @@ fn Family.fits(self, offer: Size, slot: Slot) -> Bool {
   small.kind.name == wanted.kind
     and small.size >= wanted.size
     and days_to_arrive <= @needs[slot.need].days_left()
+}
+
+fn Family.worth(self, offer: Size) -> Int {
+  @offers[offer].size * @terms.unit_worth(@offers[offer].kind.name)
 }
 
 fn Family.left_over(self, picks: [Pick], slot: Slot) -> List<Size> {
@@ -197,15 +234,30 @@ test "no offer is left over while a household asked more recently gives its like
   picks = family.picks()
 
   // Each household's place: how long ago it was asked, and how little it has given.
-  var places = family.standings.map(small => (small.days_ago else 99, -small.recent_gifts))
+  var places = family.standings.map(
+    small => (small.days_ago else 99, -small.recent_worth, -small.recent_gifts)
+  )
   for pick in picks {
     household = family.offers[pick.offer].household_id
     for other in family.left_over(picks, pick.slot) {
       expect places[family.offers[other].household_id] <= places[household]
     }
 
-    places[household] = (0, places[household].1 - 1)
+    places[household] = (0, places[household].1 - family.worth(pick.offer), places[household].2 - 1)
   }
+}
+
+test "pieces are listed by date, then by worth, then by size, and then in the elder's order" (
+  family: Family,
+) {
+  order = family.picks().map(pick => {
+    small = family.needs[pick.slot.need]
+    wanted = small.need().choices[pick.slot.choice]
+    worth = wanted.size * family.terms.unit_worth(wanted.kind)
+    (small.days_left(), -worth, -wanted.size, pick.slot.need, pick.slot.choice)
+  })
+
+  expect order.is_sorted()
 }
 
 // Returns the most pieces that could each have an offer of their own.
@@ -242,7 +294,12 @@ fn Family.picks_without(self, is_hidden: fn(Size) -> Bool) -> List<Pick> {
     if is_hidden(at) { each.kind = "of no use" }
   }
 
-  picks_for(@needs.map(small => small.need()), offers, @standings.map(small => small.standing()))
+  picks_for(
+    @needs.map(small => small.need()),
+    offers,
+    @standings.map(small => small.standing()),
+    @terms,
+  )
 }
 
 // A spare offer can be a step on the way to a better mix, and then not be needed in it.
