@@ -295,6 +295,7 @@ fn Family.turns(self) -> Turns {
   Turns(
     Map.of([0, 1, 2], household => (household, @standing(household))),
     Map.of(kinds, kind => (copy kind, Worth(@model.unit_worth(kind)))),
+    none,
   )
 }
 

@@ -5,7 +5,7 @@ import server/db { Page, Tx }
 import server/http
 import server/row
 import server/verbs { Verbs }
-import ./access { Elder }
+import ./access { Elder, InCharge }
 import ./calendar
 import ./matching/turns { Standing }
 import ./values { Paging }
@@ -57,9 +57,25 @@ pub fn load(edit tx: Tx) -> Map<Int, Household> {
   Map.of(tx.all<Household>("select * from {remembered()} h"), each => (each.id, copy each))
 }
 
-pub fn standings(households: Map<Int, Household>) -> Map<Int, Standing> {
+data Awaited is Row { household_id: Int, worth: Int }
+
+// Adds what this occasion awaits from each household to what's remembered of it.
+pub fn standings(
+  edit tx: Tx,
+  elder: InCharge,
+  households: Map<Int, Household>,
+) -> Map<Int, Standing> {
+  totals = tx.all<Awaited>("""
+    select a.household_id, sum(a.size::bigint * k.worth)::bigint as worth
+    from {access.with_dates(access.asks_by(elder).read_only())} a
+    join {access.kinds()} k on k.name = a.kind
+    where a.status = 'asked' and not a.is_too_late
+    group by a.household_id
+    """)
+
+  awaited = Map.of(totals, each => (each.household_id, each.worth))
   Map.of_pairs(households.map((id, each) => {
     Household { last_asked, recent_gifts, recent_worth, .. } = each
-    (id, Standing { last_asked, recent_gifts, recent_worth })
+    (id, Standing { last_asked, recent_gifts, recent_worth, awaited_worth: awaited.get(id) else 0 })
   }))
 }

@@ -49,7 +49,12 @@ fn show_occasion(_: SignedIn<Text>, occasion: Int) -> OccasionView {
   error.found(db.find<OccasionView>(views(), occasion))
 }
 
-data Details is Json, Row { name: Name, place: Name, held_on: Day, fair_share: FairShare? }
+pub data Details is Json, Row { name: Name, place: Name, held_on: Day, fair_share: FairShare? }
+
+pub fn details(edit tx: Tx, elder: InCharge) -> Details {
+  occasion = access.editable_occasion(elder)
+  row.required(tx.one<Details>("select name, place, held_on, fair_share from {occasion}"))
+}
 
 fn add_occasion(elder: Elder, edit tx: Tx, new: Details) -> Created<Added> {
   Created(row.required(tx.execute_one<Added>("""
@@ -62,7 +67,7 @@ fn add_occasion(elder: Elder, edit tx: Tx, new: Details) -> Created<Added> {
 // comes before such a date, or before a promised item's arrival.
 fn change_occasion(elder: InCharge, edit tx: Tx, patch: http.Patch<Details>) {
   occasion = access.editable_occasion(elder)
-  before = row.required(tx.one<Details>("select name, place, held_on, fair_share from {occasion}"))
+  before = details(edit tx, elder)
   after = patch.applied_to(copy before)
 
   tx.must_change("""

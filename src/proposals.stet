@@ -14,6 +14,7 @@ import ./matching/plans { Pick }
 import ./matching/proposal
 import ./matching/turns { Turns }
 import ./needs
+import ./occasions
 
 pub fn add_routes(edit router: http.Router<Text>) {
   // Matching tens of thousands of offers takes longer than a request is usually allowed.
@@ -30,6 +31,7 @@ data ProposedAsk {
   need_id: Int,
   choice_id: Int,
   household: Household,
+  over_share: Int,
   kind: Text,
   size: Int,
   arrives_on: Date,
@@ -60,7 +62,12 @@ fn load_facts(edit tx: Tx, elder: InCharge, spare: [Int], now: Moment) -> Facts 
     """)
 
   remembered = households.load(edit tx)
-  turns = Turns(households.standings(remembered), kinds.worths_for(edit tx, elder.occasion.id))
+  turns = Turns(
+    households.standings(edit tx, elder, remembered),
+    kinds.worths_for(edit tx, elder.occasion.id),
+    occasions.details(edit tx, elder).fair_share,
+  )
+
   Facts {
     needs: needs.load(edit tx, elder.occasion.id),
     offers,
@@ -73,16 +80,19 @@ fn load_facts(edit tx: Tx, elder: InCharge, spare: [Int], now: Moment) -> Facts 
 fn Facts.proposal(self) -> Proposal {
   today = calendar.day_of(@now)
   picks = proposal.propose(@needs, @offers, @turns, today, @now)
-  Proposal { asks: picks.map(pick => @describe(pick, today)), still_lacking: gaps(@needs, picks) }
+  over_shares = proposal.over_shares(picks, @offers, @turns, @now)
+  asks = List.filled_by(picks.size, at => @describe(picks[at], over_shares[at], today))
+  Proposal { asks, still_lacking: gaps(@needs, picks) }
 }
 
-fn Facts.describe(self, pick: Pick, today: Date) -> ProposedAsk {
+fn Facts.describe(self, pick: Pick, over_share: Int, today: Date) -> ProposedAsk {
   (need, offer) = (@needs[pick.slot.need], @offers[pick.offer])
   ProposedAsk {
     offer_id: offer.id,
     need_id: need.id,
     choice_id: need.choices[pick.slot.choice].id,
     household: @households.get(offer.household_id) else panic("an offer has a household"),
+    over_share,
     kind: offer.kind,
     size: offer.size,
     arrives_on: Date.from_day_number(offer.arrival(today)),

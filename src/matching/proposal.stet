@@ -9,7 +9,7 @@ import ./plans {
 }
 import ./shares
 import ./supply { Supply }
-import ./turns { Rank, Turns }
+import ./turns { Place, Rank, Turns }
 
 // The offers are those that are free. The picks are in the order of their turns.
 pub fn propose(
@@ -42,7 +42,7 @@ pub fn propose(
     }
   }
 
-  // Each piece is asked of the household that's first in turn, unless there would then be no way to
+  // Each piece is given to the offer that's first in turn, unless there would then be no way to
   // provide the rest.
   claim every rival: List<Pick> {
     if is_possible(rival, needs, offers, today)
@@ -51,7 +51,7 @@ pub fn propose(
     }
   }
 
-  // So nobody is asked while a household that's ahead of them has a suitable offer left over.
+  // So no offer is proposed while a suitable one that's ahead of it is left over.
   claim every at, pick in result {
     every offer: Size {
       if is_left_over(offer, result) and is_fitting(Pick { ..pick, offer }, needs, offers, today) {
@@ -72,6 +72,7 @@ pub fn propose(
       and every at in 0..offers.size { is_picked[at] != is_left_over(at, picks) }
 
     if supply.wanted(slot) == 0 { continue }
+    kind = needs[slot.need].choices[slot.choice].kind
     var candidates = suitable_offers(needs[slot.need], slot.choice, offers, is_picked, today)
     while supply.wanted(slot) > 0 {
       invariant every earlier in slots[..served] { supply.wanted_for(earlier) == 0 }
@@ -81,7 +82,7 @@ pub fn propose(
       spec before = supply
       spec considered = candidates
       prove is_soonest_wanted(slot, supply, needs)
-      offer = give_next(slot, edit candidates, edit supply, turns, offers)
+      offer = give_next(slot, kind, edit candidates, edit supply, turns, offers)
       proof stays_fair(start, picks, before, turns, considered, Pick { slot, offer })
       proof keeps_its_candidates(start, picks, before, considered, candidates, Pick { slot, offer })
       proof still_leaves(start, picks, before, supply, Pick { slot, offer })
@@ -105,7 +106,18 @@ pub fn propose(
   picks
 }
 
-// Where the rival first fills a slot differently, its household isn't ahead of the plan's.
+// How far over the share each pick takes its household, counting the picks before it.
+pub fn over_shares(picks: [Pick], offers: [Offer], take turns: Turns, now: Moment) -> List<Int> {
+  var found = List<Int>()
+  for pick in picks {
+    found.push(turns.over_share(offers[pick.offer]))
+    turns.note_proposed(offers[pick.offer], now)
+  }
+
+  found
+}
+
+// Where the rival first fills a slot differently, its offer isn't ahead of the plan's.
 spec fn is_as_fair(
   plan: [Pick],
   rival: [Pick],
@@ -130,8 +142,18 @@ spec fn is_ahead_after(
 ) -> Bool {
   offer = offers.get(one) else return false
   rival = offers.get(other) else return false
-  rank_after(earlier, offer.household_id, turns, offers, now)
-    .is_ahead(rank_after(earlier, rival.household_id, turns, offers, now))
+  place_after(earlier, offer, turns, offers, now)
+    .is_ahead(place_after(earlier, rival, turns, offers, now))
+}
+
+pub spec fn place_after(
+  earlier: [Pick],
+  offer: Offer,
+  turns: Turns,
+  offers: [Offer],
+  now: Moment,
+) -> Place {
+  turns.place(offer, rank_after(earlier, offer.household_id, turns, offers, now))
 }
 
 // Each of the earlier picks counts as asking its household now, and as a gift.
@@ -189,12 +211,13 @@ fn suitable_offers(
 // Gives the slot the first candidate in turn that the other needs can do without.
 fn give_next(
   slot: Slot,
+  kind: Str,
   edit candidates: List<Size>,
   edit supply: Supply,
   turns: Turns,
   offers: [Offer],
 ) -> Size {
-  proved require every at in candidates { at < offers.size }
+  proved require every at in candidates { offers.get(at) is some(offer) and offer.kind == kind }
   claim (old candidates).has(result)
   claim every other in candidates { other != result and (old candidates).has(other) }
 
@@ -207,7 +230,7 @@ fn give_next(
       or is_needed_elsewhere(Pick { slot, offer }, old candidates, old supply, offers)
   }
 
-  // A household is only passed over if its piece is the larger.
+  // An offer is only passed over if it's the larger.
   claim every other in old candidates {
     if turns.is_ahead(offers[other], offers[result]) { offers[other].size > offers[result].size }
   }
@@ -224,7 +247,7 @@ fn give_next(
         or is_needed_elsewhere(Pick { slot, offer: other }, old candidates, old supply, offers)
     }
 
-    first = turns.first(candidates, offers) else panic("there's enough for all that's wanted")
+    first = turns.first(kind, candidates, offers) else panic("there's enough for all that's wanted")
     if supply.try_give(slot, first) {
       candidates.retain(other => other != first)
       return first

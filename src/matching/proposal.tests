@@ -17,7 +17,7 @@ fn Terms.unit_worth(self, kind: Str) -> Worth {
 fn Terms.turns(self, standings: [Standing]) -> Turns {
   var by_id = Map<Int, Standing>()
   for id, standing in standings { by_id[id] = standing }
-  Turns(by_id, Map.of(Kind.all, kind => (copy kind.name, @unit_worth(kind.name))))
+  Turns(by_id, Map.of(Kind.all, kind => (copy kind.name, @unit_worth(kind.name))), none)
 }
 
 fn picks_for(

@@ -8,12 +8,21 @@ pub type Worth = Int where 1 <= it <= 10_000
 pub type FairShare = Int where 1 <= it <= 1_000_000_000
 
 // What the family remembers of a household.
-pub data Standing { last_asked: Moment? = none, recent_gifts: Int = 0, recent_worth: Int = 0 }
+pub data Standing {
+  last_asked: Moment? = none,
+  recent_gifts: Int = 0,
+  recent_worth: Int = 0,
+  awaited_worth: Int = 0,  // Of its unanswered asks for this occasion that haven't lapsed.
+}
 
-pub type Turns { standings: Map<Int, Standing>, worths: Map<Text, Worth> }
+pub type Turns { standings: Map<Int, Standing>, worths: Map<Text, Worth>, fair_share: FairShare? }
 
-pub fn Turns.new(take standings: Map<Int, Standing>, take worths: Map<Text, Worth>) -> Turns {
-  Turns { standings, worths }
+pub fn Turns.new(
+  take standings: Map<Int, Standing>,
+  take worths: Map<Text, Worth>,
+  fair_share: FairShare?,
+) -> Turns {
+  Turns { standings, worths, fair_share }
 }
 
 // A household that isn't listed has never been asked, and has given nothing.
@@ -45,39 +54,67 @@ pub fn Turns.note_proposed(edit self, offer: Offer, now: Moment) {
   @standings[offer.household_id] = standing
 }
 
-// The candidates are the positions of fitting, timely offers. Returns the one to ask for.
-pub fn Turns.first(self, candidates: [Size], offers: [Offer]) -> Size? {
+// The candidates are the positions of suitable offers of this kind. Returns the one to ask for.
+pub fn Turns.first(self, kind: Str, candidates: [Size], offers: [Offer]) -> Size? {
+  proved require every at in candidates { offers.get(at) is some(offer) and offer.kind == kind }
   claim (result is none) == candidates.is_empty()
   claim if result is some(first) { candidates.has(first) }
   claim if result is some(first) {
     every other in candidates { not @is_ahead(offers[other], offers[first]) }
   }
 
-  try candidates.min_by(at => @place_in_line(offers[at]))
+  // A large proposal spends most of its time here, so the worth is only looked up once.
+  unit_worth = @unit_worth(kind)
+  try candidates.min_by(at => @place_in_line(offers[at], unit_worth))
 }
 
 // If all else is equal, the smaller piece is asked for, and the larger is left for another day.
-fn Turns.place_in_line(self, offer: Offer) -> (Bool, Moment, Int, Int, Int) {
-  Standing { last_asked, recent_gifts, recent_worth } = @standing(offer.household_id)
-  (last_asked is not none, last_asked else Moment.epoch(), recent_worth, recent_gifts, offer.size)
+fn Turns.place_in_line(
+  self,
+  offer: Offer,
+  unit_worth: Worth,
+) -> (Int, Bool, Moment, Int, Int, Int) {
+  standing = @standing(offer.household_id)
+  (
+    standing.over_share(offer.size * unit_worth, @fair_share),
+    standing.last_asked is not none,
+    standing.last_asked else Moment.epoch(),
+    standing.recent_worth,
+    standing.recent_gifts,
+    offer.size,
+  )
+}
+
+// How far over the share the household would be if it gave this much more.
+fn Standing.over_share(self, worth: Int, fair_share: FairShare?) -> Int {
+  share = fair_share else return 0
+  max(@recent_worth + @awaited_worth + worth - share, 0)
+}
+
+pub fn Turns.over_share(self, offer: Offer) -> Int {
+  claim result == @place(offer, @rank(offer.household_id)).over_share
+
+  @standing(offer.household_id).over_share(offer.size * @unit_worth(offer.kind), @fair_share)
 }
 
 // ## Terms for claims
 
 pub spec fn Turns.worth_of(self, kind: Str, size: Int) -> Int { size * (@worths.get(kind) else 0) }
 
-pub spec fn Turns.has_same_terms(self, other: Turns) -> Bool { identical(@worths, other.worths) }
+pub spec fn Turns.has_same_terms(self, other: Turns) -> Bool {
+  identical(@worths, other.worths) and @fair_share == other.fair_share
+}
 
 pub spec fn Turns.is_ahead(self, offer: Offer, rival: Offer) -> Bool {
-  @rank(offer.household_id).is_ahead(@rank(rival.household_id))
+  @place(offer, @rank(offer.household_id)).is_ahead(@place(rival, @rank(rival.household_id)))
 }
 
 // A standing whose totals have no limit.
-pub spec data Rank { last_asked: Moment?, recent_gifts: Int, recent_worth: Int }
+pub spec data Rank { last_asked: Moment?, recent_gifts: Int, recent_worth: Int, load: Int }
 
 pub spec fn Turns.rank(self, household_id: Int) -> Rank {
-  Standing { last_asked, recent_gifts, recent_worth } = @standing(household_id)
-  Rank { last_asked, recent_gifts, recent_worth }
+  Standing { last_asked, recent_gifts, recent_worth, awaited_worth } = @standing(household_id)
+  Rank { last_asked, recent_gifts, recent_worth, load: recent_worth + awaited_worth }
 }
 
 pub spec fn Rank.after_giving(self, pieces: Int, worth: Int, now: Moment) -> Rank {
@@ -85,16 +122,37 @@ pub spec fn Rank.after_giving(self, pieces: Int, worth: Int, now: Moment) -> Ran
     last_asked: if pieces == 0 { @last_asked } else { some(now) },
     recent_gifts: @recent_gifts + pieces,
     recent_worth: @recent_worth + worth,
+    load: @load + worth,
   }
 }
 
-// This household was asked less recently than the other, or at the same time and has given less.
-pub spec fn Rank.is_ahead(self, other: Rank) -> Bool {
-  match (@last_asked, other.last_asked) {
-    (none, some(_)) => true
-    (some(_), none) => false
-    (some(first), some(second)) if first != second => first < second
-    _ if @recent_worth != other.recent_worth => @recent_worth < other.recent_worth
-    else => @recent_gifts < other.recent_gifts
-  }
+// What decides an offer's turn, in order of importance.
+pub spec data Place {
+  over_share: Int,
+  last_asked: Moment?,
+  recent_worth: Int,
+  recent_gifts: Int,
+  size: Int,
+}
+
+pub spec fn Turns.place(self, offer: Offer, rank: Rank) -> Place {
+  Rank { last_asked, recent_gifts, recent_worth, load } = rank
+  total = load + @worth_of(offer.kind, offer.size)
+  over_share = if @fair_share is some(share) and total > share { total - share } else { 0 }
+  Place { over_share, last_asked, recent_worth, recent_gifts, size: offer.size }
+}
+
+pub spec fn Place.is_ahead(self, other: Place) -> Bool {
+  if @over_share != other.over_share { return @over_share < other.over_share }
+  if @last_asked != other.last_asked { return @was_asked_before(other) }
+  if @recent_worth != other.recent_worth { return @recent_worth < other.recent_worth }
+  if @recent_gifts != other.recent_gifts { return @recent_gifts < other.recent_gifts }
+  @size < other.size
+}
+
+// A household that has never been asked comes before any that has.
+pub spec fn Place.was_asked_before(self, other: Place) -> Bool {
+  later = other.last_asked else return false
+  earlier = @last_asked else return true
+  earlier < later
 }
