@@ -8,7 +8,7 @@ import server/scenarios { Reply, TestClient, move_clock, wait }
 import ./matching/fit
 import ./matching/proposal
 import ./matching/samples { day }
-import ./matching/turns { Standing, Turns, Worth }
+import ./matching/turns { FairShare, Standing, Turns, Worth }
 import ./model { Ask, Choice, GivenDate, Item, Model, Need, Occasion, Step }
 import ./scenes { Gathering, add_household }
 
@@ -177,9 +177,19 @@ fn Family.change_worth(edit self) {
   @model.worths[kinds[at]] = worth
 }
 
+data ShareChange { fair_share: Int? }
+ShareChange is Json { writes_null = true }
+
+fn Family.change_share(edit self, occasion: Size) {
+  fair_share = if @dice.below(4) == 0 { none } else { some(1 + @dice.below(10)) }
+  Gathering { elder, path } = @gatherings[occasion]
+  reply = elder.patch(path, json.encode(ShareChange { fair_share }))
+  expect outcome(reply) == @model.set_share(occasion, fair_share)
+}
+
 fn Family.do_anything(edit self) {
   occasion = @dice.below(2)
-  match @dice.below(33) {
+  match @dice.below(34) {
     0..=3 => @add_offer()
     4 => @withdraw()
     5 => @add_need(occasion)
@@ -193,6 +203,7 @@ fn Family.do_anything(edit self) {
     26 => @remove_choice()
     27..=28 => @move(occasion, @likely_day(occasion))
     29 => @change_worth()
+    30 => @change_share(occasion)
     else => {
       move_clock(24h)
       @model.today += 1
@@ -233,7 +244,7 @@ data NeedSeen is Json {
   left_to_ask: Int,
 }
 
-data PickSeen is Json { offer_id: Text, choice_id: Int, arrives_on: Date }
+data PickSeen is Json { offer_id: Text, choice_id: Int, arrives_on: Date, over_share: Int }
 data GapSeen is Json { need_id: Int, kind: Text, size: Int, needed_by: Date, quantity: Int }
 
 fn list_at<T: Json + Owned>(reply: Reply, field: Str) -> List<T> {
@@ -291,11 +302,14 @@ fn Family.standing(self, household: Size) -> Standing {
   }
 }
 
-fn Family.turns(self) -> Turns {
+fn Family.turns(self, occasion: Size) -> Turns {
   Turns(
-    Map.of([0, 1, 2], household => (household, @standing(household))),
+    Map.of([0, 1, 2], household => {
+      awaited_worth = @model.awaited_worth(household, occasion)
+      (household, Standing { ..@standing(household), awaited_worth })
+    }),
     Map.of(kinds, kind => (copy kind, Worth(@model.unit_worth(kind)))),
-    none,
+    @model.occasions[occasion].fair_share.map(share => FairShare(share)),
   )
 }
 
@@ -323,7 +337,13 @@ fn Family.picks(self, occasion: Size) -> List<(Size, Size)> {
     ((at, offer)) => ((offer.household_id, offer.ready_on), offer.travel_days, copy @offer_ids[at])
   )
   today = day(@model.today)
-  proposal.propose(needs, free.map(each => copy each.1), @turns(), today, today.start_of_day())
+  proposal.propose(
+    needs,
+    free.map(each => copy each.1),
+    @turns(occasion),
+    today,
+    today.start_of_day(),
+  )
     .map(pick => {
       (free[pick.offer].0, Size(needs[pick.slot.need].choices[pick.slot.choice].id - 1))
     })
@@ -337,10 +357,12 @@ fn Family.check_proposal(self, occasion: Size) {
   }
 
   picks = @picks(occasion)
-  expect list_at<PickSeen>(seen, "asks") == picks.map(((item, choice)) => PickSeen {
-    offer_id: @offer_ids[item],
-    choice_id: choice + 1,
-    arrives_on: day(@model.arrival(item)),
+  items = picks.map(pick => pick.0)
+  expect list_at<PickSeen>(seen, "asks") == List.filled_by(picks.size, at => PickSeen {
+    offer_id: @offer_ids[items[at]],
+    choice_id: picks[at].1 + 1,
+    arrives_on: day(@model.arrival(items[at])),
+    over_share: @model.over_share(occasion, items[..at], items[at]),
   })
 
   var after = copy @model
@@ -405,6 +427,7 @@ fn play(seed: u64, take_turn: fn(edit Family)) {
     for occasion in [0, 1, 0] { family.add_need(occasion) }
     for _ in 0..6 { family.add_offer() }
     family.change_worth()
+    family.change_share(0)
 
     for turn in 0..50 {
       if turn == 42 { family.cancel(0) } else { take_turn(edit family) }

@@ -4,7 +4,7 @@
 // Nothing is ever taken out of a list, so a thing's position is one less than its id on the server.
 // Each change returns "ok", or the refusal's code, or its status if it has no code.
 
-pub data Occasion { held_on: Int, is_canceled: Bool = false }
+pub data Occasion { held_on: Int, is_canceled: Bool = false, fair_share: Int? = none }
 
 // A date that the elder gave a need, and the occasion's day at that time.
 pub data GivenDate { needed_by: Int, held_on: Int }
@@ -98,6 +98,24 @@ pub fn Model.asks_of(self, household: Size) -> List<Ask> {
 
 pub fn Model.recent_worth(self, household: Size) -> Int {
   @asks_of(household).filter(ask => ask.is_given()).sum(ask => @worth(ask.item))
+}
+
+pub fn Model.awaited_worth(self, household: Size, occasion: Size) -> Int {
+  @asks_of(household)
+    .filter(
+      ask => @need_of(ask).occasion == occasion and ask.status == :asked and not @has_lapsed(ask)
+    )
+    .sum(ask => @worth(ask.item))
+}
+
+// `earlier` has the items that come before this one in the proposal.
+pub fn Model.over_share(self, occasion: Size, earlier: [Size], item: Size) -> Int {
+  share = @occasions[occasion].fair_share else return 0
+  household = @items[item].household
+  load = @recent_worth(household)
+    + @awaited_worth(household, occasion)
+    + earlier.filter(each => @items[each].household == household).sum(each => @worth(each))
+  max(load + @worth(item) - share, 0)
 }
 
 pub fn Model.promised(self, choice: Size) -> Int {
@@ -230,6 +248,10 @@ pub fn Model.move(edit self, occasion: Size, held_on: Int) -> Text {
 
 pub fn Model.rename(edit self, occasion: Size) -> Text {
   @replan(occasion, _ => {})
+}
+
+pub fn Model.set_share(edit self, occasion: Size, share: Int?) -> Text {
+  @replan(occasion, after => after.occasions[occasion].fair_share = share)
 }
 
 pub fn Model.is_first_choice(self, choice: Size) -> Bool {

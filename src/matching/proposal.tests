@@ -7,7 +7,9 @@ fn asked(days_ago: Int, recent_gifts: Int = 0) -> Standing {
   Standing { last_asked: now() - 24h * days_ago, recent_gifts }
 }
 
-data Terms { ngatu_worth: Few = 1, kie_worth: Few = 1 }
+type SmallShare = Int where 1 <= it <= 12
+
+data Terms { ngatu_worth: Few = 1, kie_worth: Few = 1, fair_share: SmallShare? = none }
 
 fn Terms.unit_worth(self, kind: Str) -> Worth {
   if kind == "ngatu" { @ngatu_worth } else { @kie_worth }
@@ -17,7 +19,7 @@ fn Terms.unit_worth(self, kind: Str) -> Worth {
 fn Terms.turns(self, standings: [Standing]) -> Turns {
   var by_id = Map<Int, Standing>()
   for id, standing in standings { by_id[id] = standing }
-  Turns(by_id, Map.of(Kind.all, kind => (copy kind.name, @unit_worth(kind.name))), none)
+  Turns(by_id, Map.of(Kind.all, kind => (copy kind.name, @unit_worth(kind.name))), @fair_share)
 }
 
 fn picks_for(
@@ -110,7 +112,7 @@ data SmallNeed {
   answers: [Answers?; 3]?,  // For each choice. These can make whole sets, and more than is needed.
 }
 
-data SmallStanding { days_ago: Few?, recent_gifts: Few, recent_worth: Few }
+data SmallStanding { days_ago: Few?, recent_gifts: Few, recent_worth: Few, awaited_worth: Few? }
 
 data Family {
   needs: [SmallNeed; 3],
@@ -142,6 +144,7 @@ fn SmallStanding.standing(self) -> Standing {
     last_asked: @days_ago.map(days => now() - 24h * days),
     recent_gifts: @recent_gifts,
     recent_worth: @recent_worth,
+    awaited_worth: @awaited_worth else 0,
   }
 }
 
@@ -230,20 +233,29 @@ test "no set takes pieces that would by themselves meet its need in a more fitti
   }
 }
 
-test "no offer is left over while a household asked more recently gives its like" (family: Family) {
+// The offer with the least of these is first in turn.
+fn Family.place(self, earlier: [Pick], offer: Size) -> (Int, Int, Int, Int, Int) {
+  household = @offers[offer].household_id
+  saved = @standings[household]
+  own = earlier.filter(pick => @offers[pick.offer].household_id == household)
+  given = saved.recent_worth + own.sum(pick => @worth(pick.offer))
+  load = given + (saved.awaited_worth else 0)
+  over_share = if @terms.fair_share is some(share) {
+    max(load + @worth(offer) - share, 0)
+  } else {
+    0
+  }
+
+  days_ago = if own.is_empty() { saved.days_ago else 99 } else { 0 }
+  (over_share, -days_ago, given, saved.recent_gifts + own.size, @offers[offer].size)
+}
+
+test "no offer is left over while one that's behind it in turn is proposed" (family: Family) {
   picks = family.picks()
-
-  // Each household's place: how long ago it was asked, and how little it has given.
-  var places = family.standings.map(
-    small => (small.days_ago else 99, -small.recent_worth, -small.recent_gifts)
-  )
-  for pick in picks {
-    household = family.offers[pick.offer].household_id
+  for at, pick in picks {
     for other in family.left_over(picks, pick.slot) {
-      expect places[family.offers[other].household_id] <= places[household]
+      expect family.place(picks[..at], pick.offer) <= family.place(picks[..at], other)
     }
-
-    places[household] = (0, places[household].1 - family.worth(pick.offer), places[household].2 - 1)
   }
 }
 
@@ -270,6 +282,37 @@ fn Family.most_covered(self, pieces: [Slot], free: [Size]) -> Int {
   }
 
   most
+}
+
+test "an offer that's ahead is passed over only if the rest can't do without it" (given: Family) {
+  // That seldom happens by chance. So there are just five offers, all of one kind, and the larger
+  // needs are the later.
+  var family = copy given, free: List<Size> = [0, 1, 2, 3, 4]
+  for edit small in family.offers { small.kind = :ngatu }
+  for at, edit small in family.needs {
+    small = SmallNeed { ..small, kind: :ngatu, size: at + 1, due_in: at + 1, sooner_by: none }
+  }
+
+  picks = family.picks_without(offer => not free.has(offer))
+  for at, pick in picks {
+    rest = picks[at + 1..].map(later => later.slot)
+    for other in free.filter(offer => family.fits(offer, pick.slot)) {
+      if family.place(picks[..at], other) < family.place(picks[..at], pick.offer) {
+        expect family.most_covered(rest, free.filter(offer => offer != other)) < rest.size
+      }
+    }
+
+    free.retain(offer => offer != pick.offer)
+  }
+}
+
+test "worths and shares change neither the mix nor what's lacking" (family: Family, terms: Terms) {
+  (picks, others) = (family.picks(), Family { ..family, terms }.picks())
+  expect picks.map(pick => (pick.slot.need, pick.slot.choice)).sorted()
+    == others.map(pick => (pick.slot.need, pick.slot.choice)).sorted()
+
+  needs = family.needs.map(small => small.need())
+  expect plans.shortfalls(picks, needs) == plans.shortfalls(others, needs)
 }
 
 test "with no alternatives, a proposal covers as much as any could" (given: Family) {
