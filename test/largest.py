@@ -1,5 +1,6 @@
 #!/usr/bin/env python3
 """An occasion with the most needs and alternatives, and 100 households with the most offers each."""
+import collections
 import contextlib
 import random
 import sys
@@ -10,6 +11,7 @@ sys.dont_write_bytecode = True
 from serving import add_account, announce, call, in_days, send, server
 
 HOUSEHOLDS, OFFERS, NEEDS, ASKS_AT_ONCE = 100, 200, 100, 2000
+WORTH, FAIR_SHARE = 10_000, 500_000_000  # A household offers about twice this share.
 dice = random.Random(1)
 
 
@@ -32,7 +34,7 @@ def offer_all(household, offers):
 
 with server():
     elder = add_account("Mele", "elder")
-    call(elder, "POST", "/kinds", {"name": "ngatu", "unit": "langanga"})
+    call(elder, "POST", "/kinds", {"name": "ngatu", "unit": "langanga", "worth": WORTH})
     wedding = announce(elder, "Wedding")
     for _ in range(NEEDS):
         need = {
@@ -52,9 +54,19 @@ with server():
     assert send(household, "POST", "/offers", offers[0][0])[1]["code"] == "too_many"
 
     with timed("proposing"):
+        without_share = call(elder, "GET", f"{wedding}/proposal")
+    call(elder, "PATCH", wedding, {"fair_share": FAIR_SHARE})
+    with timed("proposing with a share"):
         proposal = call(elder, "GET", f"{wedding}/proposal")
     asks = proposal["asks"]
+    assert [ask["choice_id"] for ask in asks] == [ask["choice_id"] for ask in without_share["asks"]]
+    assert proposal["still_lacking"] == without_share["still_lacking"]
     assert len({ask["offer_id"] for ask in asks}) == len(asks) > 15_000
+
+    loads = collections.Counter()
+    for ask in asks:
+        loads[ask["household"]["id"]] += ask["size"] * WORTH
+        assert ask["over_share"] == max(loads[ask["household"]["id"]] - FAIR_SHARE, 0)
 
     for start in range(0, len(asks), ASKS_AT_ONCE):
         with timed("asking"):
@@ -64,6 +76,9 @@ with server():
         needs = call(household, "GET", f"{wedding}/needs")["items"]
         call(elder, "GET", f"{wedding}/asks")
         call(elder, "GET", "/households")
+        call(household, "GET", "/standing")
+    with timed("changing the worth"):
+        call(elder, "PATCH", "/kinds/1", {"worth": WORTH - 1})
     left = {need["id"]: need["left_to_ask"] for need in needs if need["left_to_ask"]}
     assert left == {gap["need_id"]: gap["quantity"] for gap in proposal["still_lacking"]}
 
