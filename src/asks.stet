@@ -21,8 +21,9 @@ pub fn add_routes(edit router: http.Router<Text>) {
   router.read("GET /asks", list_own)
   router.read("GET /occasions/:occasion/asks", list_for_occasion)
 
-  // A proposal can be sent back as it came, with all of its other fields.
-  router.with(http.Options { max_body: 2 << 20, ignores_unknown_names: true }, group => {
+  // A proposal can be sent back as it came, with all of its other fields. With the longest names,
+  // each ask takes about 1,500 bytes.
+  router.with(http.Options { max_body: 3 << 20, ignores_unknown_names: true }, group => {
     group.change("POST /occasions/:occasion/asks", ask)
   })
 }

@@ -12,11 +12,16 @@ KEEPER = secrets.token_hex(16)
 PORT = int(os.environ["PORT"])
 
 
+def encode(body):
+    """Writes JSON as the server does, so that a reply is sent back just as it came."""
+    return json.dumps(body, ensure_ascii=False, separators=(",", ":")).encode()
+
+
 def send(token, method, path, body=None, port=PORT):
     """Returns the reply's status and its JSON."""
     with contextlib.closing(http.client.HTTPConnection("127.0.0.1", port, timeout=60)) as server:
         headers = {"authorization": f"Bearer {token}", "content-type": "application/json"}
-        server.request(method, path, None if body is None else json.dumps(body), headers)
+        server.request(method, path, None if body is None else encode(body), headers)
         reply = server.getresponse()
         text = reply.read()
         return reply.status, json.loads(text) if text.startswith(b"{") else None
