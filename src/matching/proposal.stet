@@ -42,6 +42,14 @@ pub fn propose(
     }
   }
 
+  // Its mix comes from the needs and the offers alone.
+  claim shares.share_out(needs, Supply(needs, offers, today)).is_met_by(result)
+
+  // The soonest pieces come first, and then those whose choice is worth most.
+  claim every at, pick in result {
+    every earlier in result[..at] { may_precede(earlier.slot, pick.slot, needs, old turns) }
+  }
+
   // Each piece is given to the offer that's first in turn, unless there would then be no way to
   // provide the rest.
   claim every rival: List<Pick> {
@@ -60,6 +68,18 @@ pub fn propose(
     }
   }
 
+  // Nobody is taken further over the share than they need be, or asked again out of turn.
+  claim every at, pick in result {
+    every offer: Size {
+      if is_left_over(offer, result) and is_fitting(Pick { ..pick, offer }, needs, offers, today) {
+        taken = place_after(result[..at], offers[pick.offer], old turns, offers, now)
+        left = place_after(result[..at], offers[offer], old turns, offers, now)
+        taken.over_share < left.over_share
+          or (taken.over_share == left.over_share and not left.was_asked_before(taken))
+      }
+    }
+  }
+
   var supply = shares.share_out(needs, Supply(needs, offers, today))
   spec start = Start { needs, offers, turns, supply, today, now }
   var picks = List<Pick>(), is_picked = List.filled(offers.size, false)
@@ -68,6 +88,7 @@ pub fn propose(
     invariant start.leaves(picks, supply) and start.is_fair(picks) and start.has_noted(picks, turns)
     invariant every earlier in slots[..served] { supply.wanted_for(earlier) == 0 }
     invariant is_possible(picks, needs, offers, today)
+    invariant start.is_in_order(picks, slots[served..])
     invariant is_picked.size == offers.size
       and every at in 0..offers.size { is_picked[at] != is_left_over(at, picks) }
 
@@ -78,6 +99,8 @@ pub fn propose(
       invariant every earlier in slots[..served] { supply.wanted_for(earlier) == 0 }
       invariant is_possible(picks, needs, offers, today)
       invariant start.has_candidates(picks, slot, candidates)
+      invariant start.has_noted(picks, turns)
+      invariant start.is_in_order(picks, slots[served..])
 
       spec before = supply
       spec considered = candidates
@@ -106,10 +129,36 @@ pub fn propose(
   picks
 }
 
+// Worths, shares and standings never change how many pieces each choice gets, or what's lacking.
+pub proof fn turns_leave_the_mix_alone(
+  needs: [Need],
+  offers: [Offer],
+  one: Turns,
+  other: Turns,
+  today: Date,
+  now: Moment,
+) {
+  claim if propose(needs, offers, one, today, now) returns plan
+      and propose(needs, offers, other, today, now) returns rival {
+    (every slot: Slot { pieces_for(slot, plan) == pieces_for(slot, rival) })
+      and every need in 0..needs.size {
+        still_lacking(need, plan, needs) == still_lacking(need, rival, needs)
+      }
+  }
+}
+
 // How far over the share each pick takes its household, counting the picks before it.
 pub fn over_shares(picks: [Pick], offers: [Offer], take turns: Turns, now: Moment) -> List<Int> {
+  require every pick in picks { pick.offer < offers.size }
+  claim result.size == picks.size
+  claim every at, pick in picks {
+    result[at] == place_after(picks[..at], offers[pick.offer], old turns, offers, now).over_share
+  }
+
   var found = List<Int>()
-  for pick in picks {
+  for at, pick in picks {
+    invariant has_noted(turns, picks[..at], old turns, offers, now)
+
     found.push(turns.over_share(offers[pick.offer]))
     turns.note_proposed(offers[pick.offer], now)
   }
@@ -146,7 +195,7 @@ spec fn is_ahead_after(
     .is_ahead(place_after(earlier, rival, turns, offers, now))
 }
 
-pub spec fn place_after(
+spec fn place_after(
   earlier: [Pick],
   offer: Offer,
   turns: Turns,
@@ -177,10 +226,26 @@ spec fn worth_from(household: Int, pick: Pick, turns: Turns, offers: [Offer]) ->
 // Within a date, what's worth most comes first, so that yams don't use up the turns. The supply
 // keeps its own order, since the mix depends on that, and mustn't depend on worths.
 fn in_order_of_turns(slots: [Slot], needs: [Need], turns: Turns) -> List<Slot> {
+  claim every slot: Slot { result.has(slot) == slots.has(slot) }
+  claim every i in 0..result.size {
+    every j in 0..i { may_precede(result[j], result[i], needs, turns) }
+  }
+
   slots.sorted_by(slot => {
     choice = needs[slot.need].choices[slot.choice]
     (needs[slot.need].needed_by, -choice.size * turns.unit_worth(choice.kind))
   })
+}
+
+spec fn may_precede(slot: Slot, later: Slot, needs: [Need], turns: Turns) -> Bool {
+  due_day(slot, needs) < due_day(later, needs)
+    or (due_day(slot, needs) == due_day(later, needs)
+      and listed_worth(slot, needs, turns) >= listed_worth(later, needs, turns))
+}
+
+spec fn listed_worth(slot: Slot, needs: [Need], turns: Turns) -> Int {
+  choice = choice_at(slot, needs) else return 0
+  turns.worth_of(choice.kind, choice.size)
 }
 
 fn suitable_offers(

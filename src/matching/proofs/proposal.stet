@@ -33,8 +33,26 @@ spec fn Start.is_fair(self, picks: [Pick]) -> Bool {
 }
 
 spec fn Start.has_noted(self, picks: [Pick], turns: Turns) -> Bool {
-  every household: Int {
-    turns.rank(household) == rank_after(picks, household, @turns, @offers, @now)
+  has_noted(turns, picks, @turns, @offers, @now)
+}
+
+spec fn has_noted(
+  turns: Turns,
+  picks: [Pick],
+  before: Turns,
+  offers: [Offer],
+  now: Moment,
+) -> Bool {
+  turns.has_same_terms(before) and every household: Int {
+    turns.rank(household) == rank_after(picks, household, before, offers, now)
+  }
+}
+
+// Each pick may precede the later ones, and the slots that remain.
+spec fn Start.is_in_order(self, picks: [Pick], remaining: [Slot]) -> Bool {
+  every at, pick in picks {
+    (every earlier in picks[..at] { may_precede(earlier.slot, pick.slot, @needs, @turns) })
+      and every later in remaining { may_precede(pick.slot, later, @needs, @turns) }
   }
 }
 
