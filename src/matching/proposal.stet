@@ -88,7 +88,6 @@ pub fn propose(
     invariant start.leaves(picks, supply) and start.is_fair(picks) and start.has_noted(picks, turns)
     invariant every earlier in slots[..served] { supply.wanted_for(earlier) == 0 }
     invariant is_possible(picks, needs, offers, today)
-    invariant start.is_in_order(picks, slots[served..])
     invariant is_picked.size == offers.size
       and every at in 0..offers.size { is_picked[at] != is_left_over(at, picks) }
 

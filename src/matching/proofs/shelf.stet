@@ -123,6 +123,7 @@ proof fn serves_one_want(shelf: Shelf, uses: [Use], at: Int, level: Int) {
 
   uses_what_arrives(shelf, uses, shelf.lots.size, at, level)
   if level <= shelf.wants[at].level {
+    // This want's own pieces are all of at least that level, so they're among those that were kept.
     prove kept_for_later(uses, at + 1, at + 1, level) + uses.count(use => use.want == at)
       <= kept_for_later(uses, at, at + 1, level)
   }
