@@ -3,10 +3,11 @@
 An HTTP service, on Postgres, that matches what a Tongan family's households can offer to what a
 ceremony calls for. The elder in charge lists what's needed and which alternatives are fitting.
 Households record their offers. The service proposes whom to ask, remembering who was asked
-last and who has given, and shows what's still lacking. NOTES.md has the rules.
+last and what each has given, and shows what's still lacking. NOTES.md has the rules.
 
 **If you're a household:** your offers are hidden from other households, but any elder can find the ones
 that are free, and you won't be told. An offer is free unless it's being held for an occasion.
+Every elder also sees the total worth of your recent gifts, as you do at `GET /standing`.
 
 ## Running it
 Build it with `stet build`. It needs Postgres 14 or later, and creates its own tables.
@@ -47,6 +48,26 @@ api $tupou /asks/2/promise -X POST
 api $tupou /occasions/1/needs    # "lacking":1
 ```
 
+## Worths and a fair share
+A piece is worth its size times its kind's `worth`, which is 1 until an elder sets it. Worths are the
+whole family's, and a change revalues earlier gifts too. An occasion's `fair_share` is the most that its
+elder would like any household to have given lately. The proposal then prefers the offers that go least
+over it. A share refuses nothing, and leaves nothing more lacking.
+
+```sh
+# A kie is worth 5 a foot, and a ngatu (kind 1) is worth 10 a langanga.
+api $mele /kinds --json '{"name":"kie","unit":"feet","worth":5}'
+api $mele /kinds/1 -X PATCH --json '{"worth":10}'
+api $fifita /standing    # "recent_worth":250
+
+api $mele /occasions/1 -X PATCH --json '{"fair_share":300}'
+api $mele /occasions/1/needs --json '{"wanted":{"kind":"kie","size":20}}'
+api $fifita /offers --json '{"kind":"kie","size":20,"travel_days":14}'
+api $mele /occasions/1/proposal    # "over_share":50
+
+api $mele /occasions/1 -X PATCH --json '{"fair_share":null}'    # This removes the share.
+```
+
 ## Routes
 `…` stands for `/occasions/:occasion`. A field with `?` is optional.
 
@@ -56,26 +77,29 @@ api $tupou /occasions/1/needs    # "lacking":1
 | | `POST /accounts/:id/token` | Makes a new token, and ends the last |
 | All signed in | `GET /kinds`, `/occasions`, `…` | |
 | | `GET …/needs` | Each need, with what's `lacking` and what's `left_to_ask` |
-| Any elder | `POST /kinds` | `name`, and the `unit` of its sizes |
-| | `POST /occasions` | `name`, `place`, `held_on`. They're then in charge of it |
-| | `GET /households` | Each one's `last_asked` and `recent_gifts` |
-| Elder in charge | `PATCH …`, `POST …/cancel` | Changes its name, place or day, or cancels it |
+| Any elder | `POST /kinds` | `name`, the `unit` of its sizes, and the `worth?` of one unit |
+| | `PATCH /kinds/:id` | `worth` |
+| | `POST /occasions` | `name`, `place`, `held_on`, `fair_share?`. They're then in charge of it |
+| | `GET /households` | Each one's `last_asked`, `recent_gifts` and `recent_worth` |
+| Elder in charge | `PATCH …`, `POST …/cancel` | Changes its name, place, day or fair share, or cancels it |
 | | `POST …/needs` | `wanted: {kind, size}`, `quantity?`, `needed_by?`, `alternatives?` |
 | | `PATCH`, `DELETE …/needs/:id` | `quantity?`, `needed_by?` |
 | | `POST …/needs/:id/alternatives` | `kind`, `size`, `pieces?`: that many, each of at least that size, stand in for one |
 | | `DELETE …/needs/:id/alternatives/:choice` | |
-| | `GET …/proposal` | Whom to ask, and what's `still_lacking`. `?spare=4&spare=9` leaves those households out |
+| | `GET …/proposal` | Whom to ask, each with its `over_share`, and what's `still_lacking`. `?spare=4&spare=9` leaves those households out |
 | | `GET`, `POST …/asks` | `asks: [{offer_id, choice_id}]`: a proposal, or any part of one |
 | | `POST …/asks/:id/receive`, `/release` | The item has come, with or without an answer, or is no longer wanted |
 | | `GET`, `POST …/gifts`, `DELETE …/gifts/:id` | `household_id`, `kind`, `size` of a gift that wasn't asked for here |
 | Household | `GET`, `POST /offers`, `DELETE /offers/:id` | `kind`, `size`, `travel_days`, `ready_on?` of one item |
 | | `GET /asks`, `POST /asks/:id/promise`, `/decline` | |
+| | `GET /standing` | Its own entry from `GET /households` |
 
 A list has `items`, and if there are more, a `next` to send as `?after=`. An error has an `error`, and
 often a `code`. A write can be retried safely under an `Idempotency-Key` header.
 
 ## What's proved, and what's tested
-The proofs are about the decisions, for whatever needs, offers, standings and date they're given.
+The proofs are about the decisions, for whatever needs, offers, standings, worths, share and date
+they're given.
 
 Of every proposal:
 - Each item is of a kind and size that the elder listed, and can arrive in time. None is there twice.
@@ -83,9 +107,13 @@ Of every proposal:
   promised or awaited.
 - If it leaves a need short, no further piece or whole set for that need could be had as well, even by
   trading its offers around. That takes its mix of choices as given.
-- Each piece is asked of the household that was asked least recently, and then of the one that has given
-  least, counting the proposal's own earlier pieces. A household is passed over only if asking it would
-  leave no way to provide the rest of the proposal. So none that's ahead has a suitable offer left over.
+- Worths, shares and standings change neither how many pieces each choice gets, nor what's lacking.
+- The pieces are in order of their need's date, and then of their choice's listed worth, greatest first.
+- Each piece goes to the offer that's least over the share. Ties go to the household asked least
+  recently, then the least worth given, the fewest gifts and the smaller piece, counting the proposal's
+  own earlier pieces. An offer is passed over only if taking it would leave no way to provide the rest
+  of the proposal. So no suitable offer that's ahead is left over.
+- Each `over_share` is the household's load, plus the piece's worth, less the share, or else 0.
 - `still_lacking` has just the needs that would be short, and how many of each. Each entry has the kind
   and size of the thing itself, and its own need's date.
 
@@ -115,8 +143,11 @@ Only tested:
   offers to spare it can still call something lacking that could be had.
 - Which offers are free, when an unanswered ask would arrive or lapses, the counts, and the standings.
   Which needs move with their occasion, what releases a lapsed ask, and that it's never awaited again.
-  Generated histories of asks, answers, changed dates and passing days go through the routes, and are
-  compared with a plain model after each step. Recorded gifts and the 730 days have only examples.
+  Which gifts and asks make up a load, and that a share or a worth refuses nothing and alters no ask.
+  Generated histories of asks, answers, changed dates, worths and shares, and passing days go through
+  the routes, and are compared with a plain model after each step. Recorded gifts, the 730 days and
+  sparing have only examples.
+- The order of pieces whose dates and listed worths are the same.
 - Who may see and do what. Every route is tried as another household, another elder and the keeper,
   who must be sent the same replies when offers or asks that they may not see are changed. NOTES.md says
   what an elder can still work out.
