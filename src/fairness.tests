@@ -1,5 +1,6 @@
 // How worths and fair shares decide whom to propose.
 import keys
+import tasks
 import server/scenarios
 import ./scenes { Gathering, Giver, a_mat, add_elder, add_household, offer, with_worths }
 
@@ -165,5 +166,21 @@ test "changing a share or a worth alters no ask, even one that has lapsed" {
     wedding.change("/kinds/1", `{"worth":10}`)
     wedding.change(wedding.path, `{"fair_share":null}`)
     expect wedding.asks().body == before
+  })
+}
+
+test "a share, a name, a worth and a gift that are sent at once all count" {
+  with_worths((wedding, ana, _) => {
+    _ = wedding.need(a_mat)
+    _ = offer(ana.client, "kie", 20)
+    _ = tasks.map_index(4, at => match at {
+      0 => wedding.set_share(500)
+      1 => wedding.change(wedding.path, `{"name":"Kātoanga"}`)
+      2 => wedding.change("/kinds/1", `{"worth":20}`)
+      else => wedding.record_gift(ana, "ngatu", 50)
+    })
+
+    expect wedding.over_shares() == ["Ana 600"]
+    expect ana.client.get(wedding.path).text_at("name") == "Kātoanga"
   })
 }
