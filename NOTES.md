@@ -1,7 +1,9 @@
 # Notes
 
 ## Open questions about the spec
-None.
+1. May every elder work out what a household gave to another elder's occasion? `recent_worth` lets
+   them: they can watch it, or change a worth and see how it moves. For now that's taken as part of the
+   standing that rule 5 allows.
 
 ## Rules that must always hold
 1. Smaller pieces, or another kind, never stand in for what's needed unless the elder has allowed it.
@@ -17,7 +19,8 @@ None.
 8. A need with a date of its own keeps it until the elder changes that need's date.
 9. Worths and shares never change how many pieces are proposed for each choice, or what's lacking.
 10. No offer is proposed while a fitting, timely one is left over that would have been less over the
-    share in its place, unless that household is spared.
+    share in its place, unless that household is spared. An item that's held, or was declined for this
+    occasion, isn't left over.
 11. A share never refuses an ask, a promise or a gift. Changing a share or a worth alters no ask.
 
 ## Other rules

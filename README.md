@@ -51,8 +51,8 @@ api $tupou /occasions/1/needs    # "lacking":1
 ## Worths and a fair share
 A piece is worth its size times its kind's `worth`, which is 1 until an elder sets it. Worths are the
 whole family's, and a change revalues earlier gifts too. An occasion's `fair_share` is the most that its
-elder would like any household to have given lately. The proposal then prefers the offers that go least
-over it. A share refuses nothing, and leaves nothing more lacking.
+elder would like any household to have given lately. Each piece in turn then goes to the offer that's
+least over it. A share refuses nothing, and leaves nothing more lacking.
 
 ```sh
 # A kie is worth 5 a foot, and a ngatu (kind 1) is worth 10 a langanga.

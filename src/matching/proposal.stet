@@ -68,7 +68,7 @@ pub fn propose(
     }
   }
 
-  // Nobody is taken further over the share than they need be, or asked again out of turn.
+  // None that's left over would have been less over the share, or as far and asked less recently.
   claim every at, pick in result {
     every offer: Size {
       if is_left_over(offer, result) and is_fitting(Pick { ..pick, offer }, needs, offers, today) {
