@@ -1,9 +1,11 @@
 # Notes
 
 ## Open questions about the spec
-1. May every elder work out what a household gave to another elder's occasion? `recent_worth` lets
-   them: they can watch it, or change a worth and see how it moves. For now that's taken as part of the
-   standing that rule 5 allows.
+1. What should happen when a promised item is delayed past its need's date? Keeping the promise would
+   break rule 3, and ending it would break rule 14. For now the change is refused, so the household has
+   to decline first, unless the elder releases it or makes the date later.
+2. Should a lapsed ask stand again if its household changes the offer so that it's in time? Rule 7 says
+   not, so for now it's released, and the elder has to ask again.
 
 ## Rules that must always hold
 1. Smaller pieces, or another kind, never stand in for what's needed unless the elder has allowed it.
@@ -22,6 +24,10 @@
     share in its place, unless that household is spared. An item that's held, or was declined for this
     occasion, isn't left over.
 11. A share never refuses an ask, a promise or a gift. Changing a share or a worth alters no ask.
+12. Only the household that offered an item can change the offer.
+13. An offer's household, kind and size never change.
+14. Changing an offer never changes any household's standing: its `last_asked`, `recent_gifts` and
+    `recent_worth`.
 
 ## Other rules
 - Dates are Tonga's (UTC+13), in the years 1900 to 2999. An item sets out today or when it's ready,
@@ -63,7 +69,8 @@
   is no longer free. Their lapsed ask turns to released when another elder asks for its item, and an
   ended ask loses its `offer_id` when the item is withdrawn or given. With alternatives, an offer that
   isn't proposed can change which mix is. By watching `recent_worth`, or changing a worth, they can work
-  out the kinds and sizes that a household has promised or given to other elders' occasions.
+  out the kinds and sizes that a household has promised or given to other elders' occasions, which is
+  part of its standing.
 - Each entry of `still_lacking` has the kind and size of the thing itself, and its own need's date.
 - The whole family sees how many pieces are promised and awaited for each choice, but not from whom.
 - Asks that are sent together are made at one moment, and all or none succeed. Each counts as having
@@ -75,17 +82,23 @@
 - An item is held from when it's asked for, and can't be withdrawn meanwhile. An unanswered ask lapses,
   and frees the item, once it couldn't arrive in time. It's still `asked`, but can't be promised.
 - A lapsed ask is released when its item is asked for again or withdrawn. Changing an occasion or its
-  needs releases it only if its own need's date changes, or its own need or choice is removed. The
-  change that makes an ask lapse doesn't release it.
+  needs releases it only if its own need's date changes, or its own need or choice is removed. Changing
+  its offer releases it only if the item could then arrive in time. The change that makes an ask lapse
+  doesn't release it.
 - The elder in charge may receive an unanswered ask, lapsed or not, even if its need has been met or its
-  date has passed. It keeps the day of arrival that was worked out when it was asked for.
+  date has passed. It keeps the day of arrival that was worked out when it was asked for, or when its
+  offer was last changed since. So does an unanswered ask that's declined or released.
 - A household may take back a promise until the item is received. A declined item isn't proposed again
   for that occasion.
 - A promise counts until it's declined or released, even if the item is overdue. Receiving is final,
   removes the offer, and changes no other ask.
 - An offer has one travel time for every occasion, so a household should give its longest, or decline an
   ask from too far away.
-- An offer can't be edited. Withdraw it, and offer it again.
+- An offer's `ready_on` and `travel_days` can be changed until its item is received. Neither can be null.
+  An unanswered or promised ask then has its arrival worked out afresh, as of that day, and an ended ask
+  keeps its own. Sending only the values that the offer already has changes nothing.
+- A change that would make a promised item late is refused with 409 and `too_late`, so none can be made
+  once its need's date has passed. One that makes an unanswered ask late is accepted, and the ask lapses.
 - A need or an alternative can't be removed while an item is asked for, promised or received for it.
 - Canceling an occasion is final, and releases all that hasn't been received.
 - The keeper sees no offers or asks, but can replace any account's token, and so could act as its owner.
