@@ -182,10 +182,10 @@ pub fn editable_choices(elder: InCharge) -> sql.Writable<Choices, sql.Everyone> 
 
 pub type Offers {}
 
-// An offer never changes, so what was checked when it was asked for stays true.
+// Only an offer's timing changes, so it always fits a choice that it was asked for.
 Offers is tables.Shared {
   name = "offer"
-  fixed = ["household_id", "kind", "size", "ready_on", "travel_days"]
+  fixed = ["household_id", "kind", "size"]
 }
 
 pub Offers is row_ids.Table {

@@ -79,6 +79,12 @@ pub Migrations is db.Schema {
     db.step("add_has_own_date", add_has_own_date).block_rollback(),
     db.step("add_worth", "alter table kind add worth int not null default 1 check (worth > 0)"),
     db.step("add_fair_share", "alter table occasion add fair_share int check (fair_share > 0)"),
+    db_rules.on_update(
+      "offer_keeps_its_item",
+      "offer",
+      "new.household_id = old.household_id and new.kind = old.kind and new.size = old.size",
+    ),
+    db_rules.drop("offer_never_changes"),
   ]
 }
 

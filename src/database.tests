@@ -80,10 +80,19 @@ test "the database refuses an ask whose household, kind or size isn't its offer'
 
     expect breaks("copies_its_offer", "update ask set household_id = 4 where id = 1")
     expect breaks("copies_its_offer", "update offer set size = 19 where household_id = 3")
-    expect breaks(
-      "offer_never_changes",
-      "update offer set travel_days = 200 where household_id = 3",
-    )
+  })
+}
+
+test "the database lets an offer's timing change, but not its household, kind or size" {
+  with_wedding(_ => {
+    _ = offer(add_household("Fifita"), "kie", 20)
+    _ = add_household("Tupou")
+    rule = "offer_keeps_its_item"
+    expect breaks(rule, "update offer set household_id = 4 where household_id = 3")
+    expect breaks(rule, "update offer set kind = 'ngatu' where household_id = 3")
+    expect breaks(rule, "update offer set size = 21 where household_id = 3")
+    expect refusal("update offer set travel_days = 200 where household_id = 3") is none
+    expect refusal("update offer set ready_on = '2027-04-01' where household_id = 3") is none
   })
 }
 
