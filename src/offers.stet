@@ -9,10 +9,11 @@ import server/http { Created }
 import server/row
 import server/row_ids { Id }
 import server/verbs { Verbs }
-import ./access { Household, Offers }
+import ./access { DatedAsk, Household, Offers }
 import ./calendar { Day }
 import ./kinds
-import ./matching/fit { Measure, TravelDays }
+import ./matching/asking
+import ./matching/fit { Measure, Offer, TravelDays }
 import ./values { Name, Paging }
 
 const max_offers = 200
@@ -20,6 +21,7 @@ const max_offers = 200
 pub fn add_routes(edit router: http.Router<Text>) {
   router.read("GET /offers", list_offers)
   router.change("POST /offers", add_offer)
+  router.change("PATCH /offers/:id", change_timing)
   router.change("DELETE /offers/:id", withdraw)
 }
 
@@ -47,6 +49,46 @@ fn add_offer(household: Household, edit tx: Tx, new: NewOffer) -> Created<AddedO
     insert into {offers} (household_id, kind, size, ready_on, travel_days)
     values ({household.id}, {kind}, {new.size}, {ready_on}, {new.travel_days}) returning id
     """)))
+}
+
+data Timing is Json { ready_on: Day, travel_days: TravelDays }
+
+fn change_timing(household: Household, edit tx: Tx, id: Uuid, patch: http.Patch<Timing>) {
+  offers = access.own_offers(household)
+  before = error.found(tx.find<Offer>(offers, id))
+  timing = patch.applied_to(Timing { ready_on: before.ready_on, travel_days: before.travel_days })
+  after = Offer { ..copy before, ready_on: timing.ready_on, travel_days: timing.travel_days }
+
+  // The same values again mustn't restart the journey of an item that's on its way.
+  if after == before { return }
+  reschedule_ask(household, edit tx, after)
+  tx.save(offers, before, after)
+}
+
+// Call this before the offer is saved, since its old timing says whether the ask has lapsed.
+fn reschedule_ask(household: Household, edit tx: Tx, changed: Offer) {
+  open =
+    access.own_asks(household).where("offer_id = {changed.id} and status in ('asked', 'promised')")
+  ask = tx.one<DatedAsk>("select * from {access.with_dates(open.read_only())} a") else return
+  needed_by = ask.needed_by else panic("an open ask keeps its choice")
+
+  outcome = asking.reschedule(
+    ask.status,
+    ask.is_too_late,
+    needed_by,
+    changed,
+    calendar.today(),
+  ) catch _ {
+    fail error.conflict(
+      "That item is promised, and would be late. Decline first.",
+      code: "too_late",
+    )
+  }
+
+  match outcome {
+    :arrives_on(day) => tx.must_change("update {open} set arrives_on = {day}")
+    :released => tx.must_change("update {open} set status = 'released'")
+  }
 }
 
 // Another household's offer gets 404, as if it didn't exist.

@@ -91,3 +91,24 @@ claim every status: Status {
 claim every status: Status {
   (status_after(status, :receive) is some(:received)) == (status is :asked | :promised)
 }
+
+// What becomes of an unanswered or promised ask when its offer's timing changes.
+pub type Rescheduled = arrives_on(Date) | released
+
+// Takes the offer as it is after the change, and whether the ask had lapsed before it.
+pub fn reschedule(
+  status: Status,
+  had_lapsed: Bool,
+  needed_by: Date,
+  offer: Offer,
+  today: Date,
+) -> Rescheduled {
+  require status == :asked or (status == :promised and not had_lapsed)
+
+  is_in_time = offer.is_in_time(needed_by, today)
+  if status == :promised and not is_in_time { fail Refusal.too_late }
+
+  // Another household may have been asked in its place.
+  if had_lapsed and is_in_time { return :released }
+  :arrives_on(Date.from_day_number(offer.arrival(today)))
+}

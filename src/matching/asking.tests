@@ -24,3 +24,15 @@ test "a promise of an item that isn't ready counts its journey from when it will
   unfinished = offer(1, "kie", 20, ready_in: 3, travel_days: 2)
   expect promised_arrival(need(1, 9, [choice("kie", 20)]), unfinished, today) == day(5)
 }
+
+test "a change of timing can't make a promise late, or bring a lapsed ask back" {
+  just_in_time = offer(1, "kie", 20, ready_in: 4, travel_days: 5)
+  expect reschedule(:asked, false, day(9), just_in_time, today) == :arrives_on(day(9))
+  expect reschedule(:promised, false, day(9), just_in_time, today) == :arrives_on(day(9))
+  expect reschedule(:asked, true, day(9), just_in_time, today) == :released
+
+  // By day 5 it would be a day late.
+  expect reschedule(:asked, false, day(9), just_in_time, day(5)) == :arrives_on(day(10))
+  expect reschedule(:promised, false, day(9), just_in_time, day(5)) fails Refusal.too_late
+  expect reschedule(:asked, true, day(9), just_in_time, day(5)) == :arrives_on(day(10))
+}

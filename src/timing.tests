@@ -1,0 +1,174 @@
+// A household changes when its item can come.
+import json
+import keys
+import time
+import server/scenarios { Reply, TestClient, move_clock }
+import ./scenes { Gathering, add_household, keeper, offer }
+
+with scenarios, Keys, keys.KeyChecks = scenes.fake_keys()
+
+// An offer, as its household deals with it.
+data Item { household: TestClient, id: Text }
+
+fn Item.patch(self, body: Str) -> Reply { @household.patch("/offers/{@id}", body) }
+
+// The change has to be accepted.
+fn Item.change(self, body: Str) { expect @patch(body).status() == 204 }
+
+// The household's only ask, as in "asked 2030-06-08". The elder has to see the same.
+fn Item.ask_for(self, occasion: Gathering) -> Text {
+  seen = @household.get("/asks")
+  expect seen.int_at("items.size") == 1 and seen.body == occasion.asks().body
+  "{seen.text_at("items.0.status")} {seen.text_at("items.0.arrives_on")}"
+}
+
+// The item has to be all that's proposed.
+fn Item.proposed_arrival(self, occasion: Gathering) -> Text {
+  seen = occasion.proposal()
+  expect seen.int_at("asks.size") == 1 and seen.text_at("asks.0.offer_id") == @id
+  seen.text_at("asks.0.arrives_on")
+}
+
+fn skip_to(day: Str) {
+  move_clock((time.parse("{day}T00:00:00Z") else panic("it's a day")) - Clock.now())
+}
+
+const a_launima: Str = `{"wanted":{"kind":"ngatu","size":50}}`
+
+// A wedding on 2030-06-15 needs a ngatu, and Ana offers one that's ready on the 1st.
+fn with_anas_ngatu(travel_days: Int = 7, scene: fn(Gathering, Item)) {
+  scenes.with_wedding("2030-06-15", wedding => {
+    _ = wedding.need(a_launima)
+    ana = add_household("Ana")
+    body = json.object()
+      .text("kind", "ngatu")
+      .int("size", 50)
+      .text("ready_on", "2030-06-01")
+      .int("travel_days", travel_days)
+    scene(wedding, Item { household: ana, id: ana.post("/offers", body.finish()).text_at("id") })
+  })
+}
+
+fn with_ngatu_asked_for(scene: fn(Gathering, Item)) {
+  with_anas_ngatu((wedding, ngatu) => {
+    expect wedding.ask_as_proposed().body == `{"asked":1}`
+    scene(wedding, ngatu)
+  })
+}
+
+fn with_ngatu_promised(scene: fn(Gathering, Item)) {
+  with_ngatu_asked_for((wedding, ngatu) => {
+    expect ngatu.household.post("/asks/1/promise", "").status() == 200
+    scene(wedding, ngatu)
+  })
+}
+
+test "an item that was too slow is proposed once its journey is shorter" {
+  with_anas_ngatu(21, (wedding, ngatu) => {
+    expect wedding.proposed().is_empty()
+    expect wedding.proposal().int_at("still_lacking.0.quantity") == 1
+
+    ngatu.change(`{"travel_days":3}`)
+    seen = ngatu.household.get("/offers")
+    expect seen.int_at("items.size") == 1 and seen.text_at("items.0.id") == ngatu.id
+    expect seen.text_at("items.0.ready_on") == "2030-06-01"
+    expect seen.int_at("items.0.travel_days") == 3
+    expect ngatu.proposed_arrival(wedding) == "2030-06-04"
+  })
+}
+
+test "proposals follow the day that an item is ready, up to the day that it's needed" {
+  with_anas_ngatu((wedding, ngatu) => {
+    ngatu.change(`{"ready_on":"2030-06-08"}`)
+    expect ngatu.proposed_arrival(wedding) == "2030-06-15"
+    ngatu.change(`{"ready_on":"2030-06-09"}`)
+    expect wedding.proposed().is_empty()
+    ngatu.change(`{"ready_on":"2030-06-10","travel_days":0}`)
+    expect ngatu.proposed_arrival(wedding) == "2030-06-10"
+  })
+}
+
+test "an unanswered ask shows its new arrival, and can still be promised" {
+  with_ngatu_asked_for((wedding, ngatu) => {
+    expect ngatu.ask_for(wedding) == "asked 2030-06-08"
+    standing = ngatu.household.get("/standing").body
+    move_clock(1h)
+
+    ngatu.change(`{"ready_on":"2030-06-05"}`)
+    expect ngatu.ask_for(wedding) == "asked 2030-06-12"
+    expect wedding.lacking_and_left_to_ask() == (1, 0)
+    expect ngatu.household.get("/standing").body == standing
+    expect ngatu.household.post("/asks/1/promise", "").text_at("arrives_on") == "2030-06-12"
+  })
+}
+
+test "a promised item that comes sooner lets its need be brought forward" {
+  with_ngatu_promised((wedding, ngatu) => {
+    (need, sooner) = ("{wedding.path}/needs/1", `{"needed_by":"2030-06-05"}`)
+    expect wedding.elder.patch(need, sooner).status() == 409
+
+    ngatu.change(`{"travel_days":2}`)
+    expect ngatu.ask_for(wedding) == "promised 2030-06-03"
+    expect wedding.lacking_and_left_to_ask() == (0, 0)
+    expect ngatu.household.get("/standing").int_at("recent_gifts") == 1
+    wedding.change(need, sooner)
+  })
+}
+
+test "only a real change restarts a journey, and none can be made once the item is received" {
+  with_ngatu_promised((wedding, ngatu) => {
+    skip_to("2030-06-04")
+    for same in [`{}`, `{"travel_days":7}`, `{"ready_on":"2030-06-01","travel_days":7}`] {
+      ngatu.change(same)
+      expect ngatu.ask_for(wedding) == "promised 2030-06-08"
+    }
+
+    ngatu.change(`{"travel_days":5}`)
+    expect ngatu.ask_for(wedding) == "promised 2030-06-09"
+    expect wedding.step(1, "receive").status() == 204
+    expect ngatu.patch(`{"travel_days":1}`).status() == 404
+    expect ngatu.ask_for(wedding) == "received 2030-06-09"
+  })
+}
+
+test "a declined ask keeps its day, and its changed item is proposed only for other occasions" {
+  with_ngatu_asked_for((wedding, ngatu) => {
+    expect ngatu.household.post("/asks/1/decline", "").status() == 204
+    ngatu.change(`{"travel_days":2}`)
+    expect ngatu.ask_for(wedding) == "declined 2030-06-08" and wedding.proposed().is_empty()
+
+    birthday = wedding.another("Birthday", "2030-07-01")
+    _ = birthday.need(a_launima)
+    expect ngatu.proposed_arrival(birthday) == "2030-06-03"
+  })
+}
+
+test "only its own household changes an offer, and only its timing, within the limits" {
+  with_anas_ngatu((wedding, ngatu) => {
+    (ana, path, valid) = (ngatu.household, "/offers/{ngatu.id}", `{"travel_days":2}`)
+    before = ana.get("/offers").body
+    for body in [
+      `{"travel_days":-1}`,
+      `{"travel_days":366}`,
+      `{"travel_days":null}`,
+      `{"ready_on":"2030-02-30"}`,
+      `{"ready_on":"1899-12-31"}`,
+      `{"ready_on":"3000-01-01"}`,
+      `{"ready_on":null}`,
+      `{"travel_days":2,"size":25}`,
+      `{"size":null}`,
+      `{"kind":"ngatu"}`,
+      `{"household_id":4}`,
+    ] {
+      expect ngatu.patch(body).status() == 400
+    }
+
+    expect add_household("Sela").patch(path, valid).status() == 404
+    for other in [wedding.elder, keeper()] { expect other.patch(path, valid).status() == 403 }
+    expect ana.patch("/offers/00000000-0000-4000-8000-000000000000", valid).status() == 404
+    expect ana.get("/offers").body == before
+
+    expect ana.delete(path).status() == 204
+    expect ngatu.patch(valid).status() == 404 and ngatu.patch(`{}`).status() == 404
+  })
+}
