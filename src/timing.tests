@@ -1,6 +1,7 @@
 // A household changes when its item can come.
 import json
 import keys
+import tasks
 import time
 import server/scenarios { Reply, TestClient, move_clock }
 import ./scenes { Gathering, add_household, keeper, offer }
@@ -170,5 +171,101 @@ test "only its own household changes an offer, and only its timing, within the l
 
     expect ana.delete(path).status() == 204
     expect ngatu.patch(valid).status() == 404 and ngatu.patch(`{}`).status() == 404
+  })
+}
+
+// ## Changes that make an item late, or bring it back in time
+
+test "a promised item can be delayed up to its need's date, and past it only once it's declined" {
+  with_ngatu_promised((wedding, ngatu) => {
+    ngatu.change(`{"travel_days":14}`)
+    before = ngatu.household.get("/offers").body
+    for late in [`{"travel_days":15}`, `{"ready_on":"2030-06-02"}`] {
+      reply = ngatu.patch(late)
+      expect reply.status() == 409 and reply.text_at("code") == "too_late"
+    }
+
+    expect ngatu.household.get("/offers").body == before
+    expect ngatu.ask_for(wedding) == "promised 2030-06-15"
+
+    expect ngatu.household.post("/asks/1/decline", "").status() == 204
+    ngatu.change(`{"travel_days":15}`)
+    expect ngatu.ask_for(wedding) == "declined 2030-06-15"
+  })
+}
+
+test "an overdue promise stays as it was, whatever is sent" {
+  with_ngatu_promised((wedding, ngatu) => {
+    skip_to("2030-06-16")
+    ngatu.change(`{"travel_days":7}`)
+    expect ngatu.patch(`{"travel_days":0}`).text_at("code") == "too_late"
+    expect ngatu.ask_for(wedding) == "promised 2030-06-08"
+  })
+}
+
+test "a delay makes an unanswered ask lapse, and while it's late it can still be received" {
+  with_ngatu_asked_for((wedding, ngatu) => {
+    ngatu.change(`{"ready_on":"2999-12-31","travel_days":365}`)
+    expect ngatu.ask_for(wedding) == "asked 3000-12-31"
+    expect wedding.lacking_and_left_to_ask() == (1, 1)
+    expect ngatu.household.post("/asks/1/promise", "").text_at("code") == "too_late"
+
+    ngatu.change(`{"ready_on":"2030-06-16","travel_days":0}`)
+    expect wedding.asks().json_at("items.0.is_too_late") == "true"
+    expect wedding.step(1, "receive").status() == 204
+    expect ngatu.ask_for(wedding) == "received 2030-06-16"
+  })
+}
+
+test "a lapsed ask is released when its item is in time again, and the elder can ask afresh" {
+  with_ngatu_asked_for((wedding, ngatu) => {
+    if each(true, false) { skip_to("2030-06-09") } else { wedding.move_to("2030-06-05") }
+    ngatu.change(`{"travel_days":7}`)
+    expect wedding.asks().json_at("items.0.is_too_late") == "true"
+    standing = ngatu.household.get("/standing").body
+
+    ngatu.change(`{"travel_days":2}`)
+    expect ngatu.ask_for(wedding) == "released 2030-06-08"
+    expect wedding.lacking_and_left_to_ask() == (1, 1)
+    expect ngatu.household.get("/standing").body == standing
+    expect wedding.ask_as_proposed().body == `{"asked":1}`
+  })
+}
+
+// ## Races
+
+// Sends both at once, starting with either, and returns their statuses.
+fn at_once(one: fn() -> Reply, other: fn() -> Reply) -> (Int, Int) {
+  first = each(0..2)
+  statuses = tasks.map_index(2, at => if at == first { one().status() } else { other().status() })
+  (statuses[first], statuses[1 - first])
+}
+
+test "a delay and a promise at once never leave a late item promised" {
+  with_ngatu_asked_for((wedding, ngatu) => {
+    (delayed, promised) = at_once(
+      () => ngatu.patch(`{"travel_days":21}`),
+      () => ngatu.household.post("/asks/1/promise", ""),
+    )
+
+    expect (delayed, promised) is (204, 409) | (409, 200)
+    expect ngatu.ask_for(wedding)
+      == if delayed == 204 { "asked 2030-06-22" } else { "promised 2030-06-08" }
+  })
+}
+
+test "an ask that's made during a change shows the new arrival" {
+  with_anas_ngatu((wedding, ngatu) => {
+    expect at_once(() => ngatu.patch(`{"travel_days":2}`), () => wedding.ask([(ngatu.id, 1)]))
+      == (204, 201)
+    expect ngatu.ask_for(wedding) == "asked 2030-06-03"
+  })
+}
+
+test "two fields that are changed at once both count" {
+  with_ngatu_promised((wedding, ngatu) => {
+    (faster, later) = (`{"travel_days":2}`, `{"ready_on":"2030-06-05"}`)
+    expect at_once(() => ngatu.patch(faster), () => ngatu.patch(later)) == (204, 204)
+    expect ngatu.ask_for(wedding) == "promised 2030-06-07"
   })
 }
