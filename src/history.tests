@@ -100,6 +100,27 @@ fn Family.withdraw(edit self) {
   expect outcome(reply) == @model.withdraw(item)
 }
 
+data OfferChanges is Json { ready_on: Date?, travel_days: Int? }
+
+// It's mostly an item that has been asked for, and now and then any household tries.
+fn Family.change_offer(edit self) {
+  item = if @dice.below(4) > 0 and @any_recent(@model.asks.size) is some(at) {
+    @model.asks[at].item
+  } else {
+    @dice.below(@model.items.size)
+  }
+
+  sender = if @dice.below(6) == 0 { @dice.below(3) } else { @model.items[item].household }
+  ready_on = if @dice.below(2) == 0 { none } else { some(@any_day()) }
+  travel_days = if @dice.below(3) == 0 { none } else { some(@dice.below(3)) }
+
+  standings = @gatherings[0].elder.get("/households").body
+  body = json.encode(OfferChanges { ready_on: ready_on.map(number => day(number)), travel_days })
+  reply = @households[sender].patch("/offers/{@offer_ids[item]}", body)
+  expect outcome(reply) == @model.change_offer(sender, item, ready_on, travel_days)
+  expect @gatherings[0].elder.get("/households").body == standings
+}
+
 fn Family.ask_for_anything(edit self, occasion: Size) {
   var wanted = List<(Size, Size)>()
   for _ in 0..=@dice.below(3) / 2 {
@@ -189,7 +210,7 @@ fn Family.change_share(edit self, occasion: Size) {
 
 fn Family.do_anything(edit self) {
   occasion = @dice.below(2)
-  match @dice.below(34) {
+  match @dice.below(37) {
     0..=3 => @add_offer()
     4 => @withdraw()
     5 => @add_need(occasion)
@@ -204,6 +225,7 @@ fn Family.do_anything(edit self) {
     27..=28 => @move(occasion, @likely_day(occasion))
     29 => @change_worth()
     30 => @change_share(occasion)
+    31..=33 => @change_offer()
     else => {
       move_clock(24h)
       @model.today += 1
@@ -220,6 +242,16 @@ fn Family.mostly_change_plans(edit self) {
     6..=7 => @ask_as_proposed(occasion)
     8 => @rename(occasion)
     9 => @remove_choice()
+    else => @do_anything()
+  }
+}
+
+// Others take several changes to one offer, as when its ask lapses and could then be in time again.
+fn Family.mostly_change_offers(edit self) {
+  match @dice.below(10) {
+    0..=3 => @change_offer()
+    4 => @ask_as_proposed(@dice.below(2))
+    5 => @take_step(:promise)
     else => @do_anything()
   }
 }
@@ -448,4 +480,9 @@ test "any history goes as the plain model says" (seed: Seed) {
 test "a history with many changes of plan goes as the plain model says" (seed: Seed) {
   set_time_limit(5m)
   play(seed, Family.mostly_change_plans)
+}
+
+test "a history with many changed offers goes as the plain model says" (seed: Seed) {
+  set_time_limit(5m)
+  play(seed, Family.mostly_change_offers)
 }

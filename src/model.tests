@@ -36,7 +36,7 @@ pub data Ask {
   choice: Size,
   status: Status = :asked,
   batch: Int,       // Asks that were sent later have a higher one.
-  arrives_on: Int,  // As it was when it was asked for, or else promised.
+  arrives_on: Int,  // As it was when it was last asked for, promised or changed.
 }
 
 pub data Model {
@@ -66,6 +66,10 @@ pub fn Model.need_of(self, ask: Ask) -> Need { @needs[@choices[ask.choice].need]
 
 pub fn Model.has_lapsed(self, ask: Ask) -> Bool {
   ask.status == :asked and @arrival(ask.item) > @need_of(ask).needed_by
+}
+
+fn Model.has_late_promise(self) -> Bool {
+  @asks.any(ask => ask.status == :promised and ask.arrives_on > @need_of(ask).needed_by)
 }
 
 fn Model.is_held(self, item: Size) -> Bool {
@@ -162,6 +166,30 @@ pub fn Model.withdraw(edit self, item: Size) -> Text {
   "ok"
 }
 
+pub fn Model.change_offer(
+  edit self,
+  sender: Size,
+  item: Size,
+  ready_on: Int?,
+  travel_days: Int?,
+) -> Text {
+  if @items[item].is_gone or @items[item].household != sender { return "404" }
+  var after = copy self
+  after.items[item].ready_on = ready_on else @items[item].ready_on
+  after.items[item].travel_days = travel_days else @items[item].travel_days
+  if after.items == @items { return "ok" }
+
+  after.release((changed, ask) => @has_lapsed(ask) and not changed.has_lapsed(ask))
+  arrives_on = after.arrival(item)
+  for edit ask in after.asks {
+    if ask.item == item and (ask.status is :asked | :promised) { ask.arrives_on = arrives_on }
+  }
+
+  if after.has_late_promise() { return "too_late" }
+  self = after
+  "ok"
+}
+
 // Takes pairs of an item and a choice.
 pub fn Model.ask(edit self, occasion: Size, wanted: [(Size, Size)]) -> Text {
   if @occasions[occasion].is_canceled { return "canceled" }
@@ -214,10 +242,7 @@ fn Model.replan(edit self, occasion: Size, change: fn(edit Model)) -> Text {
 
   if after.needs.any(
     need => not need.is_gone and need.needed_by > after.occasions[need.occasion].held_on
-  )
-      or after.asks.any(
-        ask => ask.status == :promised and ask.arrives_on > after.need_of(ask).needed_by
-      ) {
+  ) or after.has_late_promise() {
     return "409"
   }
 
