@@ -104,6 +104,27 @@ pub fn reschedule(
   today: Date,
 ) -> Rescheduled {
   require status == :asked or (status == :promised and not had_lapsed)
+  claim fails == (status == :promised and not fit.can_arrive(offer, needed_by, today))
+  claim if succeeds {
+    (result is :released) == (had_lapsed and fit.can_arrive(offer, needed_by, today))
+  }
+
+  // It's the first day that the item could now arrive.
+  claim if succeeds and result is :arrives_on(arrival) {
+    every day: Date {
+      fit.can_arrive(offer, day, today) == (arrival.day_number() <= day.day_number())
+    }
+  }
+
+  // An elder never loses a promise this way, or counts on one that will be late.
+  claim if succeeds and status == :promised {
+    result is :arrives_on(arrival) and arrival.day_number() <= needed_by.day_number()
+  }
+
+  // A lapsed ask is never awaited again.
+  claim if succeeds and had_lapsed and result is :arrives_on(arrival) {
+    arrival.day_number() > needed_by.day_number()
+  }
 
   is_in_time = offer.is_in_time(needed_by, today)
   if status == :promised and not is_in_time { fail Refusal.too_late }
