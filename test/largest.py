@@ -87,6 +87,14 @@ with server():
     with timed("promising"):
         for asked in call(household, "GET", "/asks?limit=5")["items"]:
             call(household, "POST", f"/asks/{asked['id']}/promise")
+    standing = call(household, "GET", "/standing")
+    with timed("changing 100 offers that are promised or asked for"):
+        for asked in call(household, "GET", "/asks?limit=100")["items"]:
+            timing = {"ready_on": asked["needed_by"], "travel_days": 0}
+            call(household, "PATCH", f"/offers/{asked['offer_id']}", timing)
+    changed = call(household, "GET", "/asks?limit=100")["items"]
+    assert len(changed) == 100 and all(asked["arrives_on"] == asked["needed_by"] for asked in changed)
+    assert call(household, "GET", "/standing") == standing
     with timed("receiving five that are promised and five that aren't"):
         for asked in call(household, "GET", "/asks?limit=10")["items"]:
             call(elder, "POST", f"{wedding}/asks/{asked['id']}/receive")
