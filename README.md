@@ -68,6 +68,26 @@ api $mele /occasions/1/proposal    # "over_share":50
 api $mele /occasions/1 -X PATCH --json '{"fair_share":null}'    # This removes the share.
 ```
 
+## Changing when an item can come
+Until its item is received, a household can change an offer's `ready_on`, its `travel_days` or both. An
+unanswered or promised ask then shows the new `arrives_on`. The journey is counted from today, or from
+when the item is ready if that's later. So **for an item that's already on its way, `travel_days` is the
+days that are left.** Sending only the values that the offer already has changes nothing.
+
+```sh
+# Tupou's promised ngatu will be finished later, and go by sea.
+ngatu=$(api $tupou /offers | cut -d'"' -f6)
+api $tupou /offers/$ngatu -X PATCH --json '{"ready_on":"2030-05-20","travel_days":14}'
+api $tupou /asks    # "arrives_on":"2030-06-03"
+
+api $tupou /offers/$ngatu -X PATCH --json '{"travel_days":30}'    # "code":"too_late"
+```
+
+- A promised item can't be delayed past the day that it's needed. Decline first, or ask the elder to
+  release it or make the date later.
+- An unanswered ask lapses if the change makes it late. If a change puts a lapsed ask's item in time
+  again, that ask is released, and the elder can ask afresh.
+
 ## Routes
 `…` stands for `/occasions/:occasion`. A field with `?` is optional.
 
@@ -91,6 +111,7 @@ api $mele /occasions/1 -X PATCH --json '{"fair_share":null}'    # This removes t
 | | `POST …/asks/:id/receive`, `/release` | The item has come, with or without an answer, or is no longer wanted |
 | | `GET`, `POST …/gifts`, `DELETE …/gifts/:id` | `household_id`, `kind`, `size` of a gift that wasn't asked for here |
 | Household | `GET`, `POST /offers`, `DELETE /offers/:id` | `kind`, `size`, `travel_days`, `ready_on?` of one item |
+| | `PATCH /offers/:id` | `ready_on?`, `travel_days?` |
 | | `GET /asks`, `POST /asks/:id/promise`, `/decline` | |
 | | `GET /standing` | Its own entry from `GET /households` |
 
@@ -125,13 +146,16 @@ Of asks and promises:
   What's left to ask counts the awaited pieces too.
 - No answer starts an ended ask again. An ask's status lets it be received exactly when it's unanswered
   or promised.
+- A change of timing is refused by an open ask exactly when that's promised and the item would be late.
+  It releases the ask exactly when that had lapsed and the item would be in time. Otherwise the ask gets
+  the first day that the item could now arrive. Finding the ask, and whether it had lapsed, is only tested.
 
 The proofs stop at the SQL and the replies: reading those facts, saving a decision and showing it aren't
 proved. Nor is it proved that the matching always finishes with an answer.
 
 The database checks these at every commit, whichever route made it:
 - An item is held for only one occasion, and an ask that has ended stays ended.
-- An ask has its offer's household, kind and size, and an offer never changes.
+- An ask has its offer's household, kind and size, and those never change in an offer.
 - An ask is for a choice of its own occasion, and is of that choice's kind and at least its size.
 - The day of arrival on a new ask or a promise is no later than its need, and no need is later than its
   occasion. It doesn't check that this day allows for the journey.
@@ -144,9 +168,10 @@ Only tested:
 - Which offers are free, when an unanswered ask would arrive or lapses, the counts, and the standings.
   Which needs move with their occasion, what releases a lapsed ask, and that it's never awaited again.
   Which gifts and asks make up a load, and that a share or a worth refuses nothing and alters no ask.
-  Generated histories of asks, answers, changed dates, worths and shares, and passing days go through
-  the routes, and are compared with a plain model after each step. Recorded gifts, the 730 days and
-  sparing have only examples.
+  That changing an offer alters no standing and no ended ask, and that the same values change nothing.
+  Generated histories of asks, answers, changed offers, dates, worths and shares, and passing days go
+  through the routes, and are compared with a plain model after each step. Recorded gifts, the 730 days
+  and sparing have only examples.
 - The order of pieces whose dates and listed worths are the same.
 - Who may see and do what. Every route is tried as another household, another elder and the keeper,
   who must be sent the same replies when offers or asks that they may not see are changed. NOTES.md says
