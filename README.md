@@ -122,33 +122,46 @@ often a `code`. A write can be retried safely under an `Idempotency-Key` header.
 The proofs are about the decisions, for whatever needs, offers, standings, worths, share and date
 they're given.
 
+A need's *choices* are the thing itself and its alternatives. A *set* is the piece or pieces of one choice
+that count as one of the need, and a proposal's *mix* is how many sets it takes of each choice. An item is
+*in time* if it would arrive by its need's date, setting out today or when it's ready, whichever is later.
+That's judged at each decision, so a promise still counts if its item later falls overdue.
+
 Of every proposal:
-- Each item is of a kind and size that the elder listed, and can arrive in time. None is there twice.
+- Each item is of a kind that the elder listed, is at least the listed size, and is in time. None is
+  there twice.
 - It asks only for pieces that make sets whole, and for no more sets than are needed beyond what's
   promised or awaited.
-- If it leaves a need short, no further piece or whole set for that need could be had as well, even by
-  trading its offers around. That takes its mix of choices as given.
-- Worths, shares and standings change neither how many pieces each choice gets, nor what's lacking.
-- The pieces are in order of their need's date, and then of their choice's listed worth, greatest first.
-- Each piece goes to the offer that's least over the share. Ties go to the household asked least
+- If it leaves a need short, no whole set for that need could be added to its mix, even by trading its
+  offers around. A different mix might still meet that need.
+- Worths, shares and standings change neither the mix nor what's lacking.
+- The pieces are listed by their need's date, soonest first. Within a date, the choice whose listed size
+  is worth most comes first.
+- Each piece in turn goes to the offer that's least over the share. Ties go to the household asked least
   recently, then the least worth given, the fewest gifts and the smaller piece, counting the proposal's
   own earlier pieces. An offer is passed over only if taking it would leave no way to provide the rest
-  of the proposal. So no suitable offer that's ahead is left over.
-- Each `over_share` is the household's load, plus the piece's worth, less the share, or else 0.
-- `still_lacking` has just the needs that would be short, and how many of each. Each entry has the kind
-  and size of the thing itself, and its own need's date.
+  of the proposal. Since this goes piece by piece, a household can end up over the share when another
+  proposal would have kept everyone within it.
+- Each `over_share` is how far that piece would put its household over the share, or else 0. It counts
+  the household's *load*: its recent gifts, what this occasion awaits from it, and its earlier pieces in
+  the proposal.
+- `still_lacking` has just the needs that would be short if everyone asked or proposed agreed, and by how
+  many. Each entry has the kind and size of the thing itself, and its own need's date.
 
 Of asks and promises:
-- An ask for a free item is accepted exactly when the item fits, can arrive in time, and the need isn't
-  covered. A promise for an open ask is accepted exactly when it can still arrive and something is lacking.
-- A promise names the first day that its item could arrive.
+- If an item is free and hasn't been declined for this occasion, it can be asked for exactly when it
+  fits, it's in time, and its need has something left to ask.
+- An unanswered ask can be promised exactly when its item is in time and its need still lacks something.
+  The promise names the first day that the item could arrive.
 - What's lacking is the quantity less the whole sets promised or received, and asking never lessens it.
   What's left to ask counts the awaited pieces too.
 - No answer starts an ended ask again. An ask's status lets it be received exactly when it's unanswered
   or promised.
-- A change of timing is refused by an open ask exactly when that's promised and the item would be late.
-  It releases the ask exactly when that had lapsed and the item would be in time. Otherwise the ask gets
-  the first day that the item could now arrive. Finding the ask, and whether it had lapsed, is only tested.
+
+Of a new `ready_on` or `travel_days`, for an item whose ask is unanswered or promised:
+- The change is refused exactly when the item is promised and wouldn't be in time.
+- The ask is released exactly when it had lapsed and the item would be in time again.
+- Otherwise the ask gets a new day of arrival, counted as if the item hadn't yet set out.
 
 The proofs stop at the SQL and the replies: reading those facts, saving a decision and showing it aren't
 proved. Nor is it proved that the matching always finishes with an answer.
@@ -161,17 +174,20 @@ The database checks these at every commit, whichever route made it:
   occasion. It doesn't check that this day allows for the journey.
 
 Only tested:
-- Which mix of choices a proposal takes: the thing itself before an alternative, no set whose pieces
-  would by themselves be a more fitting gift, and which need goes short. With no alternatives it covers
-  as much as any proposal could. With them it tries up to 20,000 other mixes, so with many needs and few
-  offers to spare it can still call something lacking that could be had.
-- Which offers are free, when an unanswered ask would arrive or lapses, the counts, and the standings.
-  Which needs move with their occasion, what releases a lapsed ask, and that it's never awaited again.
-  Which gifts and asks make up a load, and that a share or a worth refuses nothing and alters no ask.
-  That changing an offer alters no standing and no ended ask, and that the same values change nothing.
-  Generated histories of asks, answers, changed offers, dates, worths and shares, and passing days go
-  through the routes, and are compared with a plain model after each step. Recorded gifts, the 730 days
-  and sparing have only examples.
+- Which mix a proposal takes, and so which need goes short. No alternative is begun while the thing
+  itself is left over, and no set takes pieces that would by themselves be a more fitting gift. With no
+  alternatives it covers as much as any proposal could. With them it can miss a better mix (REVIEWS.md):
+  - It tries only 20,000 other mixes, so it can call something lacking that could be had. That can happen
+    with just three needs, if they have several alternatives and a set of many pieces.
+  - Two needs can each get a less fitting piece than they would by swapping.
+- Which offers are free, the counts of promised and awaited pieces, the standings, and which gifts and
+  asks make up a load.
+- When an unanswered ask would arrive or lapses, what else releases a lapsed ask, and that it's never
+  awaited again.
+- Which needs move with their occasion.
+- That a share or a worth refuses nothing and alters no ask.
+- That changing an offer finds its ask, and alters no standing and no ended ask, and that sending the
+  same values changes nothing.
 - The order of pieces whose dates and listed worths are the same.
 - Who may see and do what. Every route is tried as another household, another elder and the keeper,
   who must be sent the same replies when offers or asks that they may not see are changed. NOTES.md says
@@ -179,3 +195,7 @@ Only tested:
 - Races, also across two servers.
 - Size: 20,000 offers against 100 needs take about two seconds to match. Promises slow down as an
   occasion grows. Timed by hand, 100 at once took 2 seconds among 2,000 asks, and 22 among 18,000.
+
+Generated histories of asks, answers, changed offers, dates, worths and shares, and passing days go
+through the routes, and are compared with a plain model after each step. Recorded gifts, the 730 days for
+which a gift is recent, and sparing a household are tested only by examples.
