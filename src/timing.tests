@@ -217,15 +217,76 @@ test "a delay makes an unanswered ask lapse, and while it's late it can still be
   })
 }
 
-test "a lapsed ask is released when its item is in time again, and the elder can ask afresh" {
+test "an item that was sent without an answer is received, after news that it will be in time" {
   with_ngatu_asked_for((wedding, ngatu) => {
-    if each(true, false) { skip_to("2030-06-09") } else { wedding.move_to("2030-06-05") }
-    ngatu.change(`{"travel_days":7}`)
+    skip_to("2030-06-14")
+    ngatu.change(`{"travel_days":1}`)
+    expect ngatu.ask_for(wedding) == "asked 2030-06-15"
     expect wedding.asks().json_at("items.0.is_too_late") == "true"
-    standing = ngatu.household.get("/standing").body
+    expect wedding.lacking_and_left_to_ask() == (1, 1)
 
-    ngatu.change(`{"travel_days":2}`)
-    expect ngatu.ask_for(wedding) == "released 2030-06-08"
+    skip_to("2030-06-16")
+    expect wedding.step(1, "receive").status() == 204
+    expect wedding.lacking_and_left_to_ask() == (0, 0)
+    expect ngatu.household.get("/standing").int_at("recent_gifts") == 1
+    expect ngatu.household.get("/offers").int_at("items.size") == 0
+
+    birthday = wedding.another("Birthday", "2030-07-01")
+    _ = birthday.need(a_launima)
+    expect birthday.proposed().is_empty()
+  })
+}
+
+// Ask 1 has lapsed, though its item could now arrive on 2030-06-02.
+fn with_ngatu_in_time_again(scene: fn(Gathering, Item)) {
+  with_ngatu_asked_for((wedding, ngatu) => {
+    ngatu.change(`{"travel_days":21}`)
+    ngatu.change(`{"travel_days":1}`)
+    scene(wedding, ngatu)
+  })
+}
+
+test "a lapsed ask can't be promised though its item is in time again, but a new ask can" {
+  with_ngatu_in_time_again((wedding, ngatu) => {
+    expect ngatu.ask_for(wedding) == "asked 2030-06-02"
+    expect wedding.asks().json_at("items.0.is_too_late") == "true"
+    expect wedding.lacking_and_left_to_ask() == (1, 1)
+    refused = ngatu.household.post("/asks/1/promise", "")
+    expect refused.status() == 409 and refused.text_at("code") == "too_late"
+
+    expect ngatu.proposed_arrival(wedding) == "2030-06-02"
+    expect wedding.ask_as_proposed().body == `{"asked":1}`
+    expect wedding.asks().text_at("items.1.status") == "released"
+    expect ngatu.household.post("/asks/2/promise", "").status() == 200
+  })
+}
+
+test "a lapsed ask whose item is in time again is released by all that releases any other" {
+  with_ngatu_in_time_again((wedding, ngatu) => {
+    expect ngatu.ask_for(wedding) == "asked 2030-06-02"
+    need = "{wedding.path}/needs/1"
+    reply = match each(0..4) {
+      0 => ngatu.household.delete("/offers/{ngatu.id}")
+      1 => wedding.elder.patch(wedding.path, `{"held_on":"2030-06-20"}`)
+      2 => wedding.elder.patch(need, `{"needed_by":"2030-06-10"}`)
+      else => wedding.elder.delete(need)
+    }
+
+    expect reply.status() == 204 and ngatu.ask_for(wedding) == "released 2030-06-02"
+  })
+}
+
+test "however an ask lapsed, it stays so through every change, and the elder can ask afresh" {
+  with_ngatu_asked_for((wedding, ngatu) => {
+    has_waited = each(true, false)
+    if has_waited { skip_to("2030-06-09") } else { wedding.move_to("2030-06-05") }
+    standing = ngatu.household.get("/standing").body
+    for body in [`{"travel_days":7}`, `{"travel_days":1}`, `{"travel_days":2}`] {
+      ngatu.change(body)
+      expect wedding.asks().json_at("items.0.is_too_late") == "true"
+    }
+
+    expect ngatu.ask_for(wedding) == if has_waited { "asked 2030-06-11" } else { "asked 2030-06-03" }
     expect wedding.lacking_and_left_to_ask() == (1, 1)
     expect ngatu.household.get("/standing").body == standing
     expect wedding.ask_as_proposed().body == `{"asked":1}`
@@ -267,5 +328,14 @@ test "two fields that are changed at once both count" {
     (faster, later) = (`{"travel_days":2}`, `{"ready_on":"2030-06-05"}`)
     expect at_once(() => ngatu.patch(faster), () => ngatu.patch(later)) == (204, 204)
     expect ngatu.ask_for(wedding) == "promised 2030-06-07"
+  })
+}
+
+test "a lapsed ask's item is received, even as its household says that it will be in time" {
+  with_ngatu_asked_for((wedding, ngatu) => {
+    skip_to("2030-06-14")
+    statuses = at_once(() => ngatu.patch(`{"travel_days":1}`), () => wedding.step(1, "receive"))
+    expect statuses is (204, 204) | (404, 204)
+    expect wedding.lacking_and_left_to_ask() == (0, 0)
   })
 }
