@@ -114,11 +114,14 @@ fn Family.change_offer(edit self) {
   ready_on = if @dice.below(2) == 0 { none } else { some(@any_day()) }
   travel_days = if @dice.below(3) == 0 { none } else { some(@dice.below(3)) }
 
-  standings = @gatherings[0].elder.get("/households").body
+  (standings, statuses) = (@gatherings[0].elder.get("/households").body, @statuses_seen())
   body = json.encode(OfferChanges { ready_on: ready_on.map(number => day(number)), travel_days })
   reply = @households[sender].patch("/offers/{@offer_ids[item]}", body)
   expect outcome(reply) == @model.change_offer(sender, item, ready_on, travel_days)
   expect @gatherings[0].elder.get("/households").body == standings
+
+  // No ask ends, so whatever could be received still can.
+  expect @statuses_seen() == statuses
 }
 
 fn Family.ask_for_anything(edit self, occasion: Size) {
@@ -281,6 +284,10 @@ data GapSeen is Json { need_id: Int, kind: Text, size: Int, needed_by: Date, qua
 
 fn list_at<T: Json + Owned>(reply: Reply, field: Str) -> List<T> {
   json.decode<List<T>>(reply.json_at(field)) catch _ { panic("that reply has another shape") }
+}
+
+fn Family.statuses_seen(self) -> List<Text> {
+  @gatherings.flat_map(each => list_at<AskSeen>(each.asks(), "items").map(ask => copy ask.status))
 }
 
 fn Family.asks(self, is_shown: fn(Ask) -> Bool) -> List<AskSeen> {

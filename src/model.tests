@@ -37,6 +37,7 @@ pub data Ask {
   status: Status = :asked,
   batch: Int,       // Asks that were sent later have a higher one.
   arrives_on: Int,  // As it was when it was last asked for, promised or changed.
+  stays_lapsed: Bool = false,
 }
 
 pub data Model {
@@ -65,7 +66,7 @@ fn Need.moves(self) -> Bool {
 pub fn Model.need_of(self, ask: Ask) -> Need { @needs[@choices[ask.choice].need] }
 
 pub fn Model.has_lapsed(self, ask: Ask) -> Bool {
-  ask.status == :asked and @arrival(ask.item) > @need_of(ask).needed_by
+  ask.status == :asked and (ask.stays_lapsed or @arrival(ask.item) > @need_of(ask).needed_by)
 }
 
 fn Model.has_late_promise(self) -> Bool {
@@ -179,9 +180,9 @@ pub fn Model.change_offer(
   after.items[item].travel_days = travel_days else @items[item].travel_days
   if after.items == @items { return "ok" }
 
-  after.release((changed, ask) => @has_lapsed(ask) and not changed.has_lapsed(ask))
   arrives_on = after.arrival(item)
   for edit ask in after.asks {
+    if @has_lapsed(ask) { ask.stays_lapsed = true }
     if ask.item == item and (ask.status is :asked | :promised) { ask.arrives_on = arrives_on }
   }
 
