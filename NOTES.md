@@ -4,8 +4,6 @@
 1. What should happen when a promised item is delayed past its need's date? Keeping the promise would
    break rule 3, and ending it would break rule 14. For now the change is refused, so the household has
    to decline first, unless the elder releases it or makes the date later.
-2. Should a lapsed ask stand again if its household changes the offer so that it's in time? Rule 7 says
-   not, so for now it's released, and the elder has to ask again.
 
 ## Rules that must always hold
 1. Smaller pieces, or another kind, never stand in for what's needed unless the elder has allowed it.
@@ -28,6 +26,7 @@
 13. An offer's household, kind and size never change.
 14. Changing an offer never changes any household's standing: its `last_asked`, `recent_gifts` and
     `recent_worth`.
+15. Changing an offer never ends an ask, and so never stops its item from being received.
 
 ## Other rules
 - Dates are Tonga's (UTC+13), in the years 1900 to 2999. An item sets out today or when it's ready,
@@ -82,9 +81,9 @@
 - An item is held from when it's asked for, and can't be withdrawn meanwhile. An unanswered ask lapses,
   and frees the item, once it couldn't arrive in time. It's still `asked`, but can't be promised.
 - A lapsed ask is released when its item is asked for again or withdrawn. Changing an occasion or its
-  needs releases it only if its own need's date changes, or its own need or choice is removed. Changing
-  its offer releases it only if the item could then arrive in time. The change that makes an ask lapse
-  doesn't release it.
+  needs releases it only if its own need's date changes, or its own need or choice is removed.
+- A lapsed ask stays lapsed when its offer is changed, even if the item is then in time. It shows its new
+  `arrives_on`, with `is_too_late` still true.
 - The elder in charge may receive an unanswered ask, lapsed or not, even if its need has been met or its
   date has passed. It keeps the day of arrival that was worked out when it was asked for, or when its
   offer was last changed since. So does an unanswered ask that's declined or released.

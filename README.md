@@ -85,8 +85,8 @@ api $tupou /offers/$ngatu -X PATCH --json '{"travel_days":30}'    # "code":"too_
 
 - A promised item can't be delayed past the day that it's needed. Decline first, or ask the elder to
   release it or make the date later.
-- An unanswered ask lapses if the change makes it late. If a change puts a lapsed ask's item in time
-  again, that ask is released, and the elder can ask afresh.
+- An unanswered ask lapses if the change makes it late. A lapsed ask stays lapsed, even if a change puts
+  its item in time again. It can't be promised, but the elder can receive the item, or ask afresh.
 
 ## Routes
 `…` stands for `/occasions/:occasion`. A field with `?` is optional.
@@ -151,8 +151,8 @@ Of every proposal:
 Of asks and promises:
 - If an item is free and hasn't been declined for this occasion, it can be asked for exactly when it
   fits, it's in time, and its need has something left to ask.
-- An unanswered ask can be promised exactly when its item is in time and its need still lacks something.
-  The promise names the first day that the item could arrive.
+- An unanswered ask can be promised exactly when it hasn't lapsed, its item is in time and its need still
+  lacks something. The promise names the first day that the item could arrive.
 - What's lacking is the quantity less the whole sets promised or received, and asking never lessens it.
   What's left to ask counts the awaited pieces too.
 - No answer starts an ended ask again. An ask's status lets it be received exactly when it's unanswered
@@ -160,7 +160,6 @@ Of asks and promises:
 
 Of a new `ready_on` or `travel_days`, for an item whose ask is unanswered or promised:
 - The change is refused exactly when the item is promised and wouldn't be in time.
-- The ask is released exactly when it had lapsed and the item would be in time again.
 - Otherwise the ask gets a new day of arrival, counted as if the item hadn't yet set out.
 
 The proofs stop at the SQL and the replies: reading those facts, saving a decision and showing it aren't
@@ -168,6 +167,7 @@ proved. Nor is it proved that the matching always finishes with an answer.
 
 The database checks these at every commit, whichever route made it:
 - An item is held for only one occasion, and an ask that has ended stays ended.
+- An ask that was found to have lapsed when its offer changed is never awaited or promised.
 - An ask has its offer's household, kind and size, and those never change in an offer.
 - An ask is for a choice of its own occasion, and is of that choice's kind and at least its size.
 - The day of arrival on a new ask or a promise is no later than its need, and no need is later than its
@@ -182,12 +182,12 @@ Only tested:
   - Two needs can each get a less fitting piece than they would by swapping.
 - Which offers are free, the counts of promised and awaited pieces, the standings, and which gifts and
   asks make up a load.
-- When an unanswered ask would arrive or lapses, what else releases a lapsed ask, and that it's never
+- When an unanswered ask would arrive or lapses, what releases a lapsed ask, and that it's never
   awaited again.
 - Which needs move with their occasion.
 - That a share or a worth refuses nothing and alters no ask.
-- That changing an offer finds its ask, and alters no standing and no ended ask, and that sending the
-  same values changes nothing.
+- That changing an offer finds its ask, ends none, and alters no standing and no ended ask, and that
+  sending the same values changes nothing.
 - The order of pieces whose dates and listed worths are the same.
 - Who may see and do what. Every route is tried as another household, another elder and the keeper,
   who must be sent the same replies when offers or asks that they may not see are changed. NOTES.md says

@@ -246,14 +246,15 @@ pub data DatedAsk {
 pub DatedAsk is Row
 
 // Until an ask is answered its item hasn't set out, so its arrival slips as the days pass. Once
-// that's later than it's needed, the ask has lapsed.
+// that's later than it's needed, the ask has lapsed. If its offer is then changed, the dates may no
+// longer show that, so it's saved as `stays_lapsed`.
 pub fn with_dates(asks: sql.Rows<Asks>) -> sql.Rows<DatedAsk> {
   """
     select ask.id, ask.occasion_id, ask.household_id, c.need_id, ask.choice_id, ask.offer_id, ask.kind,
       ask.size, ask.status, ask.asked_at, n.needed_by,
       greatest(ask.arrives_on, {calendar.today()}::date + o.travel_days) as arrives_on,
-      coalesce(ask.status = 'asked'
-        and greatest(ask.arrives_on, {calendar.today()}::date + o.travel_days) > n.needed_by, false)
+      coalesce(ask.status = 'asked' and (ask.stays_lapsed
+        or greatest(ask.arrives_on, {calendar.today()}::date + o.travel_days) > n.needed_by), false)
         as is_too_late
     from {asks}
     left join {Offers.rows()} o on o.id = ask.offer_id and ask.status = 'asked'

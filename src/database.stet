@@ -85,6 +85,14 @@ pub Migrations is db.Schema {
       "new.household_id = old.household_id and new.kind = old.kind and new.size = old.size",
     ),
     db_rules.drop("offer_never_changes"),
+    // An older build would await such an ask again.
+    db.step("add_stays_lapsed", "alter table ask add stays_lapsed boolean not null default false")
+      .block_rollback(),
+    db_rules.on_update(
+      "lapsed_ask_stays_lapsed",
+      "ask",
+      "not old.stays_lapsed or (new.stays_lapsed and new.status <> 'promised')",
+    ),
   ]
 }
 

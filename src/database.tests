@@ -125,6 +125,16 @@ test "the database refuses an ask or a promise that's later than its need" {
   })
 }
 
+test "the database refuses to have an ask that stays lapsed awaited or promised" {
+  with_an_ask(() => {
+    rule = "lapsed_ask_stays_lapsed"
+    expect refusal("update ask set stays_lapsed = true where id = 1") is none
+    expect breaks(rule, "update ask set stays_lapsed = false where id = 1")
+    expect breaks(rule, promise_for("2027-06-12"))
+    expect refusal("update ask set status = 'received' where id = 1") is none
+  })
+}
+
 // One ask is promised. The others have outlived their offer, or their choice too.
 const earlier_rows: Sql = """
   insert into account (name, role) values ('Mele', 'elder'), ('Fifita', 'household');

@@ -72,23 +72,15 @@ fn reschedule_ask(household: Household, edit tx: Tx, changed: Offer) {
   ask = tx.one<DatedAsk>("select * from {access.with_dates(open.read_only())} a") else return
   needed_by = ask.needed_by else panic("an open ask keeps its choice")
 
-  outcome = asking.reschedule(
-    ask.status,
-    ask.is_too_late,
-    needed_by,
-    changed,
-    calendar.today(),
-  ) catch _ {
+  arrives_on = asking.reschedule(ask.status, needed_by, changed, calendar.today()) catch _ {
     fail error.conflict(
       "That item is promised, and would be late. Decline first.",
       code: "too_late",
     )
   }
 
-  match outcome {
-    :arrives_on(day) => tx.must_change("update {open} set arrives_on = {day}")
-    :released => tx.must_change("update {open} set status = 'released'")
-  }
+  // A lapsed ask isn't awaited again, since another household may have been asked in its place.
+  tx.must_change("update {open} set arrives_on = {arrives_on}, stays_lapsed = {ask.is_too_late}")
 }
 
 // Another household's offer gets 404, as if it didn't exist.

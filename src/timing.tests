@@ -286,7 +286,8 @@ test "however an ask lapsed, it stays so through every change, and the elder can
       expect wedding.asks().json_at("items.0.is_too_late") == "true"
     }
 
-    expect ngatu.ask_for(wedding) == if has_waited { "asked 2030-06-11" } else { "asked 2030-06-03" }
+    expect ngatu.ask_for(wedding)
+      == if has_waited { "asked 2030-06-11" } else { "asked 2030-06-03" }
     expect wedding.lacking_and_left_to_ask() == (1, 1)
     expect ngatu.household.get("/standing").body == standing
     expect wedding.ask_as_proposed().body == `{"asked":1}`

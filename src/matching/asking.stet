@@ -34,8 +34,9 @@ pub fn note_asked(edit need: Need, choice: Size, offer: Offer, today: Date) {
 
 // Returns the day that the item will arrive. Time may have run out since the household was asked,
 // or others may have met the need.
-pub fn promised_arrival(need: Need, offer: Offer, today: Date) -> Date {
-  claim succeeds == (fit.can_arrive(offer, need.needed_by, today) and need.lacking() > 0)
+pub fn promised_arrival(need: Need, offer: Offer, has_lapsed: Bool, today: Date) -> Date {
+  claim succeeds
+    == (not has_lapsed and fit.can_arrive(offer, need.needed_by, today) and need.lacking() > 0)
   claim if succeeds {
     today.day_number() <= result.day_number() <= need.needed_by.day_number()
   }
@@ -48,7 +49,7 @@ pub fn promised_arrival(need: Need, offer: Offer, today: Date) -> Date {
     }
   }
 
-  if not offer.is_in_time(need.needed_by, today) { fail Refusal.too_late }
+  if has_lapsed or not offer.is_in_time(need.needed_by, today) { fail Refusal.too_late }
   if need.lacking() == 0 { fail Refusal.covered }
   Date.from_day_number(offer.arrival(today))
 }
@@ -92,44 +93,21 @@ claim every status: Status {
   (status_after(status, :receive) is some(:received)) == (status is :asked | :promised)
 }
 
-// What becomes of an unanswered or promised ask when its offer's timing changes.
-pub type Rescheduled = arrives_on(Date) | released
-
-// Takes the offer as it is after the change, and whether the ask had lapsed before it.
-pub fn reschedule(
-  status: Status,
-  had_lapsed: Bool,
-  needed_by: Date,
-  offer: Offer,
-  today: Date,
-) -> Rescheduled {
-  require status == :asked or (status == :promised and not had_lapsed)
+// Returns the new day of arrival for an unanswered or promised ask, from its changed offer.
+pub fn reschedule(status: Status, needed_by: Date, offer: Offer, today: Date) -> Date {
+  require status is :asked | :promised
   claim fails == (status == :promised and not fit.can_arrive(offer, needed_by, today))
-  claim if succeeds {
-    (result is :released) == (had_lapsed and fit.can_arrive(offer, needed_by, today))
-  }
 
   // It's the first day that the item could now arrive.
-  claim if succeeds and result is :arrives_on(arrival) {
+  claim if succeeds {
     every day: Date {
-      fit.can_arrive(offer, day, today) == (arrival.day_number() <= day.day_number())
+      fit.can_arrive(offer, day, today) == (result.day_number() <= day.day_number())
     }
   }
 
-  // An elder never loses a promise this way, or counts on one that will be late.
-  claim if succeeds and status == :promised {
-    result is :arrives_on(arrival) and arrival.day_number() <= needed_by.day_number()
-  }
+  // An elder never counts on a promise that will be late.
+  claim if succeeds and status == :promised { result.day_number() <= needed_by.day_number() }
 
-  // A lapsed ask is never awaited again.
-  claim if succeeds and had_lapsed and result is :arrives_on(arrival) {
-    arrival.day_number() > needed_by.day_number()
-  }
-
-  is_in_time = offer.is_in_time(needed_by, today)
-  if status == :promised and not is_in_time { fail Refusal.too_late }
-
-  // Another household may have been asked in its place.
-  if had_lapsed and is_in_time { return :released }
-  :arrives_on(Date.from_day_number(offer.arrival(today)))
+  if status == :promised and not offer.is_in_time(needed_by, today) { fail Refusal.too_late }
+  Date.from_day_number(offer.arrival(today))
 }

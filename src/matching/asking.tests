@@ -13,26 +13,29 @@ test "households are asked until a whole set is spoken for" {
 
 test "a promise counts its journey from the day that it's made" {
   (mat, from_sydney) = (need(1, 9, [choice("kie", 20)]), offer(1, "kie", 20, travel_days: 5))
-  expect promised_arrival(mat, from_sydney, day(4)) == day(9)
-  expect promised_arrival(mat, from_sydney, day(5)) fails Refusal.too_late
+  expect promised_arrival(mat, from_sydney, false, day(4)) == day(9)
+  expect promised_arrival(mat, from_sydney, false, day(5)) fails Refusal.too_late
 
   met = need(1, 9, [fit.Choice { ..choice("kie", 20), promised: 1 }])
-  expect promised_arrival(met, from_sydney, today) fails Refusal.covered
+  expect promised_arrival(met, from_sydney, false, today) fails Refusal.covered
 }
 
 test "a promise of an item that isn't ready counts its journey from when it will be" {
   unfinished = offer(1, "kie", 20, ready_in: 3, travel_days: 2)
-  expect promised_arrival(need(1, 9, [choice("kie", 20)]), unfinished, today) == day(5)
+  expect promised_arrival(need(1, 9, [choice("kie", 20)]), unfinished, false, today) == day(5)
 }
 
-test "a change of timing can't make a promise late, or bring a lapsed ask back" {
+test "a lapsed ask can't be promised, though its item is in time" {
+  (mat, at_hand) = (need(1, 9, [choice("kie", 20)]), offer(1, "kie", 20))
+  expect promised_arrival(mat, at_hand, true, today) fails Refusal.too_late
+}
+
+test "a change of timing can't make a promise late" {
   just_in_time = offer(1, "kie", 20, ready_in: 4, travel_days: 5)
-  expect reschedule(:asked, false, day(9), just_in_time, today) == :arrives_on(day(9))
-  expect reschedule(:promised, false, day(9), just_in_time, today) == :arrives_on(day(9))
-  expect reschedule(:asked, true, day(9), just_in_time, today) == :released
+  expect reschedule(:asked, day(9), just_in_time, today) == day(9)
+  expect reschedule(:promised, day(9), just_in_time, today) == day(9)
 
   // By day 5 it would be a day late.
-  expect reschedule(:asked, false, day(9), just_in_time, day(5)) == :arrives_on(day(10))
-  expect reschedule(:promised, false, day(9), just_in_time, day(5)) fails Refusal.too_late
-  expect reschedule(:asked, true, day(9), just_in_time, day(5)) == :arrives_on(day(10))
+  expect reschedule(:asked, day(9), just_in_time, day(5)) == day(10)
+  expect reschedule(:promised, day(9), just_in_time, day(5)) fails Refusal.too_late
 }
