@@ -294,6 +294,90 @@ test "however an ask lapsed, it stays so through every change, and the elder can
   })
 }
 
+// ## Changes after a promise is taken back
+
+// The answer has to be accepted.
+fn Item.answer(self, ask_id: Int, step: Str) {
+  expect @household.post("/asks/{ask_id}/{step}", "").status() is 200 | 204
+}
+
+test "a household that does as the refusal says can give its item once the wedding is put off" {
+  with_ngatu_promised((wedding, ngatu) => {
+    refused = ngatu.patch(`{"travel_days":21}`)
+    expect refused.status() == 409 and refused.text_at("code") == "too_late"
+    ngatu.answer(1, "decline")
+    for same_and_then_late in [`{"travel_days":7}`, `{"travel_days":21}`] {
+      ngatu.change(same_and_then_late)
+      expect wedding.proposed().is_empty()
+    }
+
+    wedding.move_to("2030-07-15")
+    expect ngatu.proposed_arrival(wedding) == "2030-06-22"
+    expect wedding.ask_as_proposed().body == `{"asked":1}`
+    ngatu.answer(2, "promise")
+    expect wedding.lacking_and_left_to_ask() == (0, 0)
+    expect wedding.asks().text_at("items.1.status") == "declined"
+    expect ngatu.household.get("/standing").int_at("recent_gifts") == 1
+  })
+}
+
+test "a refused delay says what the household and the elder can each do" {
+  with_ngatu_promised((_, ngatu) => {
+    advice = ngatu.patch(`{"travel_days":21}`).text_at("error")
+    expect advice.contains("Decline first")
+    expect advice.contains("the elder can release it or make the date later")
+  })
+}
+
+test "declining an unanswered ask bars the item for good, even after a promise was taken back" {
+  with_ngatu_promised((wedding, ngatu) => {
+    ngatu.answer(1, "decline")
+    ngatu.change(`{"travel_days":2}`)
+    expect ngatu.proposed_arrival(wedding) == "2030-06-03"
+    expect wedding.ask_as_proposed().body == `{"asked":1}`
+
+    ngatu.answer(2, "decline")
+    ngatu.change(`{"travel_days":3}`)
+    expect wedding.proposed().is_empty()
+    refused = wedding.ask([(ngatu.id, 1)])
+    expect refused.status() == 409 and refused.text_at("code") == "not_on_offer"
+  })
+}
+
+test "each promise that's taken back needs a later change, to that very offer" {
+  with_anas_ngatu((wedding, ngatu) => {
+    mat = Item { household: ngatu.household, id: offer(ngatu.household, "kie", 20) }
+    for ask_id in 1..=2 {
+      expect wedding.ask_as_proposed().body == `{"asked":1}`
+      ngatu.answer(ask_id, "promise")
+      ngatu.change(`{"travel_days":5}`)
+      ngatu.answer(ask_id, "decline")
+
+      faster = json.object().int("travel_days", ask_id).finish()
+      mat.change(faster)
+      expect wedding.proposed().is_empty()
+      ngatu.change(faster)
+      expect wedding.proposed() == ["Ana ngatu 50"]
+    }
+  })
+}
+
+test "one accepted change frees an item for every occasion that it was taken back from" {
+  with_ngatu_promised((wedding, ngatu) => {
+    ngatu.answer(1, "decline")
+    birthday = wedding.another("Birthday", "2030-06-10")
+    _ = birthday.need(a_launima)
+    _ = birthday.ask_as_proposed()
+    ngatu.answer(2, "promise")
+    expect ngatu.patch(`{"travel_days":12}`).text_at("code") == "too_late"
+    ngatu.answer(2, "decline")
+    expect wedding.proposed().is_empty() and birthday.proposed().is_empty()
+
+    ngatu.change(`{"ready_on":"2030-06-02"}`)
+    for occasion in [wedding, birthday] { expect ngatu.proposed_arrival(occasion) == "2030-06-09" }
+  })
+}
+
 // ## Races
 
 // Sends both at once, starting with either, and returns their statuses.
