@@ -22,6 +22,7 @@ type Family {
   model: Model = Model {},
   once_lapsed: Set<Int> = Set(),  // The ids of the asks that the server has shown as lapsed.
   dice: Rng,
+  recent: Size = 5,  // How many of the latest asks or offers a turn chooses among.
 }
 
 const kinds: List<Text> = ["ngatu", "kie"]  // In the order of their ids.
@@ -54,7 +55,7 @@ fn Family.likely_day(edit self, occasion: Size) -> Int {
 
 // One of the last few of that many things, since the older ones have mostly ended.
 fn Family.any_recent(edit self, count: Size) -> Size? {
-  if count == 0 { none } else { count - 1 - @dice.below(min(count, 5)) }
+  if count == 0 { none } else { count - 1 - @dice.below(min(count, @recent)) }
 }
 
 fn Family.add_need(edit self, occasion: Size) {
@@ -256,6 +257,17 @@ fn Family.mostly_change_offers(edit self) {
     4 => @ask_as_proposed(@dice.below(2))
     5 => @take_step(:promise)
     else => @do_anything()
+  }
+}
+
+// And some take several steps for one ask, as when a promise is taken back and the offer changes.
+fn Family.follow_the_latest_ask(edit self) {
+  @recent = 1
+  match @dice.below(9) {
+    0..=1 => @ask_as_proposed(@dice.below(2))
+    2..=4 => @take_step(:promise)
+    5..=6 => @take_step(:decline)
+    else => @change_offer()
   }
 }
 
@@ -492,4 +504,9 @@ test "a history with many changes of plan goes as the plain model says" (seed: S
 test "a history with many changed offers goes as the plain model says" (seed: Seed) {
   set_time_limit(5m)
   play(seed, Family.mostly_change_offers)
+}
+
+test "a history with many promises taken back goes as the plain model says" (seed: Seed) {
+  set_time_limit(5m)
+  play(seed, Family.follow_the_latest_ask)
 }

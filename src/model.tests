@@ -25,6 +25,7 @@ pub data Item {
   size: Int,
   ready_on: Int,
   travel_days: Int,
+  changes: Int = 0,
   is_gone: Bool = false,
 }
 
@@ -38,6 +39,7 @@ pub data Ask {
   batch: Int,       // Asks that were sent later have a higher one.
   arrives_on: Int,  // As it was when it was last asked for, promised or changed.
   stays_lapsed: Bool = false,
+  taken_back_at: Int? = none,  // The item's count of changes when its promise was taken back.
 }
 
 pub data Model {
@@ -79,7 +81,11 @@ fn Model.is_held(self, item: Size) -> Bool {
 
 pub fn Model.is_on_offer(self, item: Size, occasion: Size) -> Bool {
   was_declined = @asks.any(ask => {
-    ask.item == item and ask.status == :declined and @need_of(ask).occasion == occasion
+    is_offered_again = ask.taken_back_at is some(changes) and changes < @items[ask.item].changes
+    ask.item == item
+      and ask.status == :declined
+      and @need_of(ask).occasion == occasion
+      and not is_offered_again
   })
 
   is_of_use = @choices.any(choice => {
@@ -180,6 +186,7 @@ pub fn Model.change_offer(
   after.items[item].travel_days = travel_days else @items[item].travel_days
   if after.items == @items { return "ok" }
 
+  after.items[item].changes += 1
   arrives_on = after.arrival(item)
   for edit ask in after.asks {
     if @has_lapsed(ask) { ask.stays_lapsed = true }
@@ -223,7 +230,11 @@ pub fn Model.take_step(edit self, at: Size, step: Step) -> Text {
       @items[ask.item].is_gone = true
       :received
     }
-    (:decline, :asked | :promised) => :declined
+    (:decline, :asked) => :declined
+    (:decline, :promised) => {
+      @asks[at].taken_back_at = @items[ask.item].changes
+      :declined
+    }
     (:release, :asked | :promised) => :released
     else => return "wrong_status"
   }
