@@ -1,9 +1,7 @@
 # Notes
 
 ## Open questions about the spec
-1. What should happen when a promised item is delayed past its need's date? Keeping the promise would
-   break rule 3, and ending it would break rule 14. For now the change is refused, so the household has
-   to decline first, unless the elder releases it or makes the date later.
+None.
 
 ## Rules that must always hold
 1. Smaller pieces, or another kind, never stand in for what's needed unless the elder has allowed it.
@@ -19,8 +17,8 @@
 8. A need with a date of its own keeps it until the elder changes that need's date.
 9. Worths and shares never change how many pieces are proposed for each choice, or what's lacking.
 10. No offer is proposed while a fitting, timely one is left over that would have been less over the
-    share in its place, unless that household is spared. An item that's held, or was declined for this
-    occasion, isn't left over.
+    share in its place, unless that household is spared. An item that's held, or that a decline bars from
+    this occasion, isn't left over.
 11. A share never refuses an ask, a promise or a gift. Changing a share or a worth alters no ask.
 12. Only the household that offered an item can change the offer.
 13. An offer's household, kind and size never change.
@@ -87,8 +85,10 @@
 - The elder in charge may receive an unanswered ask, lapsed or not, even if its need has been met or its
   date has passed. It keeps the day of arrival that was worked out when it was asked for, or when its
   offer was last changed since. So does an unanswered ask that's declined or released.
-- A household may take back a promise until the item is received. A declined item isn't proposed again
-  for that occasion.
+- A household may take back a promise until the item is received. That bars the item from being
+  proposed or asked for, for that occasion, until the offer's timing next changes. The ask stays declined.
+- Declining an unanswered ask bars its item from that occasion for good. So does any decline from an
+  older database.
 - A promise counts until it's declined or released, even if the item is overdue. Receiving is final,
   removes the offer, and changes no other ask.
 - An offer has one travel time for every occasion, so a household should give its longest, or decline an

@@ -85,6 +85,8 @@ api $tupou /offers/$ngatu -X PATCH --json '{"travel_days":30}'    # "code":"too_
 
 - A promised item can't be delayed past the day that it's needed. Decline first, or ask the elder to
   release it or make the date later.
+- Once you've taken back a promise, your next change to its timing lets the item be proposed and asked
+  for again for that occasion. If you decline without having promised, that's final for the occasion.
 - An unanswered ask lapses if the change makes it late. A lapsed ask stays lapsed, even if a change puts
   its item in time again. It can't be promised, but the elder can receive the item, or ask afresh.
 
@@ -149,7 +151,7 @@ Of every proposal:
   many. Each entry has the kind and size of the thing itself, and its own need's date.
 
 Of asks and promises:
-- If an item is free and hasn't been declined for this occasion, it can be asked for exactly when it
+- If an item is free and no decline bars it from this occasion, it can be asked for exactly when it
   fits, it's in time, and its need has something left to ask.
 - An unanswered ask can be promised exactly when it hasn't lapsed, its item is in time and its need still
   lacks something. The promise names the first day that the item could arrive.
@@ -180,8 +182,8 @@ Only tested:
   - It tries only 20,000 other mixes, so it can call something lacking that could be had. That can happen
     with just three needs, if they have several alternatives and a set of many pieces.
   - Two needs can each get a less fitting piece than they would by swapping.
-- Which offers are free, the counts of promised and awaited pieces, the standings, and which gifts and
-  asks make up a load.
+- Which offers are free or barred by a decline, the counts of promised and awaited pieces, the standings,
+  and which gifts and asks make up a load.
 - When an unanswered ask would arrive or lapses, what releases a lapsed ask, and that it's never
   awaited again.
 - Which needs move with their occasion.

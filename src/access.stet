@@ -197,14 +197,15 @@ pub fn own_offers(household: Household) -> sql.Writable<Offers, sql.Everyone> {
   Offers.rows().restrict_to("household_id = {household.id}")
 }
 
-// Every household's offers that are free, and haven't been declined for this occasion. They're for
+// Every household's offers that are free, and that no decline bars from this occasion. They're for
 // the matching, and only those that it proposes may be shown.
 pub fn offers_to_match(elder: InCharge) -> sql.Rows<Offers> {
   Offers.rows()
     .where("kind in (select choice.kind from {choices_of(elder.going_ahead())})")
     .where("not exists (select 1 from {holds()} hold where hold.offer_id = offer.id)")
     .where("""
-      not exists (select 1 from {asks_by(elder)} where ask.offer_id = offer.id and ask.status = 'declined')
+      not exists (select 1 from {asks_by(elder)}
+        where ask.offer_id = offer.id and ask.status = 'declined' and ask.bar_if_declined <> 'lifted')
       """)
     .read_only()
 }

@@ -55,9 +55,14 @@ fn promise(household: Household, edit tx: Tx, id: Int) -> Promised {
   Promised { arrives_on }
 }
 
-// A promise can be taken back too, so that the elder learns of it in time to ask another.
+// A promise can be taken back too, so that the elder learns of it in time to ask another. That may
+// only be for a delay, so the item is on offer again once its timing changes.
 fn decline(household: Household, edit tx: Tx, id: Int) {
-  take_step(edit tx, access.own_asks(household), id, :decline)
+  own = access.own_asks(household)
+  tx.execute("""
+    update {own} set bar_if_declined = 'until_changed' where id = {id} and status = 'promised'
+    """)
+  take_step(edit tx, own, id, :decline)
 }
 
 // The item has come, so it doesn't matter whether its ask has lapsed or its need is met.

@@ -93,6 +93,7 @@ pub Migrations is db.Schema {
       "ask",
       "not old.stays_lapsed or (new.stays_lapsed and new.status <> 'promised')",
     ),
+    db.step("add_bar_if_declined", add_bar_if_declined),
   ]
 }
 
@@ -218,4 +219,11 @@ const add_has_own_date: Sql = """
   alter table need alter has_own_date drop default;
   update need set has_own_date = true
   where needed_by <> (select held_on from occasion where occasion.id = need.occasion_id)
+  """
+
+// How long a declined ask keeps its item from the occasion. Those that are already saved don't say
+// whether they were promised, so they bar it for good.
+const add_bar_if_declined: Sql = """
+  alter table ask add bar_if_declined text not null default 'for_good'
+    check (bar_if_declined in ('for_good', 'until_changed', 'lifted'))
   """

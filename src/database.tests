@@ -209,3 +209,23 @@ test "a kind that was saved earlier is worth 1, and an occasion has no fair shar
     expect scenes.keeper().get("/occasions/1").json_at("fair_share") == "null"
   })
 }
+
+// Fifita's first mat was declined, and her second is asked for.
+const earlier_answers: Sql = """
+  update ask set status = 'declined' where id = 1;
+  insert into offer (household_id, kind, size, ready_on, travel_days) values (3, 'kie', 22, '2027-03-01', 0);
+  update need set quantity = 3;
+  insert into ask (occasion_id, choice_id, offer_id, household_id, kind, size, asked_at, arrives_on)
+  select 1, 1, id, 3, kind, size, now(), ready_on from offer where size = 22
+  """
+
+test "a decline that was saved earlier bars its item for good, and an ask is still awaited" {
+  test_db.run(app.main, Migrations.steps[..20], inserts: [earlier_rows, earlier_answers], () => {
+    wedding = scenes.Gathering { elder: scenes.sign_in("Mele", 2), path: "/occasions/1" }
+    fifita = scenes.sign_in("Fifita", 3)
+    declined = fifita.get("/offers").text_at("items.0.id")
+    expect fifita.patch("/offers/{declined}", `{"travel_days":1}`).status() == 204
+    expect wedding.ask([(declined, 1)]).text_at("code") == "not_on_offer"
+    expect wedding.proposed().is_empty() and wedding.lacking_and_left_to_ask() == (2, 1)
+  })
+}

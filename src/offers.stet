@@ -63,6 +63,10 @@ fn change_timing(household: Household, edit tx: Tx, id: Uuid, patch: http.Patch<
   if after == before { return }
   reschedule_ask(household, edit tx, after)
   tx.save(offers, before, after)
+  tx.execute("""
+    update {access.own_asks(household)} set bar_if_declined = 'lifted'
+    where offer_id = {id} and bar_if_declined = 'until_changed'
+    """)
 }
 
 // Call this before the offer is saved, since its old timing says whether the ask has lapsed.
@@ -74,7 +78,7 @@ fn reschedule_ask(household: Household, edit tx: Tx, changed: Offer) {
 
   arrives_on = asking.reschedule(ask.status, needed_by, changed, calendar.today()) catch _ {
     fail error.conflict(
-      "That item is promised, and would be late. Decline first.",
+      "That item is promised, and would be late. Decline first, or the elder can release it or make the date later.",
       code: "too_late",
     )
   }
