@@ -1,7 +1,7 @@
 // How worths and fair shares decide whom to propose.
 import keys
 import tasks
-import server/scenarios
+import server/scenarios { move_clock }
 import ./scenes { Gathering, Giver, a_mat, add_elder, add_household, offer, with_worths }
 
 with scenarios, Keys, keys.KeyChecks = scenes.fake_keys()
@@ -182,5 +182,21 @@ test "a share, a name, a worth and a gift that are sent at once all count" {
 
     expect wedding.over_shares() == ["Ana 600"]
     expect ana.client.get(wedding.path).text_at("name") == "Kātoanga"
+  })
+}
+
+// A busy server can read the clock before such an ask is made, or another copy's may be ahead.
+test "households take turns even if one's last ask is dated later than the proposal" {
+  with_worths((wedding, ana, sela) => {
+    _ = wedding.need(`{"wanted":{"kind":"kie","size":20},"quantity":4}`)
+    for giver in [ana, sela] {
+      for _ in 0..4 { _ = offer(giver.client, "kie", 20) }
+    }
+
+    feast = wedding.another("Feast")
+    _ = feast.need(`{"wanted":{"kind":"ufi","size":5}}`)
+    expect feast.ask([(offer(sela.client, "ufi", 5), 2)]).status() == 201
+    move_clock(-5s)
+    expect wedding.proposed() == ["Ana kie 20", "Sela kie 20", "Ana kie 20", "Sela kie 20"]
   })
 }
