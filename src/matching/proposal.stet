@@ -146,6 +146,22 @@ pub proof fn turns_leave_the_mix_alone(
   }
 }
 
+// A household that a proposal has named counts as asked more recently than any that it hasn't,
+// whenever they were really asked.
+pub proof fn named_counts_as_asked_last(
+  earlier: [Pick],
+  named: Offer,
+  other: Offer,
+  turns: Turns,
+  offers: [Offer],
+  now: Moment,
+) {
+  require any pick in earlier { offers.get(pick.offer)?.household_id == named.household_id }
+  require every pick in earlier { offers.get(pick.offer)?.household_id != other.household_id }
+  claim place_after(earlier, other, turns, offers, now)
+    .was_asked_before(place_after(earlier, named, turns, offers, now))
+}
+
 // How far over the share each pick takes its household, counting the picks before it.
 pub fn over_shares(picks: [Pick], offers: [Offer], take turns: Turns, now: Moment) -> List<Int> {
   require every pick in picks { pick.offer < offers.size }
