@@ -25,6 +25,8 @@ None.
 14. Changing an offer never changes any household's standing: its `last_asked`, `recent_gifts` and
     `recent_worth`.
 15. Changing an offer never ends an ask, and so never stops its item from being received.
+16. A household that a proposal has already named counts as asked more recently than any that it hasn't,
+    whatever else is going on.
 
 ## Other rules
 - Dates are Tonga's (UTC+13), in the years 1900 to 2999. An item sets out today or when it's ready,
@@ -53,8 +55,8 @@ None.
 - Each piece goes to the fitting, timely offer with the least `over_share`. Ties go to the household
   asked least recently, then the least `recent_worth`, then the fewest `recent_gifts`, and then the
   smaller piece. So a closer size puts a household ahead of its turn only by being less over the share.
-- Each piece in a proposal counts as asking its household, and as its gift, when the next is chosen. The
-  standing that's shown beside it is the saved one.
+- Each piece in a proposal counts as asking its household, and as its gift, when the next is chosen. All
+  the households that it has named count as asked together. The standing that's shown is the saved one.
 - A household's load is its `recent_worth`, plus the worth of its unanswered asks for this occasion that
   haven't lapsed, plus that of its earlier pieces in the proposal. An offer's `over_share` is that load,
   plus its own worth, less the fair share. It's 0 if that's negative, or if there's no share.

@@ -144,6 +144,8 @@ Of every proposal:
   own earlier pieces. An offer is passed over only if taking it would leave no way to provide the rest
   of the proposal. Since this goes piece by piece, a household can end up over the share when another
   proposal would have kept everyone within it.
+- A household that it has already named counts as asked more recently than any that it hasn't, whenever
+  they were really asked.
 - Each `over_share` is how far that piece would put its household over the share, or else 0. It counts
   the household's *load*: its recent gifts, what this occasion awaits from it, and its earlier pieces in
   the proposal.

@@ -345,9 +345,12 @@ fn needs_in(model: Model, occasion: Size) -> List<NeedSeen> {
 
 fn Family.standing(self, household: Size) -> Standing {
   own = @model.asks_of(household)
-  last_asked = own.last().map(ask => Moment.from_seconds(ask.batch))
   Standing {
-    last_asked,
+    last_asked: if own.last() is some(ask) {
+      :at(Moment.from_seconds(ask.batch))
+    } else {
+      :not_yet
+    },
     recent_gifts: own.count(ask => ask.is_given()),
     recent_worth: @model.recent_worth(household),
   }
@@ -387,14 +390,7 @@ fn Family.picks(self, occasion: Size) -> List<(Size, Size)> {
   free.sort_by(
     ((at, offer)) => ((offer.household_id, offer.ready_on), offer.travel_days, copy @offer_ids[at])
   )
-  today = day(@model.today)
-  proposal.propose(
-    needs,
-    free.map(each => copy each.1),
-    @turns(occasion),
-    today,
-    today.start_of_day(),
-  )
+  proposal.propose(needs, free.map(each => copy each.1), @turns(occasion), day(@model.today))
     .map(pick => {
       (free[pick.offer].0, Size(needs[pick.slot.need].choices[pick.slot.choice].id - 1))
     })

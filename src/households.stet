@@ -7,7 +7,7 @@ import server/row
 import server/verbs { Verbs }
 import ./access { Elder, InCharge }
 import ./calendar
-import ./matching/turns { Standing }
+import ./matching/turns { LastAsked, Standing }
 import ./values { Paging }
 
 // An occasion is recent if it's still to come, or was held within this many days.
@@ -75,7 +75,8 @@ pub fn standings(
 
   awaited = Map.of(totals, each => (each.household_id, each.worth))
   Map.of_pairs(households.map((id, each) => {
-    Household { last_asked, recent_gifts, recent_worth, .. } = each
+    Household { recent_gifts, recent_worth, .. } = each
+    last_asked: LastAsked = if each.last_asked is some(moment) { :at(moment) } else { :not_yet }
     (id, Standing { last_asked, recent_gifts, recent_worth, awaited_worth: awaited.get(id) else 0 })
   }))
 }

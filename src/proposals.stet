@@ -45,17 +45,16 @@ data Facts {
   offers: List<Offer>,
   households: Map<Int, Household>,
   turns: Turns,
-  now: Moment,
+  today: Date,
 }
 
 // The matching runs after the snapshot has ended, so that a long one holds no connection.
 fn show_proposal(elder: InCharge, wishes: Wishes, request: http.Request) -> Proposal {
-  now = Clock.now()
-  facts = db.snapshot(tx => load_facts(edit tx, elder, wishes.spare, now))
+  facts = db.snapshot(tx => load_facts(edit tx, elder, wishes.spare))
   request.compute(() => facts.proposal())
 }
 
-fn load_facts(edit tx: Tx, elder: InCharge, spare: [Int], now: Moment) -> Facts {
+fn load_facts(edit tx: Tx, elder: InCharge, spare: [Int]) -> Facts {
   offers = tx.all<Offer>("""
     select * from {access.offers_to_match(elder)} where household_id <> all({spare})
     order by household_id, ready_on, travel_days, id
@@ -73,19 +72,18 @@ fn load_facts(edit tx: Tx, elder: InCharge, spare: [Int], now: Moment) -> Facts 
     offers,
     households: remembered,
     turns,
-    now,
+    today: calendar.today(),
   }
 }
 
 fn Facts.proposal(self) -> Proposal {
-  today = calendar.day_of(@now)
-  picks = proposal.propose(@needs, @offers, @turns, today, @now)
-  over_shares = proposal.over_shares(picks, @offers, @turns, @now)
-  asks = List.filled_by(picks.size, at => @describe(picks[at], over_shares[at], today))
+  picks = proposal.propose(@needs, @offers, @turns, @today)
+  over_shares = proposal.over_shares(picks, @offers, @turns)
+  asks = List.filled_by(picks.size, at => @describe(picks[at], over_shares[at]))
   Proposal { asks, still_lacking: gaps(@needs, picks) }
 }
 
-fn Facts.describe(self, pick: Pick, over_share: Int, today: Date) -> ProposedAsk {
+fn Facts.describe(self, pick: Pick, over_share: Int) -> ProposedAsk {
   (need, offer) = (@needs[pick.slot.need], @offers[pick.offer])
   ProposedAsk {
     offer_id: offer.id,
@@ -95,7 +93,7 @@ fn Facts.describe(self, pick: Pick, over_share: Int, today: Date) -> ProposedAsk
     over_share,
     kind: offer.kind,
     size: offer.size,
-    arrives_on: Date.from_day_number(offer.arrival(today)),
+    arrives_on: Date.from_day_number(offer.arrival(@today)),
   }
 }
 

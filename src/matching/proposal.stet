@@ -12,13 +12,7 @@ import ./supply { Supply }
 import ./turns { Place, Rank, Turns }
 
 // The offers are those that are free. The picks are in the order of their turns.
-pub fn propose(
-  needs: [Need],
-  offers: [Offer],
-  take turns: Turns,
-  today: Date,
-  now: Moment,
-) -> List<Pick> {
+pub fn propose(needs: [Need], offers: [Offer], take turns: Turns, today: Date) -> List<Pick> {
   // Each pick is something that the elder has allowed, and can arrive in time.
   claim every pick in result { is_fitting(pick, needs, offers, today) }
 
@@ -55,7 +49,7 @@ pub fn propose(
   claim every rival: List<Pick> {
     if is_possible(rival, needs, offers, today)
         and (every slot: Slot { pieces_for(slot, rival) == pieces_for(slot, result) }) {
-      is_as_fair(result, rival, old turns, offers, now)
+      is_as_fair(result, rival, old turns, offers)
     }
   }
 
@@ -63,7 +57,7 @@ pub fn propose(
   claim every at, pick in result {
     every offer: Size {
       if is_left_over(offer, result) and is_fitting(Pick { ..pick, offer }, needs, offers, today) {
-        not is_ahead_after(result[..at], offer, pick.offer, old turns, offers, now)
+        not is_ahead_after(result[..at], offer, pick.offer, old turns, offers)
       }
     }
   }
@@ -72,8 +66,8 @@ pub fn propose(
   claim every at, pick in result {
     every offer: Size {
       if is_left_over(offer, result) and is_fitting(Pick { ..pick, offer }, needs, offers, today) {
-        taken = place_after(result[..at], offers[pick.offer], old turns, offers, now)
-        left = place_after(result[..at], offers[offer], old turns, offers, now)
+        taken = place_after(result[..at], offers[pick.offer], old turns, offers)
+        left = place_after(result[..at], offers[offer], old turns, offers)
         taken.over_share < left.over_share
           or (taken.over_share == left.over_share and not left.was_asked_before(taken))
       }
@@ -81,7 +75,7 @@ pub fn propose(
   }
 
   var supply = shares.share_out(needs, Supply(needs, offers, today))
-  spec start = Start { needs, offers, turns, supply, today, now }
+  spec start = Start { needs, offers, turns, supply, today }
   var picks = List<Pick>(), is_picked = List.filled(offers.size, false)
   slots = in_order_of_turns(supply.slots, needs, turns)
   for served, slot in slots {
@@ -110,7 +104,7 @@ pub fn propose(
       proof still_leaves(start, picks, before, supply, Pick { slot, offer })
       picks.push(Pick { slot, offer })
       is_picked[offer] = true
-      turns.note_proposed(offers[offer], now)
+      turns.note_proposed(offers[offer])
     }
   }
 
@@ -118,7 +112,7 @@ pub fn propose(
   prove every at, pick in picks {
     every offer: Size {
       if is_left_over(offer, picks) and is_fitting(Pick { ..pick, offer }, needs, offers, today) {
-        not is_ahead_after(picks[..at], offer, pick.offer, start.turns, offers, now)
+        not is_ahead_after(picks[..at], offer, pick.offer, start.turns, offers)
       }
     }
   } by {
@@ -135,10 +129,9 @@ pub proof fn turns_leave_the_mix_alone(
   one: Turns,
   other: Turns,
   today: Date,
-  now: Moment,
 ) {
-  claim if propose(needs, offers, one, today, now) returns plan
-      and propose(needs, offers, other, today, now) returns rival {
+  claim if propose(needs, offers, one, today) returns plan
+      and propose(needs, offers, other, today) returns rival {
     (every slot: Slot { pieces_for(slot, plan) == pieces_for(slot, rival) })
       and every need in 0..needs.size {
         still_lacking(need, plan, needs) == still_lacking(need, rival, needs)
@@ -154,44 +147,38 @@ pub proof fn named_counts_as_asked_last(
   other: Offer,
   turns: Turns,
   offers: [Offer],
-  now: Moment,
 ) {
   require any pick in earlier { offers.get(pick.offer)?.household_id == named.household_id }
   require every pick in earlier { offers.get(pick.offer)?.household_id != other.household_id }
-  claim place_after(earlier, other, turns, offers, now)
-    .was_asked_before(place_after(earlier, named, turns, offers, now))
+  require turns.standing(other.household_id).last_asked is :not_yet | :at(_)
+  claim place_after(earlier, other, turns, offers)
+    .was_asked_before(place_after(earlier, named, turns, offers))
 }
 
 // How far over the share each pick takes its household, counting the picks before it.
-pub fn over_shares(picks: [Pick], offers: [Offer], take turns: Turns, now: Moment) -> List<Int> {
+pub fn over_shares(picks: [Pick], offers: [Offer], take turns: Turns) -> List<Int> {
   require every pick in picks { pick.offer < offers.size }
   claim result.size == picks.size
   claim every at, pick in picks {
-    result[at] == place_after(picks[..at], offers[pick.offer], old turns, offers, now).over_share
+    result[at] == place_after(picks[..at], offers[pick.offer], old turns, offers).over_share
   }
 
   var found = List<Int>()
   for at, pick in picks {
-    invariant has_noted(turns, picks[..at], old turns, offers, now)
+    invariant has_noted(turns, picks[..at], old turns, offers)
 
     found.push(turns.over_share(offers[pick.offer]))
-    turns.note_proposed(offers[pick.offer], now)
+    turns.note_proposed(offers[pick.offer])
   }
 
   found
 }
 
 // Where the rival first fills a slot differently, its offer isn't ahead of the plan's.
-spec fn is_as_fair(
-  plan: [Pick],
-  rival: [Pick],
-  turns: Turns,
-  offers: [Offer],
-  now: Moment,
-) -> Bool {
+spec fn is_as_fair(plan: [Pick], rival: [Pick], turns: Turns, offers: [Offer]) -> Bool {
   every at, pick in plan {
     if plan[..at].is_prefix_of(rival) and rival.get(at) is some(other) and other.slot == pick.slot {
-      not is_ahead_after(plan[..at], other.offer, pick.offer, turns, offers, now)
+      not is_ahead_after(plan[..at], other.offer, pick.offer, turns, offers)
     }
   }
 }
@@ -202,35 +189,21 @@ spec fn is_ahead_after(
   other: Size,
   turns: Turns,
   offers: [Offer],
-  now: Moment,
 ) -> Bool {
   offer = offers.get(one) else return false
   rival = offers.get(other) else return false
-  place_after(earlier, offer, turns, offers, now)
-    .is_ahead(place_after(earlier, rival, turns, offers, now))
+  place_after(earlier, offer, turns, offers).is_ahead(place_after(earlier, rival, turns, offers))
 }
 
-spec fn place_after(
-  earlier: [Pick],
-  offer: Offer,
-  turns: Turns,
-  offers: [Offer],
-  now: Moment,
-) -> Place {
-  turns.place(offer, rank_after(earlier, offer.household_id, turns, offers, now))
+spec fn place_after(earlier: [Pick], offer: Offer, turns: Turns, offers: [Offer]) -> Place {
+  turns.place(offer, rank_after(earlier, offer.household_id, turns, offers))
 }
 
-// Each of the earlier picks counts as asking its household now, and as a gift.
-spec fn rank_after(
-  earlier: [Pick],
-  household: Int,
-  turns: Turns,
-  offers: [Offer],
-  now: Moment,
-) -> Rank {
+// Each of the earlier picks counts as asking its household, and as a gift.
+spec fn rank_after(earlier: [Pick], household: Int, turns: Turns, offers: [Offer]) -> Rank {
   pieces = earlier.count(pick => offers.get(pick.offer)?.household_id == household)
   worth = earlier.sum(pick => worth_from(household, pick, turns, offers))
-  turns.rank(household).after_giving(pieces, worth, now)
+  turns.rank(household).after_giving(pieces, worth)
 }
 
 spec fn worth_from(household: Int, pick: Pick, turns: Turns, offers: [Offer]) -> Int {

@@ -4,7 +4,7 @@ import ./turns { Standing, Worth }
 fn now() -> Moment { today.start_of_day() }
 
 fn asked(days_ago: Int, recent_gifts: Int = 0) -> Standing {
-  Standing { last_asked: now() - 24h * days_ago, recent_gifts }
+  Standing { last_asked: :at(now() - 24h * days_ago), recent_gifts }
 }
 
 type SmallShare = Int where 1 <= it <= 12
@@ -28,7 +28,7 @@ fn picks_for(
   standings: [Standing],
   terms: Terms = Terms {},
 ) -> List<Pick> {
-  propose(needs, offers, terms.turns(standings), today, now())
+  propose(needs, offers, terms.turns(standings), today)
 }
 
 fn households_asked(needs: [Need], offers: [Offer], standings: [Standing]) -> List<Int> {
@@ -141,7 +141,7 @@ fn SmallNeed.days_left(self) -> Int { @due_in - (@sooner_by else 0) }
 
 fn SmallStanding.standing(self) -> Standing {
   Standing {
-    last_asked: @days_ago.map(days => now() - 24h * days),
+    last_asked: if @days_ago is some(days) { :at(now() - 24h * days) } else { :not_yet },
     recent_gifts: @recent_gifts,
     recent_worth: @recent_worth,
     awaited_worth: @awaited_worth else 0,

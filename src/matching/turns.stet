@@ -7,9 +7,13 @@ pub type Worth = Int where 1 <= it <= 10_000
 // The most that an occasion's elder would like any household to have given lately.
 pub type FairShare = Int where 1 <= it <= 1_000_000_000
 
+// From least recent to most. A proposal has no moment of its own, since a real ask could be dated
+// later than any that a clock gave it.
+pub type LastAsked = not_yet | at(Moment) | in_this_proposal
+
 // What the family remembers of a household.
 pub data Standing {
-  last_asked: Moment? = none,
+  last_asked: LastAsked = :not_yet,
   recent_gifts: Int = 0,
   recent_worth: Int = 0,
   awaited_worth: Int = 0,  // Of its unanswered asks for this occasion that haven't lapsed.
@@ -35,20 +39,20 @@ pub fn Turns.unit_worth(self, kind: Str) -> Worth {
 }
 
 // Counts the offer as asked for and given, which sends its household to the back of the line.
-pub fn Turns.note_proposed(edit self, offer: Offer, now: Moment) {
+pub fn Turns.note_proposed(edit self, offer: Offer) {
   claim @has_same_terms(old self)
   claim every household_id: Int {
     before = (old self).rank(household_id)
     @rank(household_id)
       == if household_id == offer.household_id {
-        before.after_giving(1, @worth_of(offer.kind, offer.size), now)
+        before.after_giving(1, @worth_of(offer.kind, offer.size))
       } else {
         before
       }
   }
 
   var standing = @standing(offer.household_id)
-  standing.last_asked = now
+  standing.last_asked = :in_this_proposal
   standing.recent_gifts += 1
   standing.recent_worth += offer.size * @unit_worth(offer.kind)
   @standings[offer.household_id] = standing
@@ -69,16 +73,18 @@ pub fn Turns.first(self, kind: Str, candidates: [Size], offers: [Offer]) -> Size
 }
 
 // If all else is equal, the smaller piece is asked for, and the larger is left for another day.
-fn Turns.place_in_line(
-  self,
-  offer: Offer,
-  unit_worth: Worth,
-) -> (Int, Bool, Moment, Int, Int, Int) {
+fn Turns.place_in_line(self, offer: Offer, unit_worth: Worth) -> (Int, Int, Moment, Int, Int, Int) {
   standing = @standing(offer.household_id)
+  (recency, asked_at) = match standing.last_asked {
+    :not_yet => (0, Moment.epoch())
+    :at(moment) => (1, moment)
+    :in_this_proposal => (2, Moment.epoch())
+  }
+
   (
     standing.over_share(offer.size * unit_worth, @fair_share),
-    standing.last_asked is not none,
-    standing.last_asked else Moment.epoch(),
+    recency,
+    asked_at,
     standing.recent_worth,
     standing.recent_gifts,
     offer.size,
@@ -110,16 +116,16 @@ pub spec fn Turns.is_ahead(self, offer: Offer, rival: Offer) -> Bool {
 }
 
 // A standing whose totals have no limit.
-pub spec data Rank { last_asked: Moment?, recent_gifts: Int, recent_worth: Int, load: Int }
+pub spec data Rank { last_asked: LastAsked, recent_gifts: Int, recent_worth: Int, load: Int }
 
 pub spec fn Turns.rank(self, household_id: Int) -> Rank {
   Standing { last_asked, recent_gifts, recent_worth, awaited_worth } = @standing(household_id)
   Rank { last_asked, recent_gifts, recent_worth, load: recent_worth + awaited_worth }
 }
 
-pub spec fn Rank.after_giving(self, pieces: Int, worth: Int, now: Moment) -> Rank {
+pub spec fn Rank.after_giving(self, pieces: Int, worth: Int) -> Rank {
   Rank {
-    last_asked: if pieces == 0 { @last_asked } else { some(now) },
+    last_asked: if pieces == 0 { @last_asked } else { :in_this_proposal },
     recent_gifts: @recent_gifts + pieces,
     recent_worth: @recent_worth + worth,
     load: @load + worth,
@@ -129,7 +135,7 @@ pub spec fn Rank.after_giving(self, pieces: Int, worth: Int, now: Moment) -> Ran
 // What decides an offer's turn, in order of importance.
 pub spec data Place {
   over_share: Int,
-  last_asked: Moment?,
+  last_asked: LastAsked,
   recent_worth: Int,
   recent_gifts: Int,
   size: Int,
@@ -150,9 +156,10 @@ pub spec fn Place.is_ahead(self, other: Place) -> Bool {
   @size < other.size
 }
 
-// A household that has never been asked comes before any that has.
 pub spec fn Place.was_asked_before(self, other: Place) -> Bool {
-  later = other.last_asked else return false
-  earlier = @last_asked else return true
-  earlier < later
+  match (@last_asked, other.last_asked) {
+    (:at(earlier), :at(later)) => earlier < later
+    (:not_yet, :at(_) | :in_this_proposal) | (:at(_), :in_this_proposal) => true
+    else => false
+  }
 }

@@ -8,7 +8,6 @@ spec data Start {
   turns: Turns,
   supply: Supply,
   today: Date,
-  now: Moment,
 }
 
 spec fn Start.is_a_way(self, plan: [Pick]) -> Bool {
@@ -28,23 +27,17 @@ spec fn Start.leaves(self, picks: [Pick], supply: Supply) -> Bool {
 
 spec fn Start.is_fair(self, picks: [Pick]) -> Bool {
   every rival: List<Pick> {
-    if @is_a_way(rival) { is_as_fair(picks, rival, @turns, @offers, @now) }
+    if @is_a_way(rival) { is_as_fair(picks, rival, @turns, @offers) }
   }
 }
 
 spec fn Start.has_noted(self, picks: [Pick], turns: Turns) -> Bool {
-  has_noted(turns, picks, @turns, @offers, @now)
+  has_noted(turns, picks, @turns, @offers)
 }
 
-spec fn has_noted(
-  turns: Turns,
-  picks: [Pick],
-  before: Turns,
-  offers: [Offer],
-  now: Moment,
-) -> Bool {
+spec fn has_noted(turns: Turns, picks: [Pick], before: Turns, offers: [Offer]) -> Bool {
   turns.has_same_terms(before) and every household: Int {
-    turns.rank(household) == rank_after(picks, household, before, offers, now)
+    turns.rank(household) == rank_after(picks, household, before, offers)
   }
 }
 
@@ -159,9 +152,7 @@ proof fn stays_fair(
   claim start.is_fair(picks + [pick])
 
   prove every rival: List<Pick> {
-    if start.is_a_way(rival) {
-      is_as_fair(picks + [pick], rival, start.turns, start.offers, start.now)
-    }
+    if start.is_a_way(rival) { is_as_fair(picks + [pick], rival, start.turns, start.offers) }
   } by {
     if picks.is_prefix_of(rival)
         and rival.get(picks.size) is some(other)
@@ -214,14 +205,7 @@ proof fn still_leaves(start: Start, picks: List<Pick>, before: Supply, after: Su
 proof fn none_left_is_ahead(start: Start, picks: List<Pick>, at: Size, offer: Size) {
   require start.is_fair(picks), start.is_a_way(picks), at < picks.size, is_left_over(offer, picks)
   require is_fitting(Pick { slot: picks[at].slot, offer }, start.needs, start.offers, start.today)
-  claim not is_ahead_after(
-    picks[..at],
-    offer,
-    picks[at].offer,
-    start.turns,
-    start.offers,
-    start.now,
-  )
+  claim not is_ahead_after(picks[..at], offer, picks[at].offer, start.turns, start.offers)
 
   rival = picks.with_item_at(at, Pick { slot: picks[at].slot, offer })
   prove every slot: Slot { pieces_for(slot, rival) == pieces_for(slot, picks) }
