@@ -103,3 +103,33 @@ test "what's still lacking is shown as the thing itself, by its own need's date"
       == `{"need_id":2,"kind":"fala","size":10,"needed_by":"2030-06-15","quantity":3}`
   })
 }
+
+const five_small_ngatu_or_mats: Str = """
+  \{"wanted":\{"kind":"ngatu","size":5},"quantity":5,
+  "alternatives":[\{"kind":"kie","size":10},\{"kind":"fala","size":10},\{"kind":"fihu","size":10}]}
+  """
+
+test "listing food that nobody offers changes no ask, and leaves only the food lacking" {
+  scenes.with_wedding_in_2030(wedding => {
+    _ = wedding.elder.post("/kinds", `{"name":"fihu","unit":"feet"}`)
+    _ = wedding.elder.post("/kinds", `{"name":"puaka","unit":"kg"}`)
+    for _ in 0..2 { _ = wedding.need(five_small_ngatu_or_mats) }
+    _ = wedding.need(
+      `{"wanted":{"kind":"ngatu","size":50},"alternatives":[{"kind":"ngatu","size":5,"pieces":10}]}`
+    )
+    ana = add_household("Ana")
+    for (kind, size) in [("ngatu", 5), ("kie", 10), ("fala", 10), ("fihu", 10)] {
+      for _ in 0..10 { _ = offer(ana, kind, size) }
+    }
+
+    proposed = wedding.proposed()
+    expect proposed == List<Text>.filled(10, "Ana kie 10") + List<Text>.filled(10, "Ana ngatu 5")
+    asks = wedding.proposal().json_at("asks")
+    for listed in 1..=97 {
+      _ = wedding.need(`{"wanted":{"kind":"puaka","size":10}}`)
+      if listed is not (3 | 97) { continue }
+      seen = wedding.proposal()
+      expect seen.int_at("still_lacking.size") == listed and seen.json_at("asks") == asks
+    }
+  })
+}
