@@ -379,3 +379,59 @@ test "when the offers could meet every need, nothing is left lacking" (family: [
 
   expect plans.shortfalls(picks_for(needs, offers, []), needs) == [0, 0, 0]
 }
+
+// ## Needs that aren't linked
+
+data Listing { needs: List<Need> = [], offers: List<Offer> = [] }
+
+fn Family.listing(self) -> Listing {
+  Listing { needs: @needs.map(small => small.need()), offers: @offers.map(small => small.offer()) }
+}
+
+// The pieces that are proposed for each choice of each need.
+fn Listing.mix(self) -> List<List<Int>> {
+  var pieces = @needs.map(each => List.filled(each.choices.size, 0))
+  planned = shares.share_out(@needs, Supply(@needs, @offers, today))
+  for slot in planned.slots { pieces[slot.need][slot.choice] = planned.wanted(slot) }
+  pieces
+}
+
+// Adds the other's needs and offers, with kinds that no earlier need has.
+fn Listing.add_apart(edit self, take other: Listing) {
+  for edit each in other.offers { each.kind.add(" {@needs.size}") }
+  for edit each in other.needs {
+    for edit wanted in each.choices { wanted.kind.add(" {@needs.size}") }
+  }
+
+  @needs.append(other.needs)
+  @offers.append(other.offers)
+}
+
+// A launima can be had only if two other needs give up all of their small ngatu, and take mats.
+// Finding that takes from a few tries to more than are allowed.
+data Contest { first: Few, second: Few, mats: Few }
+
+fn Contest.listing(self) -> Listing {
+  (mats, pieces) = (["kie", "fala", "fihu", "taʻovala"][..@mats + 1], @first + @second + 4)
+  choices = [choice("ngatu", 5)] + mats.map(kind => choice(kind, 10))
+  Listing {
+    needs: [
+      need(@first + 2, 9, choices),
+      need(@second + 2, 9, choices),
+      need(1, 9, [choice("ngatu", 50), choice("ngatu", 5, pieces)]),
+    ],
+    offers: choices.flat_map(wanted => List.filled(pieces, offer(0, wanted.kind, wanted.size))),
+  }
+}
+
+test "needs get the mix that they would get alone, whatever unlinked ones are listed with them" (
+  before: [Family; 8],
+  contest: Contest,
+  after: [Family; 8],
+) {
+  parts =
+    before.map(each => each.listing()) + [contest.listing()] + after.map(each => each.listing())
+  var whole = Listing {}
+  for part in parts { whole.add_apart(part) }
+  expect whole.mix() == parts.flat_map(part => part.mix())
+}
