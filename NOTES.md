@@ -27,6 +27,8 @@ None.
 15. Changing an offer never ends an ask, and so never stops its item from being received.
 16. A household that a proposal has already named counts as asked more recently than any that it hasn't,
     whatever else is going on.
+17. Needs that aren't linked never change each other's mix, or what each other lacks. Needs are linked if
+    their choices have a kind in common, directly or through other needs.
 
 ## Other rules
 - Dates are Tonga's (UTC+13), in the years 1900 to 2999. An item sets out today or when it's ready,
@@ -39,7 +41,8 @@ None.
 - A kind is the same whatever its case, and whichever apostrophe stands for the fakauʻa. If an older
   database lists two such spellings, they stay two kinds, and each is found by its exact spelling.
 - The thing itself is proposed before an alternative, and alternatives in the elder's order. But a need
-  takes its alternative if that lets another be met, as far as a search of 20,000 mixes can find.
+  takes its alternative if that lets another be met, as far as a search can find. Each linked group
+  has its own search of 20,000 mixes, which is divided among those of its needs that are short.
 - A set that's begun is finished first, unless a more fitting choice of the same kind can be had in no
   more pieces than the set is missing. So a launima comes first, even if small pieces are on offer too.
 - Where offers are scarce, the things themselves are served first, then the first alternatives, and so

@@ -6,7 +6,8 @@ import ./fit { Need }
 import ./plans { Slot }
 import ./supply { Supply }
 
-// With the most needs and 20,000 offers, trying this many takes about half a second.
+// This is for each linked group of needs. With the most needs and 20,000 offers, trying this many
+// takes about half a second. Smaller groups have quicker tries.
 const max_mixes = 20_000
 
 // How many whole sets each slot is to gain, in the order of the slots.

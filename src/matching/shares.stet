@@ -4,6 +4,7 @@
 // Single exchanges are quick, so it makes those itself, and leaves the rest to the search in mixes.
 part proofs/shares
 
+import graph
 import ./fit { Need }
 import ./mixes
 import ./plans { Pick, Slot, choice_at, helps_no_more, pieces_for, sets_gained, still_lacking }
@@ -68,16 +69,7 @@ pub fn share_out(needs: [Need], take supply: Supply) -> Supply {
   // Where offers are scarce, large pieces are kept for the needs that are as large.
   slots = supply.slots.sorted_by(slot => (slot.choice, -needs[slot.need].choices[slot.choice].size))
   var shares = Shares(needs, supply)
-
-  // A set that's begun is finished first, so that those who were asked weren't asked for nothing.
-  for slot in slots {
-    if shares.choice(slot).loose_pieces() > 0 { _ = shares.try_add(slot, 1) }
-  }
-
-  for slot in slots { shares.fill(slot) }
-  for slot in slots { shares.make_room(slot, slots) }
-  shares.settle(slots)
-  shares.remix(slots)
+  for group in linked_groups(slots, needs) { shares.share_among(group) }
   shares.settle(slots)
 
   proof wants_its_shares(shares)
@@ -105,6 +97,33 @@ fn Shares.new(needs: [Need], take supply: Supply) -> Shares {
   prove every slot: Slot { share_of(sets, slot) == 0 }
   prove every need in 0..needs.size { sets_of_need(sets, need, needs[need].choices.size) == 0 }
   Shares { needs, supply, sets, left: needs.map(need => need.left_to_ask()) }
+}
+
+// Needs are linked if their choices have a kind in common, directly or through other needs. Each
+// group keeps the order of its slots.
+fn linked_groups(slots: [Slot], needs: [Need]) -> List<List<Slot>> {
+  var links = graph.UnionFind(), first_to_list = Map<Text, Size>()
+  for at, need in needs {
+    for choice in need.choices {
+      _ = links.union(at, first_to_list.get_or_insert(choice.kind, at))
+    }
+  }
+
+  labels = links.labels(needs.size)
+  slots.group_by(slot => labels[slot.need]).values()
+}
+
+// Takes the slots of one linked group, so that no other needs use up its search.
+fn Shares.share_among(edit self, slots: [Slot]) {
+  // A set that's begun is finished first, so that those who were asked weren't asked for nothing.
+  for slot in slots {
+    if @choice(slot).loose_pieces() > 0 { _ = @try_add(slot, 1) }
+  }
+
+  for slot in slots { @fill(slot) }
+  for slot in slots { @make_room(slot, slots) }
+  @settle(slots)
+  @remix(slots)
 }
 
 // A set that gave way may have freed more pieces than were taken.
