@@ -1,3 +1,4 @@
+import json
 import keys
 import server/scenarios { day, wait }
 import ./scenes { add_elder, add_household, keeper, launima_or_halves, offer, with_wedding }
@@ -130,6 +131,64 @@ test "listing food that nobody offers changes no ask, and leaves only the food l
       if listed is not (3 | 97) { continue }
       seen = wedding.proposal()
       expect seen.int_at("still_lacking.size") == listed and seen.json_at("asks") == asks
+    }
+  })
+}
+
+// ## Begun sets and larger needs
+
+fn a_ngatu_of(size: Int) -> Text {
+  json.object().object("wanted", json.object().text("kind", "ngatu").int("size", size)).finish()
+}
+
+fn a_kie_or_two_ngatu_of(size: Int) -> Text {
+  """
+    \{"wanted":\{"kind":"kie","size":20},"alternatives":[\{"kind":"ngatu","size":{size},"pieces":2}]}
+    """
+}
+
+// Each proposed ask with its need, as in "Sela for 1", and then each need that's still lacking.
+fn outline(occasion: scenes.Gathering) -> List<Text> {
+  seen = occasion.proposal()
+  asks = List.filled_by(seen.int_at("asks.size"), at => {
+    "{seen.text_at("asks.{at}.household.name")} for {seen.int_at("asks.{at}.need_id")}"
+  })
+
+  asks + List.filled_by(seen.int_at("still_lacking.size"), at => {
+    "lacking {seen.int_at("still_lacking.{at}.need_id")}"
+  })
+}
+
+test "the only launima is proposed as itself, and not to finish another need's small pair" {
+  scenes.with_wedding_in_2030(wedding => {
+    _ = wedding.need(a_ngatu_of(50))
+    _ = wedding.need(a_kie_or_two_ngatu_of(5))
+    (ana, lupe) = (add_household("Ana"), add_household("Lupe"))
+    _ = wedding.ask([(offer(ana, "ngatu", 5), 3), (offer(lupe, "ngatu", 5), 3)])
+    expect lupe.post("/asks/2/decline", "").status() == 204
+    _ = offer(add_household("Sela"), "ngatu", 50)
+    expect outline(wedding) == ["Sela for 1", "lacking 2"]
+
+    expect ana.post("/asks/1/promise", "").status() == 200
+    expect outline(wedding) == ["Sela for 1", "lacking 2"]
+    _ = offer(add_household("Tupou"), "ngatu", 5)
+    expect outline(wedding) == ["Sela for 1", "Tupou for 2"]
+  })
+}
+
+test "a begun pair comes before a need that's smaller than the pair, but not one that's as large" {
+  scenes.with_wedding_in_2030(wedding => {
+    size = each(49, 50)
+    _ = wedding.need(a_kie_or_two_ngatu_of(25))
+    _ = wedding.need(a_ngatu_of(size))
+    ana = add_household("Ana")
+    _ = wedding.ask([(offer(ana, "ngatu", 25), 2)])
+    expect ana.post("/asks/1/promise", "").status() == 200
+    _ = offer(add_household("Sela"), "ngatu", size)
+    if size == 49 {
+      expect outline(wedding) == ["Sela for 1", "lacking 2"]
+    } else {
+      expect outline(wedding) == ["Sela for 2", "lacking 1"]
     }
   })
 }
