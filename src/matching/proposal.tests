@@ -435,3 +435,38 @@ test "needs get the mix that they would get alone, whatever unlinked ones are li
   for part in parts { whole.add_apart(part) }
   expect whole.mix() == parts.flat_map(part => part.mix())
 }
+
+// ## Begun sets and larger needs
+
+// Every need has a begun set, and the things themselves are often as large as a whole one. There
+// are too few offers for them all.
+fn Family.with_begun_sets(self, offers: Size) -> Listing {
+  var listing = @listing()
+  listing.offers.truncate(offers)
+  for edit each in listing.offers { each.size *= 2 }
+  for edit each in listing.needs {
+    each.choices[0].size *= 2
+    each.choices.push(fit.Choice { ..choice("ngatu", 1, pieces: 2), awaited: 1 })
+  }
+
+  listing
+}
+
+test "no begun set takes the thing itself from a need that's left short, and is as large" (
+  family: Family,
+) {
+  for count in 1..=family.offers.size {
+    Listing { needs, offers } = family.with_begun_sets(count)
+    picks = picks_for(needs, offers, family.standings.map(small => small.standing()), family.terms)
+    for at, lacking in plans.shortfalls(picks, needs) {
+      itself = needs[at].choices[0]
+      for pick in picks {
+        set = needs[pick.slot.need].choices[pick.slot.choice]
+        is_begun = (set.promised + set.awaited) % u32(set.pieces) > 0
+        if lacking > 0 and is_begun and set.pieces * set.size <= itself.size {
+          expect not offers[pick.offer].suits(itself, needs[at].needed_by, today)
+        }
+      }
+    }
+  }
+}
