@@ -1,7 +1,10 @@
 # Notes
 
 ## Open questions about the spec
-None.
+1. Should a small begun set yield if it could be finished either with a short need's launima or with
+   another piece? Say that pairs of 5 and of 30 are begun, and a 30 and a 50 are on offer. The turns would
+   decide which pair got the 50, and rule 9 keeps them from changing the mix. For now the pair of 5 yields,
+   and the need gets its launima. The other way is to finish both pairs, and leave the launima lacking.
 
 ## Rules that must always hold
 1. Smaller pieces, or another kind, never stand in for what's needed unless the elder has allowed it.
@@ -29,6 +32,8 @@ None.
     whatever else is going on.
 17. Needs that aren't linked never change each other's mix, or what each other lacks. Needs are linked if
     their choices have a kind in common, directly or through other needs.
+18. No begun set takes an offer that would be the thing itself for a need that's left short, if that need's
+    listed size is at least the whole set's: its number of pieces times their listed size.
 
 ## Other rules
 - Dates are Tonga's (UTC+13), in the years 1900 to 2999. An item sets out today or when it's ready,
@@ -42,9 +47,13 @@ None.
   database lists two such spellings, they stay two kinds, and each is found by its exact spelling.
 - The thing itself is proposed before an alternative, and alternatives in the elder's order. But a need
   takes its alternative if that lets another be met, as far as a search can find. Each linked group
-  has its own search of 20,000 mixes, which is divided among those of its needs that are short.
+  has its own search of 20,000 mixes, which is divided among those of its needs that are short. It's
+  searched once more if a begun set has to yield.
 - A set that's begun is finished first, unless a more fitting choice of the same kind can be had in no
   more pieces than the set is missing. So a launima comes first, even if small pieces are on offer too.
+- Where rule 18 needs only some begun sets to yield, the later alternative does, then the one of smaller
+  pieces, and then the later need. Pieces that are given up go to another begun set before any need that's
+  smaller than that whole set. The rule covers every piece that's proposed for a choice with a begun set.
 - Where offers are scarce, the things themselves are served first, then the first alternatives, and so
   on. Among those, the choice of the larger piece comes first, and then the sooner need. So a need for
   a small ngatu can take half of the only pair that could stand in for a launima.

@@ -97,6 +97,8 @@ pub fn Choice.spoken_for(self) -> Int { Int(@promised) + @awaited }
 // Pieces of a set that was begun and isn't whole, as when one of its households has declined.
 pub fn Choice.loose_pieces(self) -> Int { @spoken_for() % @pieces }
 
+pub fn Choice.whole_size(self) -> Int { @pieces * @size }
+
 // How many more pieces make that many more sets whole.
 pub fn Choice.pieces_to_finish(self, sets: Int) -> Int {
   if sets == 0 { 0 } else { sets * @pieces - @loose_pieces() }

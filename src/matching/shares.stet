@@ -70,7 +70,12 @@ pub fn share_out(needs: [Need], take supply: Supply) -> Supply {
   slots = supply.slots.sorted_by(slot => (slot.choice, -needs[slot.need].choices[slot.choice].size))
   var shares = Shares(needs, supply)
   for group in linked_groups(slots, needs) { shares.share_among(group) }
-  shares.settle(slots)
+
+  // This ends, since each set that's given up lets a need have the thing itself.
+  loop {
+    shares.settle(slots)
+    if not shares.yield_to_larger_needs(slots) { break }
+  }
 
   proof wants_its_shares(shares)
   prove every plan: List<Pick> {
@@ -116,14 +121,68 @@ fn linked_groups(slots: [Slot], needs: [Need]) -> List<List<Slot>> {
 // Takes the slots of one linked group, so that no other needs use up its search.
 fn Shares.share_among(edit self, slots: [Slot]) {
   // A set that's begun is finished first, so that those who were asked weren't asked for nothing.
+  for slot in slots { @finish_if_begun(slot) }
+  @share_the_rest(slots)
+
+  // Only now is it known which needs are left short.
+  if not @yield_to_larger_needs(slots) { return }
+
+  // The needs that lost a set now compete for their other choices, so all but the begun sets is
+  // shared out again. One that isn't finished still comes before any need that's smaller.
   for slot in slots {
-    if @choice(slot).loose_pieces() > 0 { _ = @try_add(slot, 1) }
+    kept = if @is_begun(slot) { min(@sets_of(slot), 1) } else { 0 }
+    @add(slot, kept - @sets_of(slot))
   }
 
+  for slot in slots.sorted_by(each => -@choice(each).whole_size()) {
+    if slot.choice == 0 { @fill(slot) } else { @finish_if_begun(slot) }
+  }
+
+  @share_the_rest(slots)
+}
+
+fn Shares.is_begun(self, slot: Slot) -> Bool { @choice(slot).loose_pieces() > 0 }
+
+fn Shares.finish_if_begun(edit self, slot: Slot) {
+  if @is_begun(slot) and @sets_of(slot) == 0 { _ = @try_add(slot, 1) }
+}
+
+fn Shares.share_the_rest(edit self, slots: [Slot]) {
   for slot in slots { @fill(slot) }
   for slot in slots { @make_room(slot, slots) }
   @settle(slots)
   @remix(slots)
+  @settle(slots)
+}
+
+// Gives up the begun sets that have to yield, the last first. Returns whether there were any.
+fn Shares.yield_to_larger_needs(edit self, slots: [Slot]) -> Bool {
+  themselves = slots.filter(slot => slot.choice == 0)
+  var has_yielded = false
+  for slot in reverse slots {
+    for itself in themselves {
+      while @must_yield(slot, itself) {
+        @add(slot, -1)
+        has_yielded = true
+
+        // Only one set's pieces are free, so this is quicker than `fill`.
+        for each in themselves {
+          while @try_add(each, 1) {}
+        }
+      }
+    }
+  }
+
+  has_yielded
+}
+
+// A begun set mustn't take the thing itself from a need that's short, and is as large as the whole
+// set. The turns may give it any offer that the rest can do without, so it's enough that it could.
+fn Shares.must_yield(self, slot: Slot, itself: Slot) -> Bool {
+  @is_begun(slot)
+    and @left[itself.need] > 0
+    and @choice(itself).size >= @choice(slot).whole_size()
+    and @supply.could_take_from(slot, itself)
 }
 
 // A set that gave way may have freed more pieces than were taken.

@@ -98,3 +98,62 @@ test "a large quantity takes just what there is" {
   offers = List.filled(each(0, 1, 333, 1000, 1001), offer(1, "kie", 20))
   expect pieces_wanted([need(1000, 9, [choice("kie", 20)])], offers) == [[min(offers.size, 1000)]]
 }
+
+// ## Begun sets and larger needs
+
+fn launima(quantity: fit.Quantity = 1, due_in: Int = 9) -> Need {
+  need(quantity, due_in, [choice("ngatu", 50)])
+}
+
+// A kie, for which a set of ngatu may stand in.
+fn kie_or_begun(
+  size: fit.Measure,
+  pieces: fit.Pieces = 2,
+  promised: u32 = 1,
+  due_in: Int = 9,
+) -> Need {
+  need(1, due_in, [choice("kie", 20), Choice { ..choice("ngatu", size, pieces), promised }])
+}
+
+test "a begun set keeps a launima whose need is met another way, or that's too late for it" {
+  or_fala = need(1, 9, [choice("ngatu", 50), choice("fala", 20)])
+  expect pieces_wanted([or_fala, kie_or_begun(5)], ngatu([50]) + [offer(1, "fala", 20)])
+    == [[0, 1], [0, 1]]
+
+  slow = offer(1, "ngatu", 50, travel_days: 6)
+  expect pieces_wanted([launima(due_in: 5), kie_or_begun(5)], [slow]) == [[0], [0, 1]]
+}
+
+test "only as many begun sets yield as the larger need is short, the last first" {
+  needs = [launima(), kie_or_begun(5), kie_or_begun(10)]
+  expect pieces_wanted(needs, ngatu([50, 50])) == [[1], [0, 0], [0, 1]]
+  expect pieces_wanted(needs, ngatu([50])) == [[1], [0, 0], [0, 0]]
+}
+
+test "a begun set that couldn't take the launima itself isn't given up to free it" {
+  expect pieces_wanted([launima(), kie_or_begun(5), kie_or_begun(10)], ngatu([5, 50]))
+    == [[1], [0, 1], [0, 0]]
+
+  offers = [offer(1, "ngatu", 30), offer(1, "ngatu", 50, travel_days: 6)]
+  expect pieces_wanted([launima(), kie_or_begun(5, due_in: 5), kie_or_begun(30)], offers)
+    == [[0], [0, 1], [0, 1]]
+}
+
+test "a begun set yields if only the turns would decide whether it takes the launima" {
+  expect pieces_wanted([launima(), kie_or_begun(5), kie_or_begun(30)], ngatu([30, 50]))
+    == [[1], [0, 0], [0, 1]]
+}
+
+test "what one begun set gives up goes to another before any need that's smaller than that one" {
+  twelfths = kie_or_begun(5, pieces: 12, promised: 11)
+  expect pieces_wanted([launima(), kie_or_begun(10), twelfths], ngatu([50]))
+    == [[0], [0, 0], [0, 1]]
+
+  needs = [launima(), kie_or_begun(5, pieces: 3), kie_or_begun(4), need(1, 9, [choice("ngatu", 5)])]
+  expect pieces_wanted(needs, ngatu([5, 50])) == [[1], [0, 0], [0, 1], [0]]
+}
+
+test "a need whose begun set yields has its usual claim on the thing itself" {
+  needs = [launima(), kie_or_begun(5), need(1, 9, [choice("fala", 20), choice("kie", 20)])]
+  expect pieces_wanted(needs, ngatu([50]) + [offer(1, "kie", 20)]) == [[1], [1, 0], [0, 0]]
+}

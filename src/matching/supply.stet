@@ -258,6 +258,24 @@ pub fn Supply.is_enough(self, slot: Slot) -> Bool {
   @shelves[shelf].is_enough()
 }
 
+// Whether there's a way to provide all that's wanted of this slot's kind, in which the slot takes
+// an offer that suits the other too.
+pub fn Supply.could_take_from(self, slot: Slot, other: Slot) -> Bool {
+  (own, others) = (@place_of(slot), @place_of(other))
+  if own.shelf != others.shelf or @wanted(slot) == 0 { return false }
+  @shelves[own.shelf].with_piece_for_both(own.at, others.at).is_enough()
+}
+
+// Makes one of this want's pieces a want of its own, which has to suit the other as well.
+fn Shelf.with_piece_for_both(self, at: Size, other: Size) -> Shelf {
+  (sooner, level) = (min(at, other), max(@wants[at].level, @wants[other].level))
+  var wants = copy @wants
+  wants[at].pieces -= 1
+  wants.insert(sooner + 1, Want { ..@wants[sooner], level, pieces: 1 })
+  lots = @lots.map(lot => Lot { ..lot, first_want: lot.first_want + Int(lot.first_want > sooner) })
+  Shelf { sizes: @sizes, wants, lots }
+}
+
 // Gives the slot an offer that suits it, unless that would leave too little for the rest.
 pub fn Supply.try_give(edit self, slot: Slot, offer: Size) -> Bool {
   claim result or (identical(self, old self) and (old self).rules_out(Pick { slot, offer }))

@@ -37,3 +37,26 @@ test "there's enough exactly when a search finds a way" (
     expect supply.slots.all(slot => supply.is_enough(slot)) == can_place(pieces[..at + 1], offers)
   }
 }
+
+test "a slot could take an offer that suits another exactly when a search finds a way" (
+  pieces: [WantedPiece; 3],
+  other: WantedPiece,
+  offers: [SmallOffer; 9],
+) {
+  needs = (pieces[..] + [other]).map(piece => need(1, piece.due_in, [
+    choice(piece.kind.name, piece.size),
+  ]))
+  var supply = Supply(needs, offers.map(small => small.offer()), today)
+  for at in 0..pieces.size { supply.set_wanted(Slot { need: at, choice: 0 }, 1) }
+
+  own = pieces[0]
+  rest = pieces[1..].filter(piece => piece.kind == own.kind)
+  for_both = WantedPiece {
+    ..own,
+    size: max(own.size, other.size),
+    due_in: min(own.due_in, other.due_in),
+  }
+
+  expect supply.could_take_from(Slot { need: 0, choice: 0 }, Slot { need: pieces.size, choice: 0 })
+    == (own.kind == other.kind and can_place(rest + [for_both], offers))
+}
