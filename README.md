@@ -136,6 +136,8 @@ Of every proposal:
   promised or awaited.
 - If it leaves a need short, no whole set for that need could be added to its mix, even by trading its
   offers around. A different mix might still meet that need.
+- No begun set takes an offer that would be the thing itself for a need that's left short, if that need
+  is at least as large as the whole set: its number of pieces times their listed size.
 - Worths, shares and standings change neither the mix nor what's lacking.
 - The pieces are listed by their need's date, soonest first. Within a date, the choice whose listed size
   is worth most comes first.

@@ -75,6 +75,13 @@ pub spec fn helps_no_more(rival: [Pick], plan: [Pick], needs: [Need]) -> Bool {
   }
 }
 
+// The slot has a begun set, and the other choice's piece is at least as large as that whole set.
+pub spec fn is_begun_and_no_larger(slot: Slot, other: Slot, needs: [Need]) -> Bool {
+  set = choice_at(slot, needs) else return false
+  piece = choice_at(other, needs) else return false
+  (set.promised + set.awaited) % set.pieces > 0 and set.pieces * set.size <= piece.size
+}
+
 // How many of each need would be lacking if everyone who has been asked, or is in the plan, agreed.
 pub fn shortfalls(plan: [Pick], needs: [Need]) -> List<Int> {
   claim result.size == needs.size

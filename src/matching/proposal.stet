@@ -36,6 +36,17 @@ pub fn propose(needs: [Need], offers: [Offer], take turns: Turns, today: Date) -
     }
   }
 
+  // No begun set takes the thing itself from a need that's left short, and is as large as the set.
+  claim every need in 0..needs.size {
+    itself = Slot { need, choice: 0 }
+    every pick in result {
+      if still_lacking(need, result, needs) > 0
+          and plans.is_begun_and_no_larger(pick.slot, itself, needs) {
+        not is_fitting(Pick { ..pick, slot: itself }, needs, offers, today)
+      }
+    }
+  }
+
   // Its mix comes from the needs and the offers alone.
   claim shares.share_out(needs, Supply(needs, offers, today)).is_met_by(result)
 
@@ -117,6 +128,13 @@ pub fn propose(needs: [Need], offers: [Offer], take turns: Turns, today: Date) -
     }
   } by {
     none_left_is_ahead(start, picks, at, offer)
+  }
+
+  prove start.supply.has_stock_for(picks)
+  prove every pick: Pick {
+    if is_fitting(pick, needs, offers, today) { start.supply.has_stock_for([pick]) }
+  } by {
+    prove is_possible([pick], needs, offers, today)
   }
 
   picks

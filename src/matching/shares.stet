@@ -66,6 +66,20 @@ pub fn share_out(needs: [Need], take supply: Supply) -> Supply {
     }
   }
 
+  // However the offers are then given, none that such a need lacks can go to a smaller begun set.
+  claim every plan: List<Pick> {
+    every need in 0..needs.size {
+      itself = Slot { need, choice: 0 }
+      every slot: Slot {
+        if result.is_met_by(plan)
+            and still_lacking(need, plan, needs) > 0
+            and plans.is_begun_and_no_larger(slot, itself, needs) {
+          result.keeps_from(slot, itself)
+        }
+      }
+    }
+  }
+
   // Where offers are scarce, large pieces are kept for the needs that are as large.
   slots = supply.slots.sorted_by(slot => (slot.choice, -needs[slot.need].choices[slot.choice].size))
   var shares = Shares(needs, supply)
@@ -157,11 +171,27 @@ fn Shares.share_the_rest(edit self, slots: [Slot]) {
 
 // Gives up the begun sets that have to yield, the last first. Returns whether there were any.
 fn Shares.yield_to_larger_needs(edit self, slots: [Slot]) -> Bool {
+  claim result or identical(self, old self)
+  claim result or every slot in slots {
+    every itself in slots { itself.choice != 0 or @is_no_threat(slot, itself) }
+  }
+
   themselves = slots.filter(slot => slot.choice == 0)
   var has_yielded = false
-  for slot in reverse slots {
-    for itself in themselves {
+  for at, slot in reverse slots {
+    invariant has_yielded or identical(self, old self)
+    invariant has_yielded or every later in slots[at..] {
+      every itself in themselves { (old self).is_no_threat(later, itself) }
+    }
+
+    for tried, itself in themselves {
+      invariant has_yielded or identical(self, old self)
+      invariant has_yielded
+        or every earlier in themselves[..tried] { (old self).is_no_threat(slot, earlier) }
+
       while @must_yield(slot, itself) {
+        invariant has_yielded or identical(self, old self)
+
         @add(slot, -1)
         has_yielded = true
 
@@ -179,6 +209,8 @@ fn Shares.yield_to_larger_needs(edit self, slots: [Slot]) -> Bool {
 // A begun set mustn't take the thing itself from a need that's short, and is as large as the whole
 // set. The turns may give it any offer that the rest can do without, so it's enough that it could.
 fn Shares.must_yield(self, slot: Slot, itself: Slot) -> Bool {
+  claim result or @is_no_threat(slot, itself)
+
   @is_begun(slot)
     and @left[itself.need] > 0
     and @choice(itself).size >= @choice(slot).whole_size()

@@ -81,6 +81,17 @@ pub spec fn Supply.rules_out(self, pick: Pick) -> Bool {
   }
 }
 
+// No way of providing what's wanted gives this slot an offer that suits the other.
+pub spec fn Supply.keeps_from(self, slot: Slot, other: Slot) -> Bool {
+  every plan: List<Pick> {
+    every pick in plan {
+      if @has_stock_for(plan) and @is_met_by(plan) and pick.slot == slot {
+        not @has_stock_for([Pick { ..pick, slot: other }])
+      }
+    }
+  }
+}
+
 // At first, nothing is wanted.
 pub fn Supply.new(needs: [Need], offers: [Offer], today: Date) -> Supply {
   claim every slot: Slot { result.wanted_for(slot) == 0 }
@@ -261,13 +272,32 @@ pub fn Supply.is_enough(self, slot: Slot) -> Bool {
 // Whether there's a way to provide all that's wanted of this slot's kind, in which the slot takes
 // an offer that suits the other too.
 pub fn Supply.could_take_from(self, slot: Slot, other: Slot) -> Bool {
+  claim result or @keeps_from(slot, other)
+
   (own, others) = (@place_of(slot), @place_of(other))
   if own.shelf != others.shelf or @wanted(slot) == 0 { return false }
-  @shelves[own.shelf].with_piece_for_both(own.at, others.at).is_enough()
+  narrowed = @shelves[own.shelf].with_piece_for_both(own.at, others.at)
+  prove every plan: List<Pick> {
+    every at, pick in plan {
+      if @has_stock_for(plan)
+          and @is_met_by(plan)
+          and pick.slot == slot
+          and @can_give(Pick { ..pick, slot: other }) {
+        narrowed.never_runs_short()
+      }
+    }
+  } by {
+    serves_each_shelf(self, plan, own.shelf)
+    serves_both(@shelves[own.shelf], narrowed, @uses_of(plan, own.shelf), at, others.at)
+  }
+
+  narrowed.is_enough()
 }
 
 // Makes one of this want's pieces a want of its own, which has to suit the other as well.
 fn Shelf.with_piece_for_both(self, at: Size, other: Size) -> Shelf {
+  claim result.has_piece_for_both(self, at, other)
+
   (sooner, level) = (min(at, other), max(@wants[at].level, @wants[other].level))
   var wants = copy @wants
   wants[at].pieces -= 1

@@ -134,3 +134,10 @@ proof fn gains_no_more(shares: Shares, plan: List<Pick>, rival: List<Pick>) {
     prove sets_gained(slot, plan, shares.needs) == share_of(shares.sets, slot)
   }
 }
+
+// The need is met, or the slot may come before it, or can't be given an offer that suits it.
+spec fn Shares.is_no_threat(self, slot: Slot, itself: Slot) -> Bool {
+  @left.get(itself.need) == 0
+    or not plans.is_begun_and_no_larger(slot, itself, @needs)
+    or @supply.keeps_from(slot, itself)
+}

@@ -137,3 +137,62 @@ proof fn served_is_never_short(shelf: Shelf, uses: [Use]) {
     leaves_as_much(shelf, uses, at + 1, want.level)
   }
 }
+
+// A want's position once another is put in after `sooner`.
+spec fn shifted(at: Int, sooner: Int) -> Int {
+  if at > sooner { at + 1 } else { at }
+}
+
+spec fn Shelf.has_piece_for_both(self, before: Shelf, own: Int, other: Int) -> Bool {
+  one = before.wants.get(own) else return false
+  another = before.wants.get(other) else return false
+  sooner = min(own, other)
+  @wants.size == before.wants.size + 1
+    and @lots.size == before.lots.size
+    and @wants[sooner + 1].pieces == 1
+    and @wants[sooner + 1].level == max(one.level, another.level)
+    and (every at, was in before.wants {
+      want = @wants[shifted(at, sooner)]
+      want.level == was.level and want.pieces == was.pieces - Int(at == own)
+    })
+    and every at, was in before.lots {
+      lot = @lots[at]
+      lot.first_want == shifted(was.first_want, sooner)
+        and lot.level == was.level
+        and lot.count == was.count
+    }
+}
+
+// The use that suits both serves the new want, and the rest serve what they did.
+proof fn serves_both(before: Shelf, after: Shelf, uses: [Use], chosen: Size, other: Size) {
+  require before.is_in_order(), before.is_served_by(uses), chosen < uses.size
+  require after.has_piece_for_both(before, uses[chosen].want, other)
+  require before.is_right_use(Use { ..uses[chosen], want: other }),
+    before.wants[uses[chosen].want].pieces > 0
+  claim after.never_runs_short()
+
+  sooner = min(uses[chosen].want, other)
+  kept = uses.map(use => Use {
+    ..use,
+    want: shifted(use.want, sooner),
+    first_want: shifted(use.first_want, sooner),
+  })
+
+  moved = kept.with_item_at(chosen, Use { ..kept[chosen], want: sooner + 1 })
+  prove every use in moved { after.is_right_use(use) }
+  prove every at, want in after.wants {
+    0 <= want.pieces <= moved.count(use => use.want == at)
+  } by {
+    if at != sooner + 1 {
+      was = if at > sooner { at - 1 } else { at }
+      prove want.pieces == before.wants[was].pieces - Int(was == uses[chosen].want)
+      prove kept.count(use => use.want == at) == uses.count(use => use.want == was)
+    }
+  }
+
+  prove every at, lot in after.lots { moved.count(use => use.lot == at) <= lot.count } by {
+    prove kept.count(use => use.lot == at) == uses.count(use => use.lot == at)
+  }
+
+  served_is_never_short(after, moved)
+}

@@ -39,11 +39,16 @@ spec fn Supply.use_of(self, pick: Pick, shelf: Size) -> Use {
   Use { want: to.at, lot: from.at, first_want: lot.first_want, level: lot.level }
 }
 
+spec fn Supply.uses_of(self, plan: [Pick], shelf: Size) -> [Use] {
+  plan.map(pick => @use_of(pick, shelf))
+}
+
 proof fn serves_each_shelf(supply: Supply, plan: [Pick], shelf: Size) {
   require supply.has_stock_for(plan), supply.is_covered_by(plan), shelf < supply.shelves.size
   claim supply.shelves[shelf].never_runs_short()
+  claim supply.shelves[shelf].is_served_by(supply.uses_of(plan, shelf))
 
-  uses = plan.map(pick => supply.use_of(pick, shelf))
+  uses = supply.uses_of(plan, shelf)
   prove every use in uses { supply.shelves[shelf].is_right_use(use) }
   prove every at, want in supply.shelves[shelf].wants {
     0 <= want.pieces <= uses.count(use => use.want == at)
