@@ -199,8 +199,9 @@ Only tested:
   who must be sent the same replies when offers or asks that they may not see are changed. NOTES.md says
   what an elder can still work out.
 - Races, also across two servers.
-- Size: 20,000 offers against 100 needs take about two seconds to match. Promises slow down as an
-  occasion grows. Timed by hand, 100 at once took 2 seconds among 2,000 asks, and 22 among 18,000.
+- Size: 20,000 offers against 100 needs take about three seconds to match, as do 50 groups that each use
+  up their search. Timed by hand, the most that we saw was 11 seconds, with 400 begun sets of one kind.
+  Promises slow down as an occasion grows: 100 at once took 2 seconds among 2,000 asks, and 22 among 18,000.
 
 Generated histories of asks, answers, changed offers, dates, worths and shares, and passing days go
 through the routes, and are compared with a plain model after each step. Recorded gifts, the 730 days for

@@ -7,7 +7,7 @@ import ./plans { Slot }
 import ./supply { Supply }
 
 // This is for each linked group of needs. With the most needs and 20,000 offers, trying this many
-// takes about half a second. Smaller groups have quicker tries.
+// takes about half a second. Fifty small groups take a few seconds in all.
 const max_mixes = 20_000
 
 // How many whole sets each slot is to gain, in the order of the slots.
