@@ -45,12 +45,14 @@
   can be brought forward past a promised item's arrival.
 - A kind is the same whatever its case, and whichever apostrophe stands for the fakauʻa. If an older
   database lists two such spellings, they stay two kinds, and each is found by its exact spelling.
-- The thing itself is proposed before an alternative, and alternatives in the elder's order. But a need
-  takes its alternative if that lets another be met, as far as a search can find. Each linked group
-  has its own search of 20,000 mixes, which is divided among those of its needs that are short. It's
-  searched once more if a begun set has to yield.
-- A set that's begun is finished first, unless a more fitting choice of the same kind can be had in no
+- The thing itself is tried before an alternative, and alternatives in the elder's order. But a need
+  takes its alternative if that lets another be met, as far as a search can find. That needn't be the most
+  fitting way to meet both, so two needs can each get a less fitting piece than they would by swapping.
+- Each linked group has its own search of 20,000 mixes, which is divided among those of its needs that
+  are short. It's searched once more if a begun set has to yield.
+- A set that's begun is tried first, unless a more fitting choice of the same kind can be had in no
   more pieces than the set is missing. So a launima comes first, even if small pieces are on offer too.
+  A set that loses its piece to another begun set can stay unfinished, even if that piece ends up left over.
 - Where rule 18 needs only some begun sets to yield, the later alternative does, then the one of smaller
   pieces, and then the later need. Pieces that are given up go to another begun set before any need that's
   smaller than that whole set. The rule covers every piece that's proposed for a choice with a begun set.

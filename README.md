@@ -120,14 +120,44 @@ api $tupou /offers/$ngatu -X PATCH --json '{"travel_days":30}'    # "code":"too_
 A list has `items`, and if there are more, a `next` to send as `?after=`. An error has an `error`, and
 often a `code`. A write can be retried safely under an `Idempotency-Key` header.
 
+## Limits
+For a household:
+- **A late promise goes on counting.** A change that would make it late is refused, and the same
+  `travel_days` again isn't a change, so the elder still sees the old day. Tell the elder, or decline and
+  then change the offer.
+- **The days that are left become the journey to every occasion.** If your ask is released or declined, set
+  `travel_days` back to the whole journey.
+- **The days that are left don't count down until you promise,** so the ask can lapse while the item is on
+  its way. Promise on the day that you set them. If it has lapsed, the elder can still receive it.
+- **Any change starts the journey again,** so an earlier `ready_on` can make the arrival later. Once the item
+  has set out, send the days that are left as `travel_days` with every change.
+
+For an elder, who can post any part of a proposal, and give an offer the `choice_id` of any choice it fits:
+- **Something can be called lacking that could be had.** The search stops at 20,000 mixes for each group of
+  needs that are linked by their kinds. Three needs can be enough, if they have several alternatives and a
+  set of many pieces. Ask for the proposed pieces that would make the lacking set, under its `choice_id`,
+  and get the proposal again.
+- **Two needs can each get a less fitting piece than they would by swapping.** Swap their `choice_id`s
+  before you post.
+- **With two begun sets, one can be left unfinished while the piece that would finish it is left over.**
+  Post just the asks for the other need, and get the proposal again. Or release the pieces that are held.
+- **A household can be put over the share when nobody need be,** since it goes piece by piece. Use `?spare=`
+  to see who else could give, and post some asks from each proposal.
+- **A slip in a date can end the unanswered asks.** A past year is accepted, so they lapse, and correcting it
+  releases them. They still count as those households' turns. Check a date before you send it, or ask for
+  the same items again, by the `offer_id`s in `GET …/asks`.
+- **A misspelled `spare` is ignored,** as in `?spares=4` or `?spare[]=4`. Write `?spare=4`, and check the names
+  in the proposal.
+
 ## What's proved, and what's tested
 The proofs are about the decisions, for whatever needs, offers, standings, worths, share and date
 they're given.
 
 A need's *choices* are the thing itself and its alternatives. A *set* is the piece or pieces of one choice
-that count as one of the need, and a proposal's *mix* is how many sets it takes of each choice. An item is
-*in time* if it would arrive by its need's date, setting out today or when it's ready, whichever is later.
-That's judged at each decision, so a promise still counts if its item later falls overdue.
+that count as one of the need, and it's *begun* if only some of its pieces are promised, received or awaited.
+A proposal's *mix* is how many sets it takes of each choice. An item is *in time* if it would arrive by its
+need's date, setting out today or when it's ready, whichever is later. That's judged at each decision, so a
+promise still counts if its item later falls overdue.
 
 Of every proposal:
 - Each item is of a kind that the elder listed, is at least the listed size, and is in time. None is
@@ -144,8 +174,7 @@ Of every proposal:
 - Each piece in turn goes to the offer that's least over the share. Ties go to the household asked least
   recently, then the least worth given, the fewest gifts and the smaller piece, counting the proposal's
   own earlier pieces. An offer is passed over only if taking it would leave no way to provide the rest
-  of the proposal. Since this goes piece by piece, a household can end up over the share when another
-  proposal would have kept everyone within it.
+  of the proposal.
 - A household that it has already named counts as asked more recently than any that it hasn't, whenever
   they were really asked.
 - Each `over_share` is how far that piece would put its household over the share, or else 0. It counts
@@ -182,10 +211,9 @@ The database checks these at every commit, whichever route made it:
 Only tested:
 - Which mix a proposal takes, and so which need goes short. No alternative is begun while the thing
   itself is left over, and no set takes pieces that would by themselves be a more fitting gift. With no
-  alternatives it covers as much as any proposal could. With them it can miss a better mix (REVIEWS.md):
-  - It tries only 20,000 other mixes, so it can call something lacking that could be had. That can happen
-    with just three needs, if they have several alternatives and a set of many pieces.
-  - Two needs can each get a less fitting piece than they would by swapping.
+  alternatives it covers as much as any proposal could. With them it can miss a better mix (see Limits).
+- That a begun set keeps its place when no need as large is short of the same offer.
+- That needs which aren't linked by a kind, directly or through other needs, don't change each other's mix.
 - Which offers are free or barred by a decline, the counts of promised and awaited pieces, the standings,
   and which gifts and asks make up a load.
 - When an unanswered ask would arrive or lapses, what releases a lapsed ask, and that it's never
