@@ -185,13 +185,10 @@ fn Shares.yield_to_larger_needs(edit self, slots: [Slot]) -> Bool {
     }
 
     for tried, itself in themselves {
-      invariant has_yielded or identical(self, old self)
       invariant has_yielded
         or every earlier in themselves[..tried] { (old self).is_no_threat(slot, earlier) }
 
       while @must_yield(slot, itself) {
-        invariant has_yielded or identical(self, old self)
-
         @add(slot, -1)
         has_yielded = true
 

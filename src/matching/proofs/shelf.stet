@@ -179,19 +179,13 @@ proof fn serves_both(before: Shelf, after: Shelf, uses: [Use], chosen: Size, oth
   })
 
   moved = kept.with_item_at(chosen, Use { ..kept[chosen], want: sooner + 1 })
-  prove every use in moved { after.is_right_use(use) }
   prove every at, want in after.wants {
     0 <= want.pieces <= moved.count(use => use.want == at)
   } by {
     if at != sooner + 1 {
       was = if at > sooner { at - 1 } else { at }
       prove want.pieces == before.wants[was].pieces - Int(was == uses[chosen].want)
-      prove kept.count(use => use.want == at) == uses.count(use => use.want == was)
     }
-  }
-
-  prove every at, lot in after.lots { moved.count(use => use.lot == at) <= lot.count } by {
-    prove kept.count(use => use.lot == at) == uses.count(use => use.lot == at)
   }
 
   served_is_never_short(after, moved)
