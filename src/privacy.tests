@@ -1,5 +1,6 @@
-// Rule 5, for elders and the keeper. two_worlds plays a scene twice, with only a secret changed.
-// The outsiders then try every route, including any that's added later, and must be sent the same.
+// The privacy rule in NOTES.md, for elders and the keeper. two_worlds plays a scene twice, with
+// only a secret changed. The outsiders then try every route, including any that's added later,
+// and must be sent the same.
 import keys
 import server/scenarios { Reply, TestClient }
 import server/two_worlds
