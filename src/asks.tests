@@ -43,6 +43,21 @@ test "asks are refused together if any is unsuitable, late, repeated or not need
   })
 }
 
+test "an empty list of asks is accepted, one of over 2,000 is refused, and neither asks anybody" {
+  scenes.with_wedding_in_2030(wedding => {
+    _ = wedding.need(`{"wanted":{"kind":"ngatu","size":50}}`)
+    ana = add_household("Ana")
+    id = scenes.offer_for_june(ana, "ngatu", 50)
+
+    empty = wedding.ask([])
+    expect empty.status() == 201 and empty.body == `{"asked":0}`
+    too_long = wedding.ask(List.filled(2001, (id, 1)))
+    expect too_long.status() == 400 and too_long.text_at("field") == "asks"
+    expect wedding.asks().int_at("items.size") == 0
+    expect ana.get("/standing").json_at("last_asked") == "null"
+  })
+}
+
 test "when two elders ask for one item at once, only one gets it" {
   with_wedding(wedding => {
     both = [wedding, wedding.another("Funeral")]

@@ -20,6 +20,20 @@ test "elders list the kinds, once each however they're typed" {
   })
 }
 
+test "spaces count only inside a kind's name, which can have 100 characters" {
+  with_server(() => {
+    mele = add_elder("Mele")
+    for (name, status) in [("kie tonga", 201), (" Kie Tonga ", 409), ("kie  tonga", 201)] {
+      expect mele.post("/kinds", "\{\"name\":\"{name}\",\"unit\":\"feet\"}").status() == status
+    }
+
+    for (length, status) in [(100, 201), (101, 400)] {
+      name = "ā".repeat(length)
+      expect mele.post("/kinds", "\{\"name\":\"{name}\",\"unit\":\"feet\"}").status() == status
+    }
+  })
+}
+
 test "any elder may change a kind's worth, and nothing else about it" {
   with_server(() => {
     (mele, sione) = (add_elder("Mele"), add_elder("Sione"))

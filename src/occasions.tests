@@ -136,6 +136,25 @@ test "canceling frees what was asked for or promised, and keeps what was receive
   })
 }
 
+test "a canceled occasion's need shows as lacking, even after a gift is recorded for it" {
+  with_wedding_in_2030(wedding => {
+    _ = wedding.need(`{"wanted":{"kind":"ngatu","size":50}}`)
+    (ana, sela) = (add_household("Ana"), scenes.Giver { id: 4, client: add_household("Sela") })
+    _ = wedding.ask([(scenes.offer_for_june(ana, "ngatu", 50), 1)])
+    expect ana.post("/asks/1/promise", "").status() == 200
+
+    expect wedding.elder.post("{wedding.path}/cancel", "").status() == 204
+    expect ana.get("/asks").text_at("items.0.status") == "released"
+    expect ana.get("/standing").int_at("recent_gifts") == 0
+    expect wedding.lacking_and_left_to_ask() == (1, 1)
+
+    wedding.record_gift(sela, "ngatu", 50)
+    expect sela.recent_gifts_and_worth() == (1, 50)
+    expect sela.client.get("/standing").json_at("last_asked") == "null"
+    expect wedding.lacking_and_left_to_ask() == (1, 1)
+  })
+}
+
 test "an ask that races a cancellation holds nothing afterward" {
   with_wedding(wedding => {
     _ = wedding.need(a_mat)

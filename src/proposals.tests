@@ -43,6 +43,26 @@ test "the elder may spare a household" {
   })
 }
 
+test "sparing a household can turn a proposal to an alternative, and an unknown one is ignored" {
+  scenes.with_wedding_in_2030(wedding => {
+    _ = wedding.need(launima_or_halves)
+    for (name, size) in [("Ana", 50), ("Sela", 25), ("Lupe", 25)] {
+      _ = scenes.offer_for_june(add_household(name), "ngatu", size)
+    }
+
+    (sparing_ana, sparing_both) = ("?spare=3", "?spare=3&spare=4")
+    expect wedding.proposed() == ["Ana ngatu 50"]
+    expect wedding.proposed(sparing_ana) == ["Sela ngatu 25", "Lupe ngatu 25"]
+    expect wedding.proposal(sparing_ana).json_at("still_lacking") == "[]"
+    expect wedding.proposed(sparing_both).is_empty()
+    expect wedding.proposal(sparing_both).json_at("still_lacking")
+      == `[{"need_id":1,"kind":"ngatu","size":50,"needed_by":"2030-06-15","quantity":1}]`
+
+    expect wedding.proposed("?spare=999999") == ["Ana ngatu 50"]
+    expect wedding.proposal("?spare=Ana").status() == 400
+  })
+}
+
 test "an offer drops out at midnight in Tonga, once it couldn't arrive in time" {
   with_wedding(wedding => {
     _ = wedding.need(`{"wanted":{"kind":"kie","size":20},"needed_by":"2027-03-11"}`)
@@ -132,6 +152,32 @@ test "listing food that nobody offers changes no ask, and leaves only the food l
       seen = wedding.proposal()
       expect seen.int_at("still_lacking.size") == listed and seen.json_at("asks") == asks
     }
+  })
+}
+
+test "to swap two needs' pieces, the elder gives each the choice that it fits in the other need" {
+  scenes.with_wedding_in_2030(wedding => {
+    _ = wedding.elder.post("/kinds", `{"name":"fihu","unit":"feet"}`)
+
+    // The first need's choices are 1 to 3, and the second's are 4 to 6.
+    _ = wedding.need("""
+      \{"wanted":\{"kind":"kie","size":20},"quantity":2,
+      "alternatives":[\{"kind":"fala","size":20},\{"kind":"fihu","size":20}]}
+      """)
+    _ = wedding.need("""
+      \{"wanted":\{"kind":"ngatu","size":50},
+      "alternatives":[\{"kind":"fala","size":20},\{"kind":"kie","size":20}]}
+      """)
+    kie = scenes.offer_for_june(add_household("Ana"), "kie", 20)
+    fala = scenes.offer_for_june(add_household("Sela"), "fala", 20)
+    fihu = scenes.offer_for_june(add_household("Lupe"), "fihu", 20)
+    expect outline(wedding) == ["Sela for 1", "Lupe for 1", "Ana for 2"]
+
+    exchanged = wedding.ask([(fala, 6), (fihu, 3), (kie, 2)])
+    expect exchanged.status() == 409 and exchanged.text_at("code") == "unsuitable"
+    refitted = wedding.ask([(fala, 5), (fihu, 3), (kie, 1)])
+    expect refitted.status() == 201 and refitted.body == `{"asked":3}`
+    for at in 0..2 { expect wedding.needs().int_at("items.{at}.left_to_ask") == 0 }
   })
 }
 

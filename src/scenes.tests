@@ -124,6 +124,12 @@ pub fn offer(household: TestClient, kind: Str, size: Int, travel_days: Int = 0) 
   household.post("/offers", body.finish()).text_at("id")
 }
 
+// The same, for an item that's ready on 2030-06-01.
+pub fn offer_for_june(household: TestClient, kind: Str, size: Int, travel_days: Int = 7) -> Text {
+  body = json.object().text("kind", kind).int("size", size).int("travel_days", travel_days)
+  household.post("/offers", body.text("ready_on", "2030-06-01").finish()).text_at("id")
+}
+
 pub fn Gathering.proposal(self, query: Str = "") -> Reply { @elder.get("{@path}/proposal{query}") }
 
 // Each proposed ask, as in "Fifita ngatu 50".

@@ -294,6 +294,21 @@ test "however an ask lapsed, it stays so through every change, and the elder can
   })
 }
 
+test "declining a lapsed ask bars its item, even once it's in time, but not a fresh offer" {
+  with_ngatu_asked_for((wedding, ngatu) => {
+    ngatu.change(`{"travel_days":21}`)
+    expect ngatu.household.post("/asks/1/decline", "").status() == 204
+    ngatu.change(`{"travel_days":1}`)
+    expect ngatu.ask_for(wedding) == "declined 2030-06-22"
+    expect wedding.asks().json_at("items.0.is_too_late") == "false"
+    expect wedding.proposed().is_empty()
+
+    expect ngatu.household.delete("/offers/{ngatu.id}").status() == 204
+    _ = scenes.offer_for_june(ngatu.household, "ngatu", 50)
+    expect wedding.proposed() == ["Ana ngatu 50"]
+  })
+}
+
 // ## Changes after a promise is taken back
 
 // The answer has to be accepted.
