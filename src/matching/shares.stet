@@ -1,7 +1,6 @@
 // Decides how much of each need to meet by each of its choices, before any household is chosen.
 //
-// It covers as much as can be covered by the things themselves, and then turns to alternatives.
-// Single exchanges are quick, so it makes those itself, and leaves the rest to the search in mixes.
+// The first function has the steps, and each section below it serves one rule of the mix.
 part proofs/shares
 
 import graph
@@ -83,12 +82,27 @@ pub fn share_out(needs: [Need], take supply: Supply) -> Supply {
   // Where offers are scarce, large pieces are kept for the needs that are as large.
   slots = supply.slots.sorted_by(slot => (slot.choice, -needs[slot.need].choices[slot.choice].size))
   var shares = Shares(needs, supply)
-  for group in linked_groups(slots, needs) { shares.share_among(group) }
 
-  // This ends, since each set that's given up lets a need have the thing itself.
+  // Each group is dealt with by itself, so that no other needs use up its search.
+  for group in linked_groups(slots, needs) {
+    // Begun sets come first, so that those who were asked for them weren't asked for nothing.
+    for slot in group { shares.finish_if_begun(slot) }
+    shares.meet_the_rest(group)
+
+    // Only now is it known which needs are left short, and so which begun sets have to yield. A
+    // need that loses its set then competes for its other choices, so the rest is decided afresh.
+    if shares.yield_begun_sets(group) {
+      shares.restart_from_begun_sets(group)
+      shares.meet_the_rest(group)
+    }
+  }
+
+  // Deciding afresh can again finish a begun set that has to yield, so that goes on, with no more
+  // searching, until none does. It ends, since each set that yields lets a need have the thing
+  // itself. This takes all the slots at once, since the claims above rest on it and not on groups.
   loop {
-    shares.settle(slots)
-    if not shares.yield_to_larger_needs(slots) { break }
+    shares.use_freed_offers(slots)
+    if not shares.yield_begun_sets(slots) { break }
   }
 
   proof wants_its_shares(shares)
@@ -132,45 +146,134 @@ fn linked_groups(slots: [Slot], needs: [Need]) -> List<List<Slot>> {
   slots.group_by(slot => labels[slot.need]).values()
 }
 
-// Takes the slots of one linked group, so that no other needs use up its search.
-fn Shares.share_among(edit self, slots: [Slot]) {
-  // A set that's begun is finished first, so that those who were asked weren't asked for nothing.
-  for slot in slots { @finish_if_begun(slot) }
-  @share_the_rest(slots)
-
-  // Only now is it known which needs are left short.
-  if not @yield_to_larger_needs(slots) { return }
-
-  // The needs that lost a set now compete for their other choices, so all but the begun sets is
-  // shared out again. One that isn't finished still comes before any need that's smaller.
-  for slot in slots {
-    kept = if @is_begun(slot) { min(@sets_of(slot), 1) } else { 0 }
-    @add(slot, kept - @sets_of(slot))
-  }
-
-  for slot in slots.sorted_by(each => -@choice(each).whole_size()) {
-    if slot.choice == 0 { @fill(slot) } else { @finish_if_begun(slot) }
-  }
-
-  @share_the_rest(slots)
-}
-
-fn Shares.is_begun(self, slot: Slot) -> Bool { @choice(slot).loose_pieces() > 0 }
+// ## Meeting as much as can be met
 
 fn Shares.finish_if_begun(edit self, slot: Slot) {
   if @is_begun(slot) and @sets_of(slot) == 0 { _ = @try_add(slot, 1) }
 }
 
-fn Shares.share_the_rest(edit self, slots: [Slot]) {
+fn Shares.meet_the_rest(edit self, slots: [Slot]) {
+  // In the slots' order, the things themselves are served before any alternative.
   for slot in slots { @fill(slot) }
-  for slot in slots { @make_room(slot, slots) }
-  @settle(slots)
-  @remix(slots)
-  @settle(slots)
+
+  // A need takes another of its choices if that lets a short one be met. Single exchanges are
+  // quick, so the search is left with just what takes several.
+  @help_short_needs_by_exchange(slots)
+  @help_short_needs_by_search(slots)
 }
 
+// Adds as many sets as there are offers for.
+fn Shares.fill(edit self, slot: Slot) {
+  claim @is_full(slot) and @has_no_less(old self)
+
+  var step = @left[slot.need]
+  while step > 0 {
+    spec before = self
+    if not @try_add(slot, step) { step /= 2 }
+    proof stays_full(before, self)
+  }
+}
+
+fn Shares.help_short_needs_by_exchange(edit self, slots: [Slot]) {
+  for from in slots {
+    for choice in 0..@needs[from.need].choices.size {
+      if choice != from.choice {
+        @exchange_while_it_helps(from, Slot { ..from, choice }, slots)
+      }
+    }
+  }
+
+  @use_freed_offers(slots)
+}
+
+// Moves a need's sets from one of its choices to another, for as long as each move lets a short
+// need have a set of the kind that was freed.
+fn Shares.exchange_while_it_helps(edit self, from: Slot, to: Slot, slots: [Slot]) {
+  proved require from.need == to.need and from != to
+
+  for short in slots {
+    if @choice(short).kind != @choice(from).kind { continue }
+    while @left[short.need] > 0 {
+      if not @try_move(from, to) { return }
+      if not @try_add(short, 1) {
+        @add(to, -1)
+        @add(from, 1)
+        break
+      }
+    }
+  }
+}
+
+// Takes the best mix that the search can find from this one.
+fn Shares.help_short_needs_by_search(edit self, slots: [Slot]) {
+  mix = mixes.improve(slots.map(slot => u16(@sets_of(slot))), slots, @needs, @supply)
+  for slot in slots { @add(slot, -@sets_of(slot)) }
+  for at, slot in slots {
+    if mix[at] > 0 and not @try_add(slot, mix[at]) { panic("the search finds a mix that works") }
+  }
+
+  @use_freed_offers(slots)
+}
+
+// ## Leaving no offer over that would give a need more, or a more fitting choice
+
+// This follows each step that gives sets up: exchanging, searching and yielding. Any of them can
+// free more pieces than it takes.
+fn Shares.use_freed_offers(edit self, slots: [Slot]) {
+  claim every slot in slots { @is_full(slot) }
+
+  loop {
+    for at, slot in slots {
+      invariant every earlier in slots[..at] { @is_full(earlier) }
+
+      spec before = self
+      @fill(slot)
+      proof stays_full(before, self)
+    }
+
+    spec filled = self
+    var has_moved = false
+    for slot in slots {
+      invariant has_moved or @has_no_less(filled)
+
+      while @try_more_fitting_choice(slot) {
+        invariant has_moved or @has_no_less(filled)
+
+        has_moved = true
+      }
+    }
+
+    if not has_moved {
+      proof stays_full(filled, self)
+      return
+    }
+  }
+}
+
+// Moves one set to a choice that the elder prefers.
+fn Shares.try_more_fitting_choice(edit self, from: Slot) -> Bool {
+  claim result or @has_no_less(old self)
+
+  for choice in 0..from.choice {
+    to = Slot { need: from.need, choice }
+    if @sets_of(from) == 1 and is_finished_first(@choice(from), @choice(to)) { continue }
+    if @try_move(from, to) { return true }
+  }
+
+  false
+}
+
+// A set that's begun comes before a more fitting choice, unless finishing it could take the very
+// pieces that would make that choice. The turns pay no heed to how much too large a piece is.
+fn is_finished_first(set: fit.Choice, more_fitting: fit.Choice) -> Bool {
+  missing = set.pieces - set.loose_pieces()
+  set.loose_pieces() > 0 and (set.kind != more_fitting.kind or missing < more_fitting.pieces)
+}
+
+// ## Keeping begun sets from taking the thing itself from a larger need
+
 // Gives up the begun sets that have to yield, the last first. Returns whether there were any.
-fn Shares.yield_to_larger_needs(edit self, slots: [Slot]) -> Bool {
+fn Shares.yield_begun_sets(edit self, slots: [Slot]) -> Bool {
   claim result or identical(self, old self)
   claim result or every slot in slots {
     every itself in slots { itself.choice != 0 or @is_no_threat(slot, itself) }
@@ -214,41 +317,26 @@ fn Shares.must_yield(self, slot: Slot, itself: Slot) -> Bool {
     and @supply.could_take_from(slot, itself)
 }
 
-// A set that gave way may have freed more pieces than were taken.
-fn Shares.settle(edit self, slots: [Slot]) {
-  claim every slot in slots { @is_full(slot) }
+// Clears the mix, apart from the begun sets that it still finishes. One that it doesn't is tried
+// again, after the needs that are at least as large as its whole set and before any that's smaller.
+fn Shares.restart_from_begun_sets(edit self, slots: [Slot]) {
+  for slot in slots {
+    kept = if @is_begun(slot) { min(@sets_of(slot), 1) } else { 0 }
+    @add(slot, kept - @sets_of(slot))
+  }
 
-  loop {
-    for at, slot in slots {
-      invariant every earlier in slots[..at] { @is_full(earlier) }
-
-      spec before = self
-      @fill(slot)
-      proof stays_full(before, self)
-    }
-
-    spec filled = self
-    var has_moved = false
-    for slot in slots {
-      invariant has_moved or @has_no_less(filled)
-
-      while @try_move_up(slot) {
-        invariant has_moved or @has_no_less(filled)
-
-        has_moved = true
-      }
-    }
-
-    if not has_moved {
-      proof stays_full(filled, self)
-      return
-    }
+  for slot in slots.sorted_by(each => -@choice(each).whole_size()) {
+    if slot.choice == 0 { @fill(slot) } else { @finish_if_begun(slot) }
   }
 }
+
+// ## Reading and changing one slot
 
 fn Shares.choice(self, slot: Slot) -> read fit.Choice { @needs[slot.need].choices[slot.choice] }
 
 fn Shares.sets_of(self, slot: Slot) -> Int { @sets.get(slot) else panic("every slot is counted") }
+
+fn Shares.is_begun(self, slot: Slot) -> Bool { @choice(slot).loose_pieces() > 0 }
 
 // Adds sets, or takes them away, without asking whether there's enough.
 fn Shares.add(edit self, slot: Slot, more: Int) {
@@ -283,71 +371,6 @@ fn Shares.try_add(edit self, slot: Slot, more: Int) -> Bool {
   prove more > 1 or (old self).is_full(slot)
   @add(slot, -more)
   false
-}
-
-// Adds as many sets as there are offers for.
-fn Shares.fill(edit self, slot: Slot) {
-  claim @is_full(slot) and @has_no_less(old self)
-
-  var step = @left[slot.need]
-  while step > 0 {
-    spec before = self
-    if not @try_add(slot, step) { step /= 2 }
-    proof stays_full(before, self)
-  }
-}
-
-// Meets this slot's need by another of its choices, wherever that frees offers for a need that
-// would otherwise go without.
-fn Shares.make_room(edit self, from: Slot, slots: [Slot]) {
-  for choice in 0..@needs[from.need].choices.size {
-    if choice != from.choice { @give_way(from, Slot { need: from.need, choice }, slots) }
-  }
-}
-
-fn Shares.give_way(edit self, from: Slot, to: Slot, slots: [Slot]) {
-  proved require from.need == to.need and from != to
-
-  for short in slots {
-    if @choice(short).kind != @choice(from).kind { continue }
-    while @left[short.need] > 0 {
-      if not @try_move(from, to) { return }
-      if not @try_add(short, 1) {
-        @add(to, -1)
-        @add(from, 1)
-        break
-      }
-    }
-  }
-}
-
-// Takes the best mix that the search can find from this one.
-fn Shares.remix(edit self, slots: [Slot]) {
-  mix = mixes.improve(slots.map(slot => u16(@sets_of(slot))), slots, @needs, @supply)
-  for slot in slots { @add(slot, -@sets_of(slot)) }
-  for at, slot in slots {
-    if mix[at] > 0 and not @try_add(slot, mix[at]) { panic("the search finds a mix that works") }
-  }
-}
-
-// Moves one set to a choice that the elder prefers.
-fn Shares.try_move_up(edit self, from: Slot) -> Bool {
-  claim result or @has_no_less(old self)
-
-  for choice in 0..from.choice {
-    to = Slot { need: from.need, choice }
-    if @sets_of(from) == 1 and is_finished_first(@choice(from), @choice(to)) { continue }
-    if @try_move(from, to) { return true }
-  }
-
-  false
-}
-
-// A set that's begun comes before a more fitting choice, unless finishing it could take the very
-// pieces that would make that choice. The turns pay no heed to how much too large a piece is.
-fn is_finished_first(set: fit.Choice, more_fitting: fit.Choice) -> Bool {
-  missing = set.pieces - set.loose_pieces()
-  set.loose_pieces() > 0 and (set.kind != more_fitting.kind or missing < more_fitting.pieces)
 }
 
 fn Shares.try_move(edit self, from: Slot, to: Slot) -> Bool {

@@ -33,7 +33,7 @@ test "a set that's begun is finished first, and passed over if it can't be" {
   expect pieces_wanted([begun], [offer(1, "kie", 20)]) == [[1, 0]]
 }
 
-test "a begun set gives way to a more fitting one of its kind, unless that takes more pieces" {
+test "a begun set is passed over for a more fitting one of its kind, unless that takes more pieces" {
   for (promised, wanted) in [(u32(3), [0, 2, 0]), (4, [0, 0, 1])] {
     fifths = Choice { ..choice("ngatu", 10, pieces: 5), promised }
     needs = [need(1, 9, launima_or_halves() + [fifths])]
@@ -156,4 +156,10 @@ test "what one begun set gives up goes to another before any need that's smaller
 test "a need whose begun set yields has its usual claim on the thing itself" {
   needs = [launima(), kie_or_begun(5), need(1, 9, [choice("fala", 20), choice("kie", 20)])]
   expect pieces_wanted(needs, ngatu([50]) + [offer(1, "kie", 20)]) == [[1], [1, 0], [0, 0]]
+}
+
+test "a begun set that's only finished once another has yielded has to yield too" {
+  sets = [2, 3].map(pieces => Choice { ..choice("ngatu", 5, fit.Pieces(pieces)), promised: 1 })
+  needs = [need(2, 9, [choice("kie", 20)] + sets), need(2, 9, [choice("ngatu", 10)])]
+  expect pieces_wanted(needs, ngatu([5, 25, 40])) == [[0, 1, 0], [2]]
 }
