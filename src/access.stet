@@ -1,5 +1,7 @@
 // Who is calling, and which rows they may reach. A statement takes each table from one of these
 // functions, so a handler can't forget whose rows they are.
+part access/lapses
+
 import error
 import json { Json }
 import keys
@@ -228,48 +230,16 @@ pub fn asks_by(elder: InCharge) -> sql.Writable<Asks, sql.Everyone> {
   Asks.rows().restrict_to("occasion_id = {elder.occasion.id}")
 }
 
-pub data DatedAsk {
-  id: Int,
-  occasion_id: Int,
-  household_id: Int,
-  need_id: Int?,
-  choice_id: Int?,
-  offer_id: Uuid?,
-  kind: Text,
-  size: Int,
-  status: Status,
-  asked_at: Moment,
-  needed_by: Date?,
-  arrives_on: Date,
-  is_too_late: Bool,
-}
-
-pub DatedAsk is Row
-
-// Until an ask is answered its item hasn't set out, so its arrival slips as the days pass. Once
-// that's later than it's needed, the ask has lapsed. If its offer is then changed, the dates may no
-// longer show that, so it's saved as `stays_lapsed`.
-pub fn with_dates(asks: sql.Rows<Asks>) -> sql.Rows<DatedAsk> {
-  """
-    select ask.id, ask.occasion_id, ask.household_id, c.need_id, ask.choice_id, ask.offer_id, ask.kind,
-      ask.size, ask.status, ask.asked_at, n.needed_by,
-      greatest(ask.arrives_on, {calendar.today()}::date + o.travel_days) as arrives_on,
-      coalesce(ask.status = 'asked' and (ask.stays_lapsed
-        or greatest(ask.arrives_on, {calendar.today()}::date + o.travel_days) > n.needed_by), false)
-        as is_too_late
-    from {asks}
-    left join {Offers.rows()} o on o.id = ask.offer_id and ask.status = 'asked'
-    left join {Choices.rows()} c on c.id = ask.choice_id
-    left join {Needs.rows()} n on n.id = c.need_id
-    """
-}
+// These are conditions on an ask. One that's open hasn't ended, though it may have lapsed.
+pub const is_open: Sql = "status in ('asked', 'promised')"
+const is_given: Sql = "status in ('promised', 'received')"
 
 pub data Hold is Row { offer_id: Uuid? }
 
 // The offers that are being kept for an occasion.
 fn holds() -> sql.Rows<Hold> {
-  open = Asks.rows().where("status in ('asked', 'promised')").read_only()
-  "select offer_id from {with_dates(open)} a where not is_too_late"
+  open = Asks.rows().where("{is_open}").read_only()
+  "select offer_id from {with_dates(open)} a where not has_lapsed"
 }
 
 pub fn is_held(household: Household, edit tx: Tx, offer_id: Uuid) -> Bool {
@@ -278,24 +248,6 @@ pub fn is_held(household: Household, edit tx: Tx, offer_id: Uuid) -> Bool {
     where offer.id = {offer_id}
     """)
     is not none
-}
-
-// Ends any lapsed ask for these offers, whoever made it, so that they can be put to another use.
-pub fn release_lapsed_asks(offer_ids: [Uuid]) -> sql.Statement {
-  release_lapsed(Asks.rows().where("offer_id = any({offer_ids}::uuid[])"))
-}
-
-// Send this before these choices are removed, or their need's date changes. The need may have been
-// met by others since, so a later date mustn't bring a lapsed ask back.
-pub fn release_lapsed_asks_by(elder: InCharge, choice_ids: [Int]) -> sql.Statement {
-  release_lapsed(asks_by(elder).where("choice_id = any({choice_ids})"))
-}
-
-fn release_lapsed(asks: sql.Writable<Asks, sql.Everyone>) -> sql.Statement {
-  """
-    update {asks} set status = 'released'
-    where id in (select a.id from {with_dates(asks.read_only())} a where a.is_too_late)
-    """
 }
 
 // An item that has been given is no longer the household's to offer.
@@ -309,8 +261,8 @@ pub data Tally is Row { choice_id: Int?, promised: Int, awaited: Int }
 // The whole family may see these counts, which name nobody.
 pub fn tallies(occasion_id: Int) -> sql.Rows<Tally> {
   """
-    select choice_id, count(*) filter (where status in ('promised', 'received')) as promised,
-      count(*) filter (where status = 'asked' and not is_too_late) as awaited
+    select choice_id, count(*) filter (where {is_given}) as promised,
+      count(*) filter (where {is_awaited}) as awaited
     from {with_dates(Asks.rows().where("occasion_id = {occasion_id}").read_only())} a
     group by choice_id
     """
@@ -339,8 +291,7 @@ pub data Contribution is Row { household_id: Int, occasion_id: Int, kind: Text, 
 // A row for each piece that's promised or given.
 pub fn contributions() -> sql.Rows<Contribution> {
   """
-    select household_id, occasion_id, kind, size from {Asks.rows()}
-    where status in ('promised', 'received')
+    select household_id, occasion_id, kind, size from {Asks.rows()} where {is_given}
     union all select household_id, occasion_id, kind, size from {Gifts.rows()}
     """
 }

@@ -47,7 +47,7 @@ fn promise(household: Household, edit tx: Tx, id: Int) -> Promised {
   offer = tx.one<Offer>("select * from {access.own_offers(household)} where id = {ask.offer_id}")
     else panic("an open ask keeps its offer")
 
-  arrives_on = asking.promised_arrival(need, offer, ask.is_too_late, calendar.today()) catch e {
+  arrives_on = asking.promised_arrival(need, offer, ask.has_lapsed, calendar.today()) catch e {
     fail asks.refused(e)
   }
 

@@ -42,10 +42,10 @@ data AskView {
   asked_at: Moment,
   needed_by: Date?,
   arrives_on: Date,
-  is_too_late: Bool,
+  has_lapsed: Bool,
 }
 
-AskView is Json
+AskView is Json { has_lapsed as "is_too_late" }
 AskView is Row
 
 fn list_own(household: Household, paging: Paging) -> Page<AskView> {
@@ -60,7 +60,7 @@ fn list_for_occasion(elder: InCharge, paging: Paging) -> Page<AskView> {
 fn page_of(asks: sql.Rows<access.Asks>, paging: Paging) -> Page<AskView> {
   views: sql.Rows<AskView> = """
     select a.id, a.occasion_id, o.name as occasion, a.household_id, h.name as household, a.need_id,
-      a.offer_id, a.kind, a.size, a.status, a.asked_at, a.needed_by, a.arrives_on, a.is_too_late
+      a.offer_id, a.kind, a.size, a.status, a.asked_at, a.needed_by, a.arrives_on, a.has_lapsed
     from {access.with_dates(asks)} a
     join {access.occasions()} o on o.id = a.occasion_id
     join {access.names()} h on h.id = a.household_id
@@ -115,7 +115,7 @@ fn ask(elder: InCharge, edit tx: Tx, new: NewAsks) -> Created<Asked> {
     })
   }
 
-  tx.execute(access.release_lapsed_asks(ids))
+  tx.execute(access.release_lapsed_for_offers(ids))
   Created(Asked { asked: tx.insert_all(access.asks_by(elder), rows) })
 }
 

@@ -69,7 +69,7 @@ pub fn standings(
     select a.household_id, sum(a.size::bigint * k.worth)::bigint as worth
     from {access.with_dates(access.asks_by(elder).read_only())} a
     join {access.kinds()} k on k.name = a.kind
-    where a.status = 'asked' and not a.is_too_late
+    where {access.is_awaited}
     group by a.household_id
     """)
 

@@ -140,7 +140,10 @@ fn change_need(elder: InCharge, edit tx: Tx, id: Int, patch: http.Patch<Terms>) 
 
   var changes: sql.Assign<access.Needs, sql.Everyone> = "quantity = {terms.quantity}"
   if terms.needed_by is some(date) {
-    if date != need.needed_by { release_lapsed_asks(elder, edit tx, need.choices) }
+    if date != need.needed_by {
+      tx.execute(access.release_lapsed_for_choices(elder, need.choices.map(choice => choice.id)))
+    }
+
     changes.add("needed_by = {date}, has_own_date = {is_own_date(date, elder.occasion)}")
   }
 
@@ -176,9 +179,5 @@ fn prepare_to_remove(elder: InCharge, edit tx: Tx, choices: [Choice]) {
     fail error.conflict("Households have been asked for that, or have given it.", code: "asked_for")
   }
 
-  release_lapsed_asks(elder, edit tx, choices)
-}
-
-fn release_lapsed_asks(elder: InCharge, edit tx: Tx, choices: [Choice]) {
-  tx.execute(access.release_lapsed_asks_by(elder, choices.map(choice => choice.id)))
+  tx.execute(access.release_lapsed_for_choices(elder, choices.map(choice => choice.id)))
 }

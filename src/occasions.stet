@@ -83,14 +83,12 @@ fn move_needs(elder: InCharge, edit tx: Tx, held_on: Date) {
     select id from {access.choices_of(elder.occasion.id)} where need_id in (select need.id from {moving})
     """)
 
-  tx.execute(access.release_lapsed_asks_by(elder, choice_ids))
+  tx.execute(access.release_lapsed_for_choices(elder, choice_ids))
   tx.execute("update {moving} set needed_by = {held_on}")
 }
 
 // Frees every item that hasn't been received.
 fn cancel(elder: InCharge, edit tx: Tx) {
   tx.must_change("update {access.editable_occasion(elder)} set is_canceled = true")
-  tx.execute("""
-    update {access.asks_by(elder)} set status = 'released' where status in ('asked', 'promised')
-    """)
+  tx.execute("update {access.asks_by(elder)} set status = 'released' where {access.is_open}")
 }

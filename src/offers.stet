@@ -71,8 +71,7 @@ fn change_timing(household: Household, edit tx: Tx, id: Uuid, patch: http.Patch<
 
 // Call this before the offer is saved, since its old timing says whether the ask has lapsed.
 fn reschedule_ask(household: Household, edit tx: Tx, changed: Offer) {
-  open =
-    access.own_asks(household).where("offer_id = {changed.id} and status in ('asked', 'promised')")
+  open = access.own_asks(household).where("offer_id = {changed.id} and {access.is_open}")
   ask = tx.one<DatedAsk>("select * from {access.with_dates(open.read_only())} a") else return
   needed_by = ask.needed_by else panic("an open ask keeps its choice")
 
@@ -83,8 +82,7 @@ fn reschedule_ask(household: Household, edit tx: Tx, changed: Offer) {
     )
   }
 
-  // A lapsed ask isn't awaited again, since another household may have been asked in its place.
-  tx.must_change("update {open} set arrives_on = {arrives_on}, stays_lapsed = {ask.is_too_late}")
+  tx.must_change(access.reschedule_keeping_lapse(household, ask, arrives_on))
 }
 
 // Another household's offer gets 404, as if it didn't exist.
@@ -93,6 +91,6 @@ fn withdraw(household: Household, edit tx: Tx, id: Uuid) {
     fail error.conflict("That item has been asked for. Decline first.", code: "asked_for")
   }
 
-  tx.execute(access.release_lapsed_asks([id]))
+  tx.execute(access.release_lapsed_for_offers([id]))
   tx.must_change("delete from {access.own_offers(household)} where id = {id}")
 }
