@@ -1,6 +1,6 @@
 // Who is calling, and which rows they may reach. A statement takes each table from one of these
 // functions, so a handler can't forget whose rows they are.
-part access/lapses
+part access/bars, access/lapses
 
 import error
 import json { Json }
@@ -205,10 +205,7 @@ pub fn offers_to_match(elder: InCharge) -> sql.Rows<Offers> {
   Offers.rows()
     .where("kind in (select choice.kind from {choices_of(elder.going_ahead())})")
     .where("not exists (select 1 from {holds()} hold where hold.offer_id = offer.id)")
-    .where("""
-      not exists (select 1 from {asks_by(elder)}
-        where ask.offer_id = offer.id and ask.status = 'declined' and ask.bar_if_declined <> 'lifted')
-      """)
+    .where("not exists (select 1 from {barring_asks(elder)} where ask.offer_id = offer.id)")
     .read_only()
 }
 

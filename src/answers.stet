@@ -23,14 +23,16 @@ pub fn add_routes(edit router: http.Router<Text>) {
 
 data Ask is Row { id: Int, status: Status }
 
-// A step that has just been taken is refused like any other that's out of order.
-fn take_step(edit tx: Tx, rows: sql.Writable<Asks, sql.Everyone>, id: Int, step: Step) {
+// A step that has just been taken is refused like any other that's out of order. Returns the
+// status that the ask had before.
+fn take_step(edit tx: Tx, rows: sql.Writable<Asks, sql.Everyone>, id: Int, step: Step) -> Status {
   ask = error.found(tx.find<Ask>(rows, id))
   status = asking.status_after(ask.status, step) else fail error.conflict(
     "That can't be done to an ask that's {ask.status}.",
     code: "wrong_status",
   )
   tx.must_change("update {rows} set status = {status} where id = {id}")
+  ask.status
 }
 
 data Promised is Json { arrives_on: Date }
@@ -41,7 +43,7 @@ fn promise(household: Household, edit tx: Tx, id: Int) -> Promised {
 
   // The needs are read first, while this promise doesn't yet count toward them.
   listed = needs.load(edit tx, ask.occasion_id)
-  take_step(edit tx, own, id, :promise)
+  _ = take_step(edit tx, own, id, :promise)
   need = listed.first_where(need => need.choices.any(choice => some(choice.id) == ask.choice_id))
     else panic("an open ask keeps its choice")
   offer = tx.one<Offer>("select * from {access.own_offers(household)} where id = {ask.offer_id}")
@@ -55,22 +57,18 @@ fn promise(household: Household, edit tx: Tx, id: Int) -> Promised {
   Promised { arrives_on }
 }
 
-// A promise can be taken back too, so that the elder learns of it in time to ask another. That may
-// only be for a delay, so the item is on offer again once its timing changes.
+// A promise can be taken back too, so that the elder learns of it in time to ask another.
 fn decline(household: Household, edit tx: Tx, id: Int) {
-  own = access.own_asks(household)
-  tx.execute("""
-    update {own} set bar_if_declined = 'until_changed' where id = {id} and status = 'promised'
-    """)
-  take_step(edit tx, own, id, :decline)
+  before = take_step(edit tx, access.own_asks(household), id, :decline)
+  if before == :promised { tx.must_change(access.bar_until_changed(household, id)) }
 }
 
 // The item has come, so it doesn't matter whether its ask has lapsed or its need is met.
 fn receive(elder: InCharge, edit tx: Tx, id: Int) {
-  take_step(edit tx, access.asks_by(elder), id, :receive)
+  _ = take_step(edit tx, access.asks_by(elder), id, :receive)
   tx.must_change(access.remove_given_offer(elder, id))
 }
 
 fn release(elder: InCharge, edit tx: Tx, id: Int) {
-  take_step(edit tx, access.asks_by(elder), id, :release)
+  _ = take_step(edit tx, access.asks_by(elder), id, :release)
 }

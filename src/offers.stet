@@ -63,10 +63,7 @@ fn change_timing(household: Household, edit tx: Tx, id: Uuid, patch: http.Patch<
   if after == before { return }
   reschedule_ask(household, edit tx, after)
   tx.save(offers, before, after)
-  tx.execute("""
-    update {access.own_asks(household)} set bar_if_declined = 'lifted'
-    where offer_id = {id} and bar_if_declined = 'until_changed'
-    """)
+  tx.execute(access.lift_bars(household, id))
 }
 
 // Call this before the offer is saved, since its old timing says whether the ask has lapsed.
