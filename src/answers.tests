@@ -2,15 +2,15 @@ import keys
 import tasks
 import server/scenarios { move_clock, wait }
 import ./scenes {
-  a_mat, add_household, launima_or_halves, offer, with_ana_asked, with_anas_ask_lapsed,
-  with_wedding,
+  a_launima, a_mat, add_gathering, add_household, launima_or_halves, ngatu_by_the_10th, offer,
+  with_anas_ask_lapsed, with_ngatu_asked_for, with_wedding,
 }
 
 with scenarios, Keys, keys.KeyChecks = scenes.fake_keys()
 
 test "an item is promised, is received, and is never offered again" {
   with_wedding(wedding => {
-    funeral = wedding.another("Funeral")
+    funeral = add_gathering("Funeral")
     for each in [wedding, funeral] { _ = each.need(a_mat) }
     fifita = add_household("Fifita")
     id = offer(fifita, "kie", 20, travel_days: 3)
@@ -33,7 +33,7 @@ test "nobody answers for another household, or for another elder" {
     _ = wedding.need(a_mat)
     _ = offer(add_household("Fifita"), "kie", 20)
     _ = wedding.ask_as_proposed()
-    (tupou, funeral) = (add_household("Tupou"), wedding.another("Funeral"))
+    (tupou, funeral) = (add_household("Tupou"), add_gathering("Funeral"))
     for step in ["promise", "decline"] {
       expect tupou.post("/asks/1/{step}", "").status() == 404
       expect wedding.elder.post("/asks/1/{step}", "").status() == 403
@@ -45,7 +45,7 @@ test "nobody answers for another household, or for another elder" {
 
 test "a declined item isn't proposed again for that occasion, and its set is finished by another" {
   with_wedding(wedding => {
-    funeral = wedding.another("Funeral")
+    funeral = add_gathering("Funeral")
     _ = wedding.need(launima_or_halves)
     _ = funeral.need(`{"wanted":{"kind":"ngatu","size":25},"quantity":2}`)
     (fifita, tupou) = (add_household("Fifita"), add_household("Tupou"))
@@ -114,26 +114,26 @@ test "a release and a promise at once leave the household released" {
 }
 
 test "the elder in charge receives an item whose household never answered" {
-  with_ana_asked((wedding, _, ana) => {
+  with_ngatu_asked_for(ngatu_by_the_10th, (wedding, ngatu) => {
     expect scenes.add_elder("Sione").post("{wedding.path}/asks/1/receive", "").status() == 403
     expect wedding.step(1, "receive").status() == 204
 
     expect wedding.lacking_and_left_to_ask() == (0, 0)
-    expect ana.get("/offers").int_at("items.size") == 0
+    expect ngatu.household.get("/offers").int_at("items.size") == 0
     expect wedding.elder.get("/households").int_at("items.0.recent_gifts") == 1
     expect wedding.step(1, "receive").text_at("code") == "wrong_status"
-    expect ana.post("/asks/1/decline", "").text_at("code") == "wrong_status"
+    expect ngatu.household.post("/asks/1/decline", "").text_at("code") == "wrong_status"
   })
 }
 
 test "a lapsed ask is received though another has met its need, and that one stays promised" {
-  with_anas_ask_lapsed((wedding, _, ana) => {
+  with_anas_ask_lapsed((wedding, ngatu) => {
     sela = add_household("Sela")
     _ = wedding.ask([(offer(sela, "ngatu", 50), 1)])
     expect sela.post("/asks/2/promise", "").status() == 200
     expect wedding.step(1, "receive").status() == 204
 
-    seen = ana.get("/asks")
+    seen = ngatu.household.get("/asks")
     expect seen.text_at("items.0.status") == "received"
     expect seen.text_at("items.0.arrives_on") == "2030-06-08"
     expect seen.json_at("items.0.is_too_late") == "false"
@@ -156,31 +156,28 @@ test "an item that's received after its date shows the arrival from when it was 
   })
 }
 
-const a_launima: Str = `{"wanted":{"kind":"ngatu","size":50}}`
-
 test "a lapsed ask can't be received once another occasion has asked for its item" {
-  with_anas_ask_lapsed((wedding, _, ana) => {
-    birthday = wedding.another("Birthday", "2030-07-01")
+  with_anas_ask_lapsed((wedding, ngatu) => {
+    birthday = add_gathering("Birthday", "2030-07-01")
     _ = birthday.need(a_launima)
     expect birthday.ask_as_proposed().body == `{"asked":1}`
 
     expect wedding.step(1, "receive").text_at("code") == "wrong_status"
     expect wedding.lacking_and_left_to_ask() == (1, 1)
-    expect ana.post("/asks/2/promise", "").status() == 200
+    expect ngatu.household.post("/asks/2/promise", "").status() == 200
   })
 }
 
 test "when a lapsed ask's item is received, asked for and withdrawn at once, just one succeeds" {
-  with_anas_ask_lapsed((wedding, _, ana) => {
-    birthday = wedding.another("Birthday", "2030-07-01")
+  with_anas_ask_lapsed((wedding, ngatu) => {
+    birthday = add_gathering("Birthday", "2030-07-01")
     _ = birthday.need(a_launima)
-    id = ana.get("/offers").text_at("items.0.id")
     first = each(0..3)
     statuses = tasks.map_index(3, at => {
       match (first + at) % 3 {
         0 => wedding.step(1, "receive").status()
-        1 => birthday.ask([(id, 2)]).status()
-        else => ana.delete("/offers/{id}").status()
+        1 => birthday.ask([(ngatu.id, 2)]).status()
+        else => ngatu.household.delete("/offers/{ngatu.id}").status()
       }
     })
 

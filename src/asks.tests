@@ -1,7 +1,10 @@
 import keys
 import tasks
 import server/scenarios { wait }
-import ./scenes { a_mat, add_elder, add_household, launima_or_halves, offer, with_wedding }
+import ./scenes {
+  a_launima, a_mat, add_elder, add_gathering, add_household, launima_or_halves, offer,
+  offer_for_june, with_wedding,
+}
 
 with scenarios, Keys, keys.KeyChecks = scenes.fake_keys()
 
@@ -28,7 +31,7 @@ test "the elder sends a proposal back to ask, and each household sees only its o
 test "asks are refused together if any is unsuitable, late, repeated or not needed" {
   with_wedding(wedding => {
     _ = wedding.need(launima_or_halves)  // Its choices are 1 and 2.
-    _ = wedding.another("Funeral").need(launima_or_halves)
+    _ = add_gathering("Funeral").need(launima_or_halves)
     fifita = add_household("Fifita")
     (half, whole) = (offer(fifita, "ngatu", 25), offer(fifita, "ngatu", 50))
     late = offer(fifita, "ngatu", 50, travel_days: 104)
@@ -44,10 +47,10 @@ test "asks are refused together if any is unsuitable, late, repeated or not need
 }
 
 test "an empty list of asks is accepted, one of over 2,000 is refused, and neither asks anybody" {
-  scenes.with_wedding_in_2030(wedding => {
-    _ = wedding.need(`{"wanted":{"kind":"ngatu","size":50}}`)
+  with_wedding("2030-06-15", wedding => {
+    _ = wedding.need(a_launima)
     ana = add_household("Ana")
-    id = scenes.offer_for_june(ana, "ngatu", 50)
+    id = offer_for_june(ana, "ngatu", 50)
 
     empty = wedding.ask([])
     expect empty.status() == 201 and empty.body == `{"asked":0}`
@@ -60,7 +63,7 @@ test "an empty list of asks is accepted, one of over 2,000 is refused, and neith
 
 test "when two elders ask for one item at once, only one gets it" {
   with_wedding(wedding => {
-    both = [wedding, wedding.another("Funeral")]
+    both = [wedding, add_gathering("Funeral")]
     for each in both { _ = each.need(a_mat) }
     id = offer(add_household("Fifita"), "kie", 20)
     statuses = tasks.map_index(2, at => both[at].ask([(id, at + 1)]).status())
@@ -82,7 +85,7 @@ test "an ask that's unanswered until it's too late holds neither the need nor th
   with_wedding(wedding => {
     _ = wedding.need(`{"wanted":{"kind":"kie","size":20},"needed_by":"2027-03-11"}`)
     _ = offer(add_household("Fifita"), "kie", 20, travel_days: 10)
-    funeral = wedding.another("Funeral")
+    funeral = add_gathering("Funeral")
     _ = funeral.need(a_mat)
     _ = wedding.ask_as_proposed()
     expect wedding.lacking_and_left_to_ask() == (1, 0) and funeral.proposed().is_empty()

@@ -3,7 +3,7 @@ import keys
 import server/scenarios
 import server/test_db
 import ./main as app
-import ./scenes { a_mat, add_household, offer, with_wedding }
+import ./scenes { a_mat, add_gathering, add_household, offer, with_wedding }
 
 with scenarios, Keys, keys.KeyChecks = scenes.fake_keys()
 
@@ -29,7 +29,7 @@ fn with_an_ask(scene: fn()) {
     _ = wedding.need(`{"wanted":{"kind":"ngatu","size":20}}`)
     _ = offer(add_household("Fifita"), "kie", 20)
     _ = add_household("Tupou")
-    _ = wedding.another("Funeral").need(a_mat)
+    _ = add_gathering("Funeral").need(a_mat)
     expect wedding.ask_as_proposed().body == `{"asked":1}`
     scene()
   })

@@ -2,7 +2,10 @@
 import keys
 import tasks
 import server/scenarios { move_clock }
-import ./scenes { Gathering, Giver, a_mat, add_elder, add_household, offer, with_worths }
+import ./scenes {
+  Gathering, Giver, a_launima, a_mat, add_elder, add_gathering, add_household, offer,
+  offer_for_june, with_worths,
+}
 
 with scenarios, Keys, keys.KeyChecks = scenes.fake_keys()
 
@@ -17,8 +20,8 @@ fn Gathering.over_shares(self, query: Str = "") -> List<Text> {
 }
 
 // Makes ask 1 for another occasion. Its item is then released and withdrawn.
-fn Gathering.ask_elsewhere(self, giver: Giver) {
-  funeral = @another("Funeral")
+fn ask_elsewhere(giver: Giver) {
+  funeral = add_gathering("Funeral")
   _ = funeral.need(`{"wanted":{"kind":"ufi","size":20}}`)
   id = offer(giver.client, "ufi", 20)
   expect funeral.ask_as_proposed().body == `{"asked":1}`
@@ -60,7 +63,7 @@ test "yams don't use up the turns, unless they're needed sooner" {
 test "being over the share comes before being asked lately, and refuses nothing" {
   with_worths((wedding, ana, sela) => {
     wedding.record_gift(ana, "ngatu", 50)
-    wedding.ask_elsewhere(sela)
+    ask_elsewhere(sela)
     _ = wedding.need(a_mat)
     for giver in [ana, sela] { _ = offer(giver.client, "kie", 20) }
 
@@ -82,7 +85,7 @@ test "being over the share comes before being asked lately, and refuses nothing"
 
 test "a piece is worth its own size, and not the size that was needed" {
   with_worths((wedding, ana, sela) => {
-    wedding.ask_elsewhere(sela)
+    ask_elsewhere(sela)
     _ = wedding.need(`{"wanted":{"kind":"ngatu","size":4}}`)
     _ = offer(ana.client, "ngatu", 100)
     _ = offer(sela.client, "ngatu", 4)
@@ -119,11 +122,9 @@ test "each piece adds to its household's load once, and is shown beside the save
 test "an unanswered ask is a load only for its own occasion, and only until it lapses" {
   with_worths((wedding, ana, _) => {
     wedding.set_share(500)
-    a_launima = `{"wanted":{"kind":"ngatu","size":50}}`
     ngatu = wedding.need(a_launima)
     _ = wedding.need(a_mat)
-    slow = `{"kind":"ngatu","size":50,"ready_on":"2030-06-01","travel_days":7}`
-    launima = ana.client.post("/offers", slow).text_at("id")
+    launima = offer_for_june(ana.client, "ngatu", 50)
     _ = offer(ana.client, "kie", 20)
 
     expect wedding.ask([(launima, 1)]).status() == 201
@@ -131,7 +132,7 @@ test "an unanswered ask is a load only for its own occasion, and only until it l
     wedding.change(ngatu, `{"needed_by":"2030-06-05"}`)
     expect wedding.over_shares() == ["Ana 0"]
 
-    birthday = wedding.another("Birthday", "2030-07-01")
+    birthday = add_gathering("Birthday", "2030-07-01")
     _ = birthday.need(a_launima)
     expect birthday.ask_as_proposed().body == `{"asked":1}`
     expect wedding.over_shares() == ["Ana 0"]
@@ -160,7 +161,7 @@ test "a share neither leaves a need short nor turns to an alternative" {
 }
 
 test "changing a share or a worth alters no ask, even one that has lapsed" {
-  scenes.with_anas_ask_lapsed((wedding, _, _) => {
+  scenes.with_anas_ask_lapsed((wedding, _) => {
     before = wedding.asks().body
     wedding.set_share(1)
     wedding.change("/kinds/1", `{"worth":10}`)
@@ -193,7 +194,7 @@ test "households take turns even if one's last ask is dated later than the propo
       for _ in 0..4 { _ = offer(giver.client, "kie", 20) }
     }
 
-    feast = wedding.another("Feast")
+    feast = add_gathering("Feast")
     _ = feast.need(`{"wanted":{"kind":"ufi","size":5}}`)
     expect feast.ask([(offer(sela.client, "ufi", 5), 2)]).status() == 201
     move_clock(-5s)

@@ -1,6 +1,6 @@
 import keys
 import server/scenarios
-import ./scenes { a_mat, add_household, announce, offer, with_wedding }
+import ./scenes { a_mat, add_gathering, add_household, announce, offer, with_wedding }
 
 with scenarios, Keys, keys.KeyChecks = scenes.fake_keys()
 
@@ -23,7 +23,7 @@ test "a gift at an earlier occasion is remembered when neither household has bee
 
 test "only the elder in charge records a gift, and only a household's" {
   with_wedding(wedding => {
-    for other in [add_household("Fifita"), wedding.another("Funeral").elder] {
+    for other in [add_household("Fifita"), add_gathering("Funeral").elder] {
       expect other.post("{wedding.path}/gifts", from_fifita).status() == 403
       expect other.get("{wedding.path}/gifts").status() == 403
     }

@@ -10,7 +10,7 @@ import ./matching/proposal
 import ./matching/samples { day }
 import ./matching/turns { FairShare, Standing, Turns, Worth }
 import ./model { Ask, Choice, GivenDate, Item, Model, Need, Occasion, Step }
-import ./scenes { Gathering, add_household }
+import ./scenes { Gathering, add_gathering, add_household }
 
 with scenarios, Keys, keys.KeyChecks = scenes.fake_keys()
 
@@ -458,7 +458,7 @@ fn Family.check_none_revived(edit self) {
 fn play(seed: u64, take_turn: fn(edit Family)) {
   scenes.with_wedding(wedding => {
     var family = Family {
-      gatherings: [copy wedding, wedding.another("Funeral")],
+      gatherings: [copy wedding, add_gathering("Funeral")],
       households: ["Fifita", "Tupou", "Vea"].map(name => add_household(name)),
       dice: random.new(seed),
     }

@@ -1,12 +1,12 @@
 import keys
 import server/scenarios { day, kill, start, wait }
-import ./scenes { a_mat, add_household, keeper, offer, with_wedding, with_worths }
+import ./scenes { a_mat, add_gathering, add_household, keeper, offer, with_wedding, with_worths }
 
 with scenarios, Keys, keys.KeyChecks = scenes.fake_keys()
 
 test "being asked for one occasion sends a household to the back for the next, even if it declines" {
   with_wedding(wedding => {
-    funeral = wedding.another("Funeral")
+    funeral = add_gathering("Funeral")
     _ = wedding.need(`{"wanted":{"kind":"ngatu","size":10},"quantity":2}`)
     _ = funeral.need(`{"wanted":{"kind":"kie","size":20},"quantity":3}`)
     (fifita, tupou, vea) = (add_household("Fifita"), add_household("Tupou"), add_household("Vea"))
@@ -88,8 +88,8 @@ test "a new worth revalues earlier gifts, however large" {
 test "a gift's worth is remembered for just as long as the gift" {
   with_worths((wedding, ana, _) => {
     // These were 730 and 731 days ago.
-    wedding.another("Funeral", "2025-03-01").record_gift(ana, "kie", 20)
-    wedding.another("Birthday", "2025-02-28").record_gift(ana, "ngatu", 50)
+    add_gathering("Funeral", "2025-03-01").record_gift(ana, "kie", 20)
+    add_gathering("Birthday", "2025-02-28").record_gift(ana, "ngatu", 50)
     expect ana.recent_gifts_and_worth() == (1, 100)
   })
 }

@@ -1,11 +1,9 @@
 import keys
 import server/access_test { Customer }
 import server/scenarios
-import ./scenes { Gathering, add_elder, add_household, announce, keeper, offer }
+import ./scenes { Gathering, add_elder, add_household, announce, keeper, offer, with_kinds }
 
 with scenarios, Keys, keys.KeyChecks = scenes.fake_keys()
-
-fn with_kinds(scene: fn()) { scenes.with_wedding(_ => scene()) }
 
 // Each household has given one item, declined one, withdrawn one, and has yet to answer for one.
 fn set_up_household(name: Str) -> Customer {

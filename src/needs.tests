@@ -2,8 +2,8 @@ import keys
 import tasks
 import server/scenarios { wait }
 import ./scenes {
-  a_mat, add_elder, add_household, announce, keeper, launima_or_halves, offer, with_anas_ask_lapsed,
-  with_wedding,
+  a_launima, a_mat, add_elder, add_gathering, add_household, announce, keeper, launima_or_halves,
+  offer, with_anas_ask_lapsed, with_wedding,
 }
 
 with scenarios, Keys, keys.KeyChecks = scenes.fake_keys()
@@ -52,7 +52,7 @@ test "a need that makes no sense is refused whole" {
 
 test "smaller pieces are proposed only while the elder allows them" {
   with_wedding(wedding => {
-    need = wedding.need(`{"wanted":{"kind":"ngatu","size":50}}`)
+    need = wedding.need(a_launima)
     for name in ["Fifita", "Tupou"] { _ = offer(add_household(name), "ngatu", 25) }
     expect wedding.proposed().is_empty()
 
@@ -82,7 +82,7 @@ test "a need is removed only once its households are released, and they're still
       expect wedding.elder.delete(path).text_at("code") == "asked_for"
     }
 
-    funeral = wedding.another("Funeral")
+    funeral = add_gathering("Funeral")
     expect funeral.elder.delete("{funeral.path}/needs/1").status() == 404
 
     _ = wedding.step(1, "release")
@@ -143,23 +143,23 @@ test "a change to a need that makes no sense is refused, and an empty one change
 }
 
 test "a lapsed ask outlasts the changes that leave its need's date and its choice alone" {
-  with_anas_ask_lapsed((wedding, ngatu, ana) => {
-    kie = wedding.need(a_mat)
+  with_anas_ask_lapsed((wedding, ngatu) => {
+    (need, kie) = ("{wedding.path}/needs/1", wedding.need(a_mat))
     wedding.change(wedding.path, `{"name":"Sione's wedding"}`)
     wedding.move_to("2030-06-20")
     wedding.change(kie, `{"needed_by":"2030-06-12"}`)
     expect wedding.elder.delete(kie).status() == 204
 
-    wedding.change(ngatu, `{"quantity":2}`)
-    wedding.change(ngatu, `{"needed_by":"2030-06-05"}`)
-    other = wedding.elder.post("{ngatu}/alternatives", `{"kind":"kie","size":20}`).int_at("id")
-    expect wedding.elder.delete("{ngatu}/alternatives/{other}").status() == 204
+    wedding.change(need, `{"quantity":2}`)
+    wedding.change(need, `{"needed_by":"2030-06-05"}`)
+    other = wedding.elder.post("{need}/alternatives", `{"kind":"kie","size":20}`).int_at("id")
+    expect wedding.elder.delete("{need}/alternatives/{other}").status() == 204
 
     seen = wedding.asks()
     expect seen.text_at("items.0.status") == "asked"
     expect seen.json_at("items.0.is_too_late") == "true"
     expect wedding.lacking_and_left_to_ask() == (2, 2)
-    expect ana.post("/asks/1/promise", "").text_at("code") == "too_late"
+    expect ngatu.household.post("/asks/1/promise", "").text_at("code") == "too_late"
 
     expect wedding.step(1, "receive").status() == 204
     expect wedding.lacking_and_left_to_ask() == (1, 1)
@@ -167,9 +167,9 @@ test "a lapsed ask outlasts the changes that leave its need's date and its choic
 }
 
 test "a lapsed ask is released when its need's date changes, even to one that's still too soon" {
-  with_anas_ask_lapsed((wedding, ngatu, _) => {
+  with_anas_ask_lapsed((wedding, _) => {
     date = each("2030-06-10", "2030-06-06", "2030-06-04")
-    wedding.change(ngatu, "\{\"needed_by\":\"{date}\"}")
+    wedding.change("{wedding.path}/needs/1", "\{\"needed_by\":\"{date}\"}")
 
     expect wedding.asks().text_at("items.0.status") == "released"
     expect wedding.step(1, "receive").text_at("code") == "wrong_status"

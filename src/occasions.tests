@@ -2,8 +2,8 @@ import keys
 import tasks
 import server/scenarios { anonymous }
 import ./scenes {
-  a_mat, add_elder, add_household, announce, ngatu_by_the_10th, offer, with_server, with_wedding,
-  with_wedding_in_2030,
+  a_launima, a_mat, add_elder, add_gathering, add_household, announce, ngatu_by_the_10th, offer,
+  offer_for_june, with_server, with_wedding,
 }
 
 with scenarios, Keys, keys.KeyChecks = scenes.fake_keys()
@@ -76,9 +76,10 @@ test "what's needed on the day moves with it, but never ahead of a promise" {
 }
 
 test "a need keeps its own date when the occasion is moved onto it and on again" {
-  with_wedding_in_2030(wedding => {
+  with_wedding("2030-06-15", wedding => {
     ngatu = wedding.need(ngatu_by_the_10th)
     _ = wedding.need(a_mat)
+    wedding.add_kind("fala", "feet")
     _ = wedding.need(`{"wanted":{"kind":"fala","size":10},"needed_by":"2030-06-15"}`)
     too_late = `{"kind":"ngatu","size":50,"ready_on":"2030-06-13","travel_days":0}`
     expect add_household("Sela").post("/offers", too_late).status() == 201
@@ -92,7 +93,7 @@ test "a need keeps its own date when the occasion is moved onto it and on again"
 }
 
 test "the date that a need was last given decides whether it moves with the occasion" {
-  with_wedding_in_2030(wedding => {
+  with_wedding("2030-06-15", wedding => {
     (ngatu, kie) = (wedding.need(ngatu_by_the_10th), wedding.need(a_mat))
     wedding.change(ngatu, `{"needed_by":"2030-06-15"}`)
     wedding.change(kie, `{"needed_by":"2030-06-12"}`)
@@ -104,7 +105,7 @@ test "the date that a need was last given decides whether it moves with the occa
 }
 
 test "an occasion can't be moved ahead of a need's own date, until that's given as the day itself" {
-  with_wedding_in_2030(wedding => {
+  with_wedding("2030-06-15", wedding => {
     ngatu = wedding.need(ngatu_by_the_10th)
     wedding.move_to("2030-06-10")
     expect wedding.elder.patch(wedding.path, `{"held_on":"2030-06-08"}`).status() == 409
@@ -118,7 +119,7 @@ test "an occasion can't be moved ahead of a need's own date, until that's given 
 test "canceling frees what was asked for or promised, and keeps what was received" {
   with_wedding(wedding => {
     three_mats = `{"wanted":{"kind":"kie","size":20},"quantity":3}`
-    funeral = wedding.another("Funeral")
+    funeral = add_gathering("Funeral")
     for each in [wedding, funeral] { _ = each.need(three_mats) }
     fifita = add_household("Fifita")
     for _ in 0..3 { _ = offer(fifita, "kie", 20) }
@@ -137,10 +138,10 @@ test "canceling frees what was asked for or promised, and keeps what was receive
 }
 
 test "a canceled occasion's need shows as lacking, even after a gift is recorded for it" {
-  with_wedding_in_2030(wedding => {
-    _ = wedding.need(`{"wanted":{"kind":"ngatu","size":50}}`)
+  with_wedding("2030-06-15", wedding => {
+    _ = wedding.need(a_launima)
     (ana, sela) = (add_household("Ana"), scenes.Giver { id: 4, client: add_household("Sela") })
-    _ = wedding.ask([(scenes.offer_for_june(ana, "ngatu", 50), 1)])
+    _ = wedding.ask([(offer_for_june(ana, "ngatu", 50), 1)])
     expect ana.post("/asks/1/promise", "").status() == 200
 
     expect wedding.elder.post("{wedding.path}/cancel", "").status() == 204

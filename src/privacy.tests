@@ -4,23 +4,15 @@
 import keys
 import server/scenarios { Reply, TestClient }
 import server/two_worlds
-import ./scenes { Gathering, a_mat, add_elder, add_household, announce, keeper, offer }
+import ./scenes { Gathering, a_mat, add_gathering, add_household, keeper, offer, with_kinds }
 
 with scenarios, Keys, keys.KeyChecks = scenes.fake_keys()
-
-fn with_kinds(scene: fn()) { scenes.with_wedding(_ => scene()) }
-
-fn gathering(name: Str, need: Str) -> Gathering {
-  elder = add_elder("Elder of {name}")
-  occasion = Gathering { elder, path: announce(elder, name) }
-  _ = occasion.need(need)
-  occasion
-}
 
 test "no elder, keeper or other household can tell of offers that aren't proposed" {
   set_time_limit(10m)
   two_worlds.run(with_kinds, worlds => {
-    wedding = gathering("Wedding", a_mat)
+    wedding = add_gathering("Wedding")
+    _ = wedding.need(a_mat)
     (fifita, tupou) = (add_household("Fifita"), add_household("Tupou"))
     _ = offer(fifita, "kie", 20)
 
@@ -59,7 +51,9 @@ fn Gathering.deal_with(self, household: TestClient, size: Int, declines: Bool) -
 test "an elder can't tell what another elder asked for, or whether it was declined" {
   set_time_limit(10m)
   two_worlds.run(with_kinds, worlds => {
-    (funeral, wedding) = (gathering("Funeral", four_ngatu), gathering("Wedding", a_mat))
+    (funeral, wedding) = (add_gathering("Funeral"), add_gathering("Wedding"))
+    _ = funeral.need(four_ngatu)
+    _ = wedding.need(a_mat)
     fifita = add_household("Fifita")
     _ = offer(fifita, "kie", 20)
     _ = worlds.secretly_either(
@@ -78,7 +72,8 @@ test "an elder can't tell what another elder asked for, or whether it was declin
 test "the keeper and other households can't tell who was asked, for what, or what they answered" {
   set_time_limit(10m)
   two_worlds.run(with_kinds, worlds => {
-    funeral = gathering("Funeral", four_ngatu)
+    funeral = add_gathering("Funeral")
+    _ = funeral.need(four_ngatu)
     (fifita, tupou, vea) = (add_household("Fifita"), add_household("Tupou"), add_household("Vea"))
     _ = worlds.secretly_either(
       owner: funeral.elder,
@@ -91,7 +86,8 @@ test "the keeper and other households can't tell who was asked, for what, or wha
 
 test "a refused ask doesn't say whether its item is held elsewhere, given, withdrawn or unknown" {
   with_kinds(() => {
-    (funeral, wedding) = (gathering("Funeral", four_ngatu), gathering("Wedding", four_ngatu))
+    (funeral, wedding) = (add_gathering("Funeral"), add_gathering("Wedding"))
+    for each in [funeral, wedding] { _ = each.need(four_ngatu) }
     fifita = add_household("Fifita")
     [given, held, withdrawn] =
       [50, 51, 52].map(size => offer(fifita, "ngatu", size)) else panic("there are three")

@@ -1,7 +1,10 @@
 import json
 import keys
-import server/scenarios { day, wait }
-import ./scenes { add_elder, add_household, keeper, launima_or_halves, offer, with_wedding }
+import server/scenarios { wait }
+import ./scenes {
+  a_mat, add_elder, add_household, keeper, launima_or_halves, ngatu_by_the_10th, offer,
+  offer_for_june, with_wedding,
+}
 
 with scenarios, Keys, keys.KeyChecks = scenes.fake_keys()
 
@@ -35,7 +38,7 @@ test "only the elder in charge sees a proposal" {
 
 test "the elder may spare a household" {
   with_wedding(wedding => {
-    _ = wedding.need(`{"wanted":{"kind":"kie","size":20}}`)
+    _ = wedding.need(a_mat)
     for name in ["Fifita", "Tupou"] { _ = offer(add_household(name), "kie", 20) }
     expect wedding.proposed() == ["Fifita kie 20"]
     expect wedding.proposed("?spare=3") == ["Tupou kie 20"]
@@ -44,10 +47,10 @@ test "the elder may spare a household" {
 }
 
 test "sparing a household can turn a proposal to an alternative, and an unknown one is ignored" {
-  scenes.with_wedding_in_2030(wedding => {
+  with_wedding("2030-06-15", wedding => {
     _ = wedding.need(launima_or_halves)
     for (name, size) in [("Ana", 50), ("Sela", 25), ("Lupe", 25)] {
-      _ = scenes.offer_for_june(add_household(name), "ngatu", size)
+      _ = offer_for_june(add_household(name), "ngatu", size)
     }
 
     (sparing_ana, sparing_both) = ("?spare=3", "?spare=3&spare=4")
@@ -109,10 +112,11 @@ test "nothing is left lacking when two pieces have to give way to make one pair"
 }
 
 test "what's still lacking is shown as the thing itself, by its own need's date" {
-  scenes.with_wedding_in_2030(wedding => {
-    ngatu = wedding.need(scenes.ngatu_by_the_10th)
+  with_wedding("2030-06-15", wedding => {
+    ngatu = wedding.need(ngatu_by_the_10th)
     two_kie = `{"kind":"kie","size":20,"pieces":2}`
     expect wedding.elder.post("{ngatu}/alternatives", two_kie).status() == 201
+    wedding.add_kind("fala", "feet")
     _ = wedding.need(`{"wanted":{"kind":"fala","size":10},"quantity":3}`)
 
     seen = wedding.proposal()
@@ -131,9 +135,9 @@ const five_small_ngatu_or_mats: Str = """
   """
 
 test "listing food that nobody offers changes no ask, and leaves only the food lacking" {
-  scenes.with_wedding_in_2030(wedding => {
-    _ = wedding.elder.post("/kinds", `{"name":"fihu","unit":"feet"}`)
-    _ = wedding.elder.post("/kinds", `{"name":"puaka","unit":"kg"}`)
+  with_wedding("2030-06-15", wedding => {
+    for mat in ["fala", "fihu"] { wedding.add_kind(mat, "feet") }
+    wedding.add_kind("puaka", "kg")
     for _ in 0..2 { _ = wedding.need(five_small_ngatu_or_mats) }
     _ = wedding.need(
       `{"wanted":{"kind":"ngatu","size":50},"alternatives":[{"kind":"ngatu","size":5,"pieces":10}]}`
@@ -156,8 +160,8 @@ test "listing food that nobody offers changes no ask, and leaves only the food l
 }
 
 test "to swap two needs' pieces, the elder gives each the choice that it fits in the other need" {
-  scenes.with_wedding_in_2030(wedding => {
-    _ = wedding.elder.post("/kinds", `{"name":"fihu","unit":"feet"}`)
+  with_wedding("2030-06-15", wedding => {
+    for mat in ["fala", "fihu"] { wedding.add_kind(mat, "feet") }
 
     // The first need's choices are 1 to 3, and the second's are 4 to 6.
     _ = wedding.need("""
@@ -168,9 +172,9 @@ test "to swap two needs' pieces, the elder gives each the choice that it fits in
       \{"wanted":\{"kind":"ngatu","size":50},
       "alternatives":[\{"kind":"fala","size":20},\{"kind":"kie","size":20}]}
       """)
-    kie = scenes.offer_for_june(add_household("Ana"), "kie", 20)
-    fala = scenes.offer_for_june(add_household("Sela"), "fala", 20)
-    fihu = scenes.offer_for_june(add_household("Lupe"), "fihu", 20)
+    kie = offer_for_june(add_household("Ana"), "kie", 20)
+    fala = offer_for_june(add_household("Sela"), "fala", 20)
+    fihu = offer_for_june(add_household("Lupe"), "fihu", 20)
     expect outline(wedding) == ["Sela for 1", "Lupe for 1", "Ana for 2"]
 
     exchanged = wedding.ask([(fala, 6), (fihu, 3), (kie, 2)])
@@ -206,7 +210,7 @@ fn outline(occasion: scenes.Gathering) -> List<Text> {
 }
 
 test "the only launima is proposed as itself, and not to finish another need's small pair" {
-  scenes.with_wedding_in_2030(wedding => {
+  with_wedding("2030-06-15", wedding => {
     _ = wedding.need(a_ngatu_of(50))
     _ = wedding.need(a_kie_or_two_ngatu_of(5))
     (ana, lupe) = (add_household("Ana"), add_household("Lupe"))
@@ -223,7 +227,7 @@ test "the only launima is proposed as itself, and not to finish another need's s
 }
 
 test "a begun pair comes before a need that's smaller than the pair, but not one that's as large" {
-  scenes.with_wedding_in_2030(wedding => {
+  with_wedding("2030-06-15", wedding => {
     size = each(49, 50)
     _ = wedding.need(a_kie_or_two_ngatu_of(25))
     _ = wedding.need(a_ngatu_of(size))

@@ -45,40 +45,19 @@ pub fn announce(elder: TestClient, name: Str, held_on: Str = "2027-06-12") -> Te
 // An occasion, as its elder deals with it.
 pub data Gathering { elder: TestClient, path: Text }
 
-// Mele is in charge of a wedding, and has listed the kinds ngatu and kie.
-pub fn with_wedding(held_on: Str = "2027-06-12", scene: fn(Gathering)) {
-  with_server(() => {
-    elder = add_elder("Mele")
-    _ = elder.post("/kinds", `{"name":"ngatu","unit":"langanga"}`)
-    _ = elder.post("/kinds", `{"name":"kie","unit":"feet"}`)
-    scene(Gathering { elder, path: announce(elder, "Wedding", held_on) })
-  })
+// Adds an occasion with an elder of its own.
+pub fn add_gathering(name: Str, held_on: Str = "2027-06-12") -> Gathering {
+  elder = add_elder("Elder of {name}")
+  Gathering { elder, path: announce(elder, name, held_on) }
 }
 
-// This one is on 2030-06-15, and fala is a kind too.
-pub fn with_wedding_in_2030(scene: fn(Gathering)) {
-  with_wedding("2030-06-15", wedding => {
-    _ = wedding.elder.post("/kinds", `{"name":"fala","unit":"feet"}`)
-    scene(wedding)
-  })
+pub fn Gathering.add_kind(self, name: Str, unit: Str) {
+  body = json.object().text("name", name).text("unit", unit).finish()
+  expect @elder.post("/kinds", body).status() == 201
 }
 
 // An account, with the id that an elder knows it by.
 pub data Giver { id: Int, client: TestClient }
-
-// The wedding is on 2030-06-15. Kinds 1 to 3 are ngatu, kie and ufi, which are worth 10, 5 and 1.
-// The scene gets the wedding, Ana and Sela.
-pub fn with_worths(scene: fn(Gathering, Giver, Giver)) {
-  with_server(() => {
-    elder = add_elder("Mele")
-    _ = elder.post("/kinds", `{"name":"ngatu","unit":"langanga","worth":10}`)
-    _ = elder.post("/kinds", `{"name":"kie","unit":"feet","worth":5}`)
-    _ = elder.post("/kinds", `{"name":"ufi","unit":"kg"}`)
-    ana = Giver { id: 3, client: add_household("Ana") }
-    sela = Giver { id: 4, client: add_household("Sela") }
-    scene(Gathering { elder, path: announce(elder, "Wedding", "2030-06-15") }, ana, sela)
-  })
-}
 
 pub fn Giver.recent_gifts_and_worth(self) -> (Int, Int) {
   seen = @client.get("/standing")
@@ -90,9 +69,12 @@ pub fn Gathering.record_gift(self, from: Giver, kind: Str, size: Int) {
   expect @elder.post("{@path}/gifts", body.finish()).status() == 201
 }
 
-pub const ngatu_by_the_10th: Str = `{"wanted":{"kind":"ngatu","size":50},"needed_by":"2030-06-10"}`
+pub const a_mat: Str = `{"wanted":{"kind":"kie","size":20}}`
 
 // A launima is a ngatu of 50 langanga.
+pub const a_launima: Str = `{"wanted":{"kind":"ngatu","size":50}}`
+pub const ngatu_by_the_10th: Str = `{"wanted":{"kind":"ngatu","size":50},"needed_by":"2030-06-10"}`
+
 pub const launima_or_halves: Str =
   `{"wanted":{"kind":"ngatu","size":50},"alternatives":[{"kind":"ngatu","size":25,"pieces":2}]}`
 
@@ -141,14 +123,6 @@ pub fn Gathering.proposed(self, query: Str = "") -> List<Text> {
   })
 }
 
-pub const a_mat: Str = `{"wanted":{"kind":"kie","size":20}}`
-
-// Another occasion, with an elder of its own.
-pub fn Gathering.another(self, name: Str, held_on: Str = "2027-06-12") -> Gathering {
-  elder = add_elder("Elder of {name}")
-  Gathering { elder, path: announce(elder, name, held_on) }
-}
-
 // Takes pairs of an offer's id and a choice's.
 pub fn Gathering.ask(self, wanted: [(Text, Int)]) -> Reply {
   asks =
@@ -157,26 +131,6 @@ pub fn Gathering.ask(self, wanted: [(Text, Int)]) -> Reply {
 }
 
 pub fn Gathering.ask_as_proposed(self) -> Reply { @elder.post("{@path}/asks", @proposal().body) }
-
-// Ask 1 is for Ana's ngatu, which would arrive on 2030-06-08. The scene gets the wedding, the path
-// of its need for a ngatu by the 10th, and Ana.
-pub fn with_ana_asked(scene: fn(Gathering, Str, TestClient)) {
-  with_wedding_in_2030(wedding => {
-    (ngatu, ana) = (wedding.need(ngatu_by_the_10th), add_household("Ana"))
-    _ = ana.post("/offers", `{"kind":"ngatu","size":50,"ready_on":"2030-06-01","travel_days":7}`)
-    expect wedding.ask_as_proposed().body == `{"asked":1}`
-    scene(wedding, ngatu, ana)
-  })
-}
-
-// The same, once the ngatu's date has been changed to the 5th.
-pub fn with_anas_ask_lapsed(scene: fn(Gathering, Str, TestClient)) {
-  with_ana_asked((wedding, ngatu, ana) => {
-    wedding.change(ngatu, `{"needed_by":"2030-06-05"}`)
-    expect wedding.asks().json_at("items.0.is_too_late") == "true"
-    scene(wedding, ngatu, ana)
-  })
-}
 
 pub fn Gathering.asks(self) -> Reply { @elder.get("{@path}/asks") }
 
@@ -189,4 +143,63 @@ pub fn Gathering.lacking_and_left_to_ask(self) -> (Int, Int) {
 // The elder takes a step, such as "release", on one of the occasion's asks.
 pub fn Gathering.step(self, ask_id: Int, step: Str) -> Reply {
   @elder.post("{@path}/asks/{ask_id}/{step}", "")
+}
+
+// ## Where scenes start
+// Each builds on one of those before it.
+
+// Mele is in charge of a wedding, and has listed the kinds ngatu and kie.
+pub fn with_wedding(held_on: Str = "2027-06-12", scene: fn(Gathering)) {
+  with_server(() => {
+    elder = add_elder("Mele")
+    wedding = Gathering { elder, path: announce(elder, "Wedding", held_on) }
+    wedding.add_kind("ngatu", "langanga")
+    wedding.add_kind("kie", "feet")
+    scene(wedding)
+  })
+}
+
+// This is for the library's tests of every route, whose scenes add their own occasions.
+pub fn with_kinds(scene: fn()) { with_wedding(_ => scene()) }
+
+// The wedding is on 2030-06-15. Kinds 1 to 3 are ngatu, kie and ufi, which are worth 10, 5 and 1.
+// The scene gets the wedding, Ana and Sela.
+pub fn with_worths(scene: fn(Gathering, Giver, Giver)) {
+  with_wedding("2030-06-15", wedding => {
+    wedding.change("/kinds/1", `{"worth":10}`)
+    wedding.change("/kinds/2", `{"worth":5}`)
+    wedding.add_kind("ufi", "kg")
+    ana = Giver { id: 3, client: add_household("Ana") }
+    sela = Giver { id: 4, client: add_household("Sela") }
+    scene(wedding, ana, sela)
+  })
+}
+
+// An offer, as its household deals with it.
+pub data Item { household: TestClient, id: Text }
+
+// The wedding is on 2030-06-15, and need 1 is a launima. Ana offers one that's ready on the 1st.
+pub fn with_anas_ngatu(travel_days: Int = 7, need: Str = a_launima, scene: fn(Gathering, Item)) {
+  with_wedding("2030-06-15", wedding => {
+    _ = wedding.need(need)
+    ana = add_household("Ana")
+    scene(wedding, Item { household: ana, id: offer_for_june(ana, "ngatu", 50, travel_days) })
+  })
+}
+
+// Ask 1 is for Ana's ngatu, which would arrive on the 8th.
+pub fn with_ngatu_asked_for(need: Str = a_launima, scene: fn(Gathering, Item)) {
+  with_anas_ngatu(need: need, (wedding, ngatu) => {
+    expect wedding.ask_as_proposed().body == `{"asked":1}`
+    scene(wedding, ngatu)
+  })
+}
+
+// Ask 1 has lapsed, since need 1 has been brought forward from the 10th to the 5th.
+pub fn with_anas_ask_lapsed(scene: fn(Gathering, Item)) {
+  with_ngatu_asked_for(ngatu_by_the_10th, (wedding, ngatu) => {
+    wedding.change("{wedding.path}/needs/1", `{"needed_by":"2030-06-05"}`)
+    expect wedding.asks().json_at("items.0.is_too_late") == "true"
+    scene(wedding, ngatu)
+  })
 }

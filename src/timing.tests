@@ -4,12 +4,12 @@ import keys
 import tasks
 import time
 import server/scenarios { Reply, TestClient, move_clock }
-import ./scenes { Gathering, add_household, keeper, offer }
+import ./scenes {
+  Gathering, Item, a_launima, add_gathering, add_household, keeper, offer, offer_for_june,
+  with_anas_ngatu, with_ngatu_asked_for,
+}
 
 with scenarios, Keys, keys.KeyChecks = scenes.fake_keys()
-
-// An offer, as its household deals with it.
-data Item { household: TestClient, id: Text }
 
 fn Item.patch(self, body: Str) -> Reply { @household.patch("/offers/{@id}", body) }
 
@@ -32,29 +32,6 @@ fn Item.proposed_arrival(self, occasion: Gathering) -> Text {
 
 fn skip_to(day: Str) {
   move_clock((time.parse("{day}T00:00:00Z") else panic("it's a day")) - Clock.now())
-}
-
-const a_launima: Str = `{"wanted":{"kind":"ngatu","size":50}}`
-
-// A wedding on 2030-06-15 needs a ngatu, and Ana offers one that's ready on the 1st.
-fn with_anas_ngatu(travel_days: Int = 7, scene: fn(Gathering, Item)) {
-  scenes.with_wedding("2030-06-15", wedding => {
-    _ = wedding.need(a_launima)
-    ana = add_household("Ana")
-    body = json.object()
-      .text("kind", "ngatu")
-      .int("size", 50)
-      .text("ready_on", "2030-06-01")
-      .int("travel_days", travel_days)
-    scene(wedding, Item { household: ana, id: ana.post("/offers", body.finish()).text_at("id") })
-  })
-}
-
-fn with_ngatu_asked_for(scene: fn(Gathering, Item)) {
-  with_anas_ngatu((wedding, ngatu) => {
-    expect wedding.ask_as_proposed().body == `{"asked":1}`
-    scene(wedding, ngatu)
-  })
 }
 
 fn with_ngatu_promised(scene: fn(Gathering, Item)) {
@@ -138,7 +115,7 @@ test "a declined ask keeps its day, and its changed item is proposed only for ot
     ngatu.change(`{"travel_days":2}`)
     expect ngatu.ask_for(wedding) == "declined 2030-06-08" and wedding.proposed().is_empty()
 
-    birthday = wedding.another("Birthday", "2030-07-01")
+    birthday = add_gathering("Birthday", "2030-07-01")
     _ = birthday.need(a_launima)
     expect ngatu.proposed_arrival(birthday) == "2030-06-03"
   })
@@ -231,7 +208,7 @@ test "an item that was sent without an answer is received, after news that it wi
     expect ngatu.household.get("/standing").int_at("recent_gifts") == 1
     expect ngatu.household.get("/offers").int_at("items.size") == 0
 
-    birthday = wedding.another("Birthday", "2030-07-01")
+    birthday = add_gathering("Birthday", "2030-07-01")
     _ = birthday.need(a_launima)
     expect birthday.proposed().is_empty()
   })
@@ -304,7 +281,7 @@ test "declining a lapsed ask bars its item, even once it's in time, but not a fr
     expect wedding.proposed().is_empty()
 
     expect ngatu.household.delete("/offers/{ngatu.id}").status() == 204
-    _ = scenes.offer_for_june(ngatu.household, "ngatu", 50)
+    _ = offer_for_june(ngatu.household, "ngatu", 50)
     expect wedding.proposed() == ["Ana ngatu 50"]
   })
 }
@@ -380,7 +357,7 @@ test "each promise that's taken back needs a later change, to that very offer" {
 test "one accepted change frees an item for every occasion that it was taken back from" {
   with_ngatu_promised((wedding, ngatu) => {
     ngatu.answer(1, "decline")
-    birthday = wedding.another("Birthday", "2030-06-10")
+    birthday = add_gathering("Birthday", "2030-06-10")
     _ = birthday.need(a_launima)
     _ = birthday.ask_as_proposed()
     ngatu.answer(2, "promise")
