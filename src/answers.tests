@@ -1,9 +1,8 @@
 import keys
-import tasks
 import server/scenarios { move_clock, wait }
 import ./scenes {
-  a_launima, a_mat, add_gathering, add_household, launima_or_halves, ngatu_by_the_10th, offer,
-  with_anas_ask_lapsed, with_ngatu_asked_for, with_wedding,
+  a_launima, a_mat, add_gathering, add_household, all_at_once, at_once, launima_or_halves,
+  ngatu_by_the_10th, offer, with_anas_ask_lapsed, with_ngatu_asked_for, with_wedding,
 }
 
 with scenarios, Keys, keys.KeyChecks = scenes.fake_keys()
@@ -101,15 +100,9 @@ test "a release and a promise at once leave the household released" {
     fifita = add_household("Fifita")
     _ = offer(fifita, "kie", 20)
     _ = wedding.ask_as_proposed()
-    statuses = tasks.map_index(2, at => {
-      if at == 0 {
-        wedding.step(1, "release").status()
-      } else {
-        fifita.post("/asks/1/promise", "").status()
-      }
-    })
-
-    expect statuses[0] == 204 and wedding.asks().text_at("items.0.status") == "released"
+    (released, _) =
+      at_once(() => wedding.step(1, "release"), () => fifita.post("/asks/1/promise", ""))
+    expect released == 204 and wedding.asks().text_at("items.0.status") == "released"
   })
 }
 
@@ -172,17 +165,13 @@ test "when a lapsed ask's item is received, asked for and withdrawn at once, jus
   with_anas_ask_lapsed((wedding, ngatu) => {
     birthday = add_gathering("Birthday", "2030-07-01")
     _ = birthday.need(a_launima)
-    first = each(0..3)
-    statuses = tasks.map_index(3, at => {
-      match (first + at) % 3 {
-        0 => wedding.step(1, "receive").status()
-        1 => birthday.ask([(ngatu.id, 2)]).status()
-        else => ngatu.household.delete("/offers/{ngatu.id}").status()
-      }
+    statuses = all_at_once(3, at => match at {
+      0 => wedding.step(1, "receive").status()
+      1 => birthday.ask([(ngatu.id, 2)]).status()
+      else => ngatu.household.delete("/offers/{ngatu.id}").status()
     })
 
-    [received, asked, withdrawn] =
-      [0, 1, 2].map(step => statuses[(step + 3 - first) % 3]) else panic("there are three")
+    [received, asked, withdrawn] = statuses else panic("there are three")
     expect (received, asked, withdrawn) is (204, 409, 404) | (409, 201, 409) | (409, 409, 204)
     expect wedding.lacking_and_left_to_ask() == if received == 204 { (0, 0) } else { (1, 1) }
     expect birthday.lacking_and_left_to_ask() == if asked == 201 { (1, 0) } else { (1, 1) }

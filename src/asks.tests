@@ -1,8 +1,7 @@
 import keys
-import tasks
 import server/scenarios { wait }
 import ./scenes {
-  a_launima, a_mat, add_elder, add_gathering, add_household, launima_or_halves, offer,
+  a_launima, a_mat, add_elder, add_gathering, add_household, all_at_once, launima_or_halves, offer,
   offer_for_june, with_wedding,
 }
 
@@ -66,7 +65,7 @@ test "when two elders ask for one item at once, only one gets it" {
     both = [wedding, add_gathering("Funeral")]
     for each in both { _ = each.need(a_mat) }
     id = offer(add_household("Fifita"), "kie", 20)
-    statuses = tasks.map_index(2, at => both[at].ask([(id, at + 1)]).status())
+    statuses = all_at_once(2, at => both[at].ask([(id, at + 1)]).status())
     expect statuses.sorted() == [201, 409]
     expect both.all(each => each.proposed().is_empty())
   })
@@ -76,7 +75,7 @@ test "when two items are asked for one need at once, only one is" {
   with_wedding(wedding => {
     _ = wedding.need(a_mat)
     ids = ["Fifita", "Tupou"].map(name => offer(add_household(name), "kie", 20))
-    statuses = tasks.map_index(2, at => wedding.ask([(ids[at], 1)]).status())
+    statuses = all_at_once(2, at => wedding.ask([(ids[at], 1)]).status())
     expect statuses.sorted() == [201, 409]
   })
 }

@@ -1,9 +1,8 @@
 // How worths and fair shares decide whom to propose.
 import keys
-import tasks
 import server/scenarios { move_clock }
 import ./scenes {
-  Gathering, Giver, a_launima, a_mat, add_elder, add_gathering, add_household, offer,
+  Gathering, Giver, a_launima, a_mat, add_elder, add_gathering, add_household, all_at_once, offer,
   offer_for_june, with_worths,
 }
 
@@ -13,10 +12,7 @@ fn Gathering.set_share(self, share: Int) { @change(@path, "\{\"fair_share\":{sha
 
 // Each proposed household with its over_share, as in "Ana 50".
 fn Gathering.over_shares(self, query: Str = "") -> List<Text> {
-  seen = @proposal(query)
-  List.filled_by(seen.int_at("asks.size"), at => {
-    "{seen.text_at("asks.{at}.household.name")} {seen.int_at("asks.{at}.over_share")}"
-  })
+  @read_proposal(query).asks.map(ask => "{ask.household.name} {ask.over_share}")
 }
 
 // Makes ask 1 for another occasion. Its item is then released and withdrawn.
@@ -174,7 +170,7 @@ test "a share, a name, a worth and a gift that are sent at once all count" {
   with_worths((wedding, ana, _) => {
     _ = wedding.need(a_mat)
     _ = offer(ana.client, "kie", 20)
-    _ = tasks.map_index(4, at => match at {
+    _ = all_at_once(4, at => match at {
       0 => wedding.set_share(500)
       1 => wedding.change(wedding.path, `{"name":"Kātoanga"}`)
       2 => wedding.change("/kinds/1", `{"worth":20}`)

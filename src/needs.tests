@@ -1,9 +1,8 @@
 import keys
-import tasks
 import server/scenarios { wait }
 import ./scenes {
-  a_launima, a_mat, add_elder, add_gathering, add_household, announce, keeper, launima_or_halves,
-  offer, with_anas_ask_lapsed, with_wedding,
+  a_launima, a_mat, add_elder, add_gathering, add_household, announce, at_once, keeper,
+  launima_or_halves, offer, with_anas_ask_lapsed, with_wedding,
 }
 
 with scenarios, Keys, keys.KeyChecks = scenes.fake_keys()
@@ -97,12 +96,12 @@ test "a date can't be brought forward past a promised item's arrival" {
     need = wedding.need(a_mat)
     fifita = add_household("Fifita")
     _ = wedding.ask([(offer(fifita, "kie", 20, travel_days: 10), 1)])
-    statuses = tasks.map_index(2, at => {
-      if at == 0 { return fifita.post("/asks/1/promise", "").status() }
-      wedding.elder.patch(need, `{"needed_by":"2027-03-10"}`).status()
-    })
+    statuses = at_once(
+      () => fifita.post("/asks/1/promise", ""),
+      () => wedding.elder.patch(need, `{"needed_by":"2027-03-10"}`),
+    )
 
-    expect statuses == [200, 409] or statuses == [409, 204]
+    expect statuses is (200, 409) | (409, 204)
     expect wedding.elder.patch(need, `{"needed_by":"2027-03-11"}`).status() == 204
   })
 }

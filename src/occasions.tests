@@ -1,9 +1,8 @@
 import keys
-import tasks
 import server/scenarios { anonymous }
 import ./scenes {
-  a_launima, a_mat, add_elder, add_gathering, add_household, announce, ngatu_by_the_10th, offer,
-  offer_for_june, with_server, with_wedding,
+  a_launima, a_mat, add_elder, add_gathering, add_household, announce, at_once, ngatu_by_the_10th,
+  offer, offer_for_june, with_server, with_wedding,
 }
 
 with scenarios, Keys, keys.KeyChecks = scenes.fake_keys()
@@ -161,10 +160,7 @@ test "an ask that races a cancellation holds nothing afterward" {
     _ = wedding.need(a_mat)
     fifita = add_household("Fifita")
     id = offer(fifita, "kie", 20)
-    _ = tasks.map_index(2, at => {
-      if at == 0 { wedding.ask([(id, 1)]) } else { wedding.elder.post("{wedding.path}/cancel", "") }
-    })
-
+    _ = at_once(() => wedding.ask([(id, 1)]), () => wedding.elder.post("{wedding.path}/cancel", ""))
     expect fifita.delete("/offers/{id}").status() == 204
   })
 }

@@ -8,6 +8,13 @@ import ./scenes {
 
 with scenarios, Keys, keys.KeyChecks = scenes.fake_keys()
 
+// Each proposed ask with its need, as in "Sela for 1", and then each need that's still lacking.
+fn outline(occasion: scenes.Gathering) -> List<Text> {
+  shown = occasion.read_proposal()
+  shown.asks.map(ask => "{ask.household.name} for {ask.need_id}")
+    + shown.still_lacking.map(gap => "lacking {gap.need_id}")
+}
+
 test "a proposal says whom to ask and what's still lacking, and shows no other offer" {
   with_wedding(wedding => {
     _ = wedding.need(launima_or_halves)
@@ -195,18 +202,6 @@ fn a_kie_or_two_ngatu_of(size: Int) -> Text {
   """
     \{"wanted":\{"kind":"kie","size":20},"alternatives":[\{"kind":"ngatu","size":{size},"pieces":2}]}
     """
-}
-
-// Each proposed ask with its need, as in "Sela for 1", and then each need that's still lacking.
-fn outline(occasion: scenes.Gathering) -> List<Text> {
-  seen = occasion.proposal()
-  asks = List.filled_by(seen.int_at("asks.size"), at => {
-    "{seen.text_at("asks.{at}.household.name")} for {seen.int_at("asks.{at}.need_id")}"
-  })
-
-  asks + List.filled_by(seen.int_at("still_lacking.size"), at => {
-    "lacking {seen.int_at("still_lacking.{at}.need_id")}"
-  })
 }
 
 test "the only launima is proposed as itself, and not to finish another need's small pair" {

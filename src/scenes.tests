@@ -1,7 +1,8 @@
 // Helpers for the tests that run the real server beside an empty database, on a simulated network
 // and clock. The clock starts on 2027-03-01, at 22:00 in Tonga.
-import json
+import json { Json }
 import keys { FakeKeys }
+import tasks
 import server/db { Schema }
 import server/scenarios { Reply, TestClient, as_user }
 import server/test_db
@@ -114,13 +115,26 @@ pub fn offer_for_june(household: TestClient, kind: Str, size: Int, travel_days: 
 
 pub fn Gathering.proposal(self, query: Str = "") -> Reply { @elder.get("{@path}/proposal{query}") }
 
+pub data HouseholdShown { name: Text }
+
+pub data AskShown {
+  household: HouseholdShown,
+  need_id: Int,
+  kind: Text,
+  size: Int,
+  over_share: Int,
+}
+
+pub data GapShown { need_id: Int }
+pub data ProposalShown is Json { asks: List<AskShown>, still_lacking: List<GapShown> }
+
+pub fn Gathering.read_proposal(self, query: Str = "") -> ProposalShown {
+  json.decode<ProposalShown>(@proposal(query).body) catch _ { panic("that reply is no proposal") }
+}
+
 // Each proposed ask, as in "Fifita ngatu 50".
 pub fn Gathering.proposed(self, query: Str = "") -> List<Text> {
-  seen = @proposal(query)
-  List.filled_by(seen.int_at("asks.size"), at => {
-    name = seen.text_at("asks.{at}.household.name")
-    "{name} {seen.text_at("asks.{at}.kind")} {seen.int_at("asks.{at}.size")}"
-  })
+  @read_proposal(query).asks.map(ask => "{ask.household.name} {ask.kind} {ask.size}")
 }
 
 // Takes pairs of an offer's id and a choice's.
@@ -143,6 +157,22 @@ pub fn Gathering.lacking_and_left_to_ask(self) -> (Int, Int) {
 // The elder takes a step, such as "release", on one of the occasion's asks.
 pub fn Gathering.step(self, ask_id: Int, step: Str) -> Reply {
   @elder.post("{@path}/asks/{ask_id}/{step}", "")
+}
+
+// ## Races
+
+// Does that many things at once, and returns their results in order. The test is run again with
+// each of them starting first.
+pub fn all_at_once<T: Plain>(count: Int, act: fn(Int) -> T) -> List<T> {
+  first = each(0..count)
+  results = tasks.map_index(count, at => act((first + at) % count))
+  List.filled_by(count, at => results[(at + count - first) % count])
+}
+
+// Sends both at once, starting with either, and returns their statuses.
+pub fn at_once(one: fn() -> Reply, other: fn() -> Reply) -> (Int, Int) {
+  statuses = all_at_once(2, at => if at == 0 { one().status() } else { other().status() })
+  (statuses[0], statuses[1])
 }
 
 // ## Where scenes start

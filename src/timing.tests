@@ -1,11 +1,10 @@
 // A household changes when its item can come.
 import json
 import keys
-import tasks
 import time
 import server/scenarios { Reply, TestClient, move_clock }
 import ./scenes {
-  Gathering, Item, a_launima, add_gathering, add_household, keeper, offer, offer_for_june,
+  Gathering, Item, a_launima, add_gathering, add_household, at_once, keeper, offer, offer_for_june,
   with_anas_ngatu, with_ngatu_asked_for,
 }
 
@@ -371,13 +370,6 @@ test "one accepted change frees an item for every occasion that it was taken bac
 }
 
 // ## Races
-
-// Sends both at once, starting with either, and returns their statuses.
-fn at_once(one: fn() -> Reply, other: fn() -> Reply) -> (Int, Int) {
-  first = each(0..2)
-  statuses = tasks.map_index(2, at => if at == first { one().status() } else { other().status() })
-  (statuses[first], statuses[1 - first])
-}
 
 test "a delay and a promise at once never leave a late item promised" {
   with_ngatu_asked_for((wedding, ngatu) => {
