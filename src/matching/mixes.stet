@@ -33,7 +33,7 @@ pub fn improve(take mix: Mix, slots: [Slot], needs: [Need], take supply: Supply)
   var search = Search { needs, slots, slots_of, supply }
   short = slots.filter(slot => slot.choice == 0 and left[slot.need] > 0)
   for Slot { need, .. } in short {
-    // Each gets a share, so that one that can't be met doesn't use up the others' tries.
+    // Each gets an equal part of the tries, so that one that can't be met doesn't use them all up.
     search.tries_left += max_mixes / short.size
     for _ in 0..left[need] { mix = search.with_one_more(need, mix) else break }
   }

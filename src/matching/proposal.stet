@@ -7,7 +7,7 @@ import ./plans {
   Pick, Slot, choice_at, due_day, has_no_repeats, helps_no_more, is_fitting, is_left_over,
   is_possible, pieces_for, sets_gained, still_lacking,
 }
-import ./shares
+import ./allotment
 import ./supply { Supply }
 import ./turns { Place, Rank, Turns }
 
@@ -48,7 +48,7 @@ pub fn propose(needs: [Need], offers: [Offer], take turns: Turns, today: Date) -
   }
 
   // Its mix comes from the needs and the offers alone.
-  claim shares.share_out(needs, Supply(needs, offers, today)).is_met_by(result)
+  claim allotment.allot(needs, Supply(needs, offers, today)).is_met_by(result)
 
   // The soonest pieces come first, and then those whose choice is worth most.
   claim every at, pick in result {
@@ -85,7 +85,7 @@ pub fn propose(needs: [Need], offers: [Offer], take turns: Turns, today: Date) -
     }
   }
 
-  var supply = shares.share_out(needs, Supply(needs, offers, today))
+  var supply = allotment.allot(needs, Supply(needs, offers, today))
   spec start = Start { needs, offers, turns, supply, today }
   var picks = List<Pick>(), is_picked = List.filled(offers.size, false)
   slots = in_order_of_turns(supply.slots, needs, turns)

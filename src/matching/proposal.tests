@@ -391,7 +391,7 @@ fn Family.listing(self) -> Listing {
 // The pieces that are proposed for each choice of each need.
 fn Listing.mix(self) -> List<List<Int>> {
   var pieces = @needs.map(each => List.filled(each.choices.size, 0))
-  planned = shares.share_out(@needs, Supply(@needs, @offers, today))
+  planned = allotment.allot(@needs, Supply(@needs, @offers, today))
   for slot in planned.slots { pieces[slot.need][slot.choice] = planned.wanted(slot) }
   pieces
 }

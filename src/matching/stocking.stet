@@ -63,15 +63,15 @@ fn Supply.add_shelf(
 
   var shelf = Shelf(slots, needs)
   spec empty = shelf
-  place_wants(slots, @shelves.size, edit @want_of)
+  shelve_wants(slots, @shelves.size, edit @want_of)
   shelf.add_lots(kind, offers, today, @shelves.size, edit @lot_of)
   @shelves.push(shelf)
 
   prove every pick: Pick {
     if is_fitting(pick, needs, offers, today) and slots.has(pick.slot) { @can_give(pick) }
   } by {
-    prove @want_of.get(pick.slot) is some(place)
-      and empty.would_take(place.at, offers[pick.offer], today)
+    prove @want_of.get(pick.slot) is some(spot)
+      and empty.would_take(spot.at, offers[pick.offer], today)
   }
 }
 
@@ -107,16 +107,16 @@ fn Shelf.new(slots: [Slot], needs: [Need]) -> Shelf {
   Shelf { sizes, wants }
 }
 
-fn place_wants(slots: [Slot], shelf: Size, edit want_of: Map<Slot, Place>) {
+fn shelve_wants(slots: [Slot], shelf: Size, edit want_of: Map<Slot, Spot>) {
   claim every slot: Slot {
     slots.has(slot) or want_of.get(slot) == (old want_of).get(slot)
   }
 
   claim every slot in slots {
-    want_of.get(slot) is some(place) and place.shelf == shelf and slots.get(place.at) == slot
+    want_of.get(slot) is some(spot) and spot.shelf == shelf and slots.get(spot.at) == slot
   }
 
-  for at, slot in slots { want_of[slot] = Place { shelf, at } }
+  for at, slot in slots { want_of[slot] = Spot { shelf, at } }
 }
 
 // Returns the first want and the level of the offer's lot, or none if it suits nothing.
@@ -173,25 +173,25 @@ fn Shelf.add_lots(
   offers: [Offer],
   today: Date,
   shelf: Size,
-  edit lot_of: Map<Size, Place>,
+  edit lot_of: Map<Size, Spot>,
 ) {
   proved require @can_be_searched() and @lots.is_empty()
   claim @is_in_order() and every lot in @lots { lot.count == lot.offers.size }
   claim every offer: Size {
     lot_of.get(offer) == (old lot_of).get(offer)
-      or (old self).is_placed(offer, lot_of.get(offer), shelf, @lots, kind, offers, today)
+      or (old self).is_shelved(offer, lot_of.get(offer), shelf, @lots, kind, offers, today)
   }
 
   claim every at, offer in offers {
     if offer.kind == kind and (old self).has_use_for(offer, today) {
-      (old self).is_placed(at, lot_of.get(at), shelf, @lots, kind, offers, today)
+      (old self).is_shelved(at, lot_of.get(at), shelf, @lots, kind, offers, today)
     }
   }
 
   alike = @group_alike(kind, offers, today).entry_list().sorted_by(lot => lot.key)
   prove @is_grouped(alike, kind, offers, today)
   @lots = alike.map(lot => Lot(lot))
-  place_lots(alike, shelf, edit lot_of)
+  shelve_lots(alike, shelf, edit lot_of)
 }
 
 fn Lot.new(alike: Alike) -> Lot {
@@ -203,7 +203,7 @@ fn Lot.new(alike: Alike) -> Lot {
   }
 }
 
-fn place_lots(alike: [Alike], shelf: Size, edit lot_of: Map<Size, Place>) {
+fn shelve_lots(alike: [Alike], shelf: Size, edit lot_of: Map<Size, Spot>) {
   claim every offer: Size {
     lot_of.get(offer) == (old lot_of).get(offer) or is_among(offer, lot_of.get(offer), shelf, alike)
   }
@@ -214,17 +214,17 @@ fn place_lots(alike: [Alike], shelf: Size, edit lot_of: Map<Size, Place>) {
 
   for at, lot in alike {
     spec before = lot_of
-    for placed, offer in lot.value {
+    for shelved, offer in lot.value {
       invariant every each: Size {
         lot_of.get(each)
-          == if lot.value[..placed].has(each) {
-            some(Place { shelf, at })
+          == if lot.value[..shelved].has(each) {
+            some(Spot { shelf, at })
           } else {
             before.get(each)
           }
       }
 
-      lot_of[offer] = Place { shelf, at }
+      lot_of[offer] = Spot { shelf, at }
     }
   }
 }

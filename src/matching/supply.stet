@@ -17,28 +17,27 @@ type Want { slot: ProofOnly<Slot>, due: Int, level: Size, pieces: Int = 0 }
 // Offers that are interchangeable: they're of one level, and in time for the same wants.
 type Lot { first_want: Size, level: Size, count: Int, offers: ProofOnly<List<Size>> }
 
-type Place { shelf: Size, at: Size }
+// Where a want or a lot is kept.
+type Spot { shelf: Size, at: Size }
 
 pub type Supply {
   pub readonly slots: List<Slot>,  // The soonest come first, and then the largest.
   shelves: List<Shelf>,
-  want_of: Map<Slot, Place>,
-  lot_of: Map<Size, Place>,  // By an offer's position. One that suits nothing is left out.
+  want_of: Map<Slot, Spot>,
+  lot_of: Map<Size, Spot>,  // By an offer's position. One that suits nothing is left out.
 }
   claim every shelf in @shelves { shelf.is_in_order() }
   // Each slot has a want of its own, and nothing else is wanted.
-  claim every slot, place in @want_of {
-    want_at(@shelves, place) is some(want) and want.slot == slot
-  }
-  claim every place: Place {
-    if want_at(@shelves, place) is some(want) and want.pieces != 0 {
-      @want_of.get(want.slot) == place
+  claim every slot, spot in @want_of { want_at(@shelves, spot) is some(want) and want.slot == slot }
+  claim every spot: Spot {
+    if want_at(@shelves, spot) is some(want) and want.pieces != 0 {
+      @want_of.get(want.slot) == spot
     }
   }
 
 pub spec fn Supply.wanted_for(self, slot: Slot) -> Int {
-  place = @want_of.get(slot) else return 0
-  want_at(@shelves, place)?.pieces else 0
+  spot = @want_of.get(slot) else return 0
+  want_at(@shelves, spot)?.pieces else 0
 }
 
 // The plan has just the pieces that are wanted.
@@ -54,8 +53,8 @@ pub spec fn Supply.is_covered_by(self, plan: [Pick]) -> Bool {
 // Each pick suits its slot, and what hasn't been given yet is enough for them all.
 pub spec fn Supply.has_stock_for(self, plan: [Pick]) -> Bool {
   opaque
-  (every pick in plan { @can_give(pick) }) and every place: Place {
-    if lot_at(@shelves, place) is some(lot) { taken_from(place, @lot_of, plan) <= lot.count }
+  (every pick in plan { @can_give(pick) }) and every spot: Spot {
+    if lot_at(@shelves, spot) is some(lot) { taken_from(spot, @lot_of, plan) <= lot.count }
   }
 }
 
@@ -230,15 +229,15 @@ inline fn Want.take_smallest(self, edit arrived: List<Int>) -> Bool {
   true
 }
 
-fn Supply.place_of(self, slot: Slot) -> Place {
+fn Supply.spot_of(self, slot: Slot) -> Spot {
   @want_of.get(slot) else panic("every slot has a want")
 }
 
 pub fn Supply.wanted(self, slot: Slot) -> Int {
   claim result == @wanted_for(slot)
 
-  place = @place_of(slot)
-  @shelves[place.shelf].wants[place.at].pieces
+  spot = @spot_of(slot)
+  @shelves[spot.shelf].wants[spot.at].pieces
 }
 
 pub fn Supply.set_wanted(edit self, slot: Slot, pieces: Int) {
@@ -248,8 +247,8 @@ pub fn Supply.set_wanted(edit self, slot: Slot, pieces: Int) {
 
   claim @has_same_stock(old self)
 
-  place = @place_of(slot)
-  @shelves[place.shelf].wants[place.at].pieces = pieces
+  spot = @spot_of(slot)
+  @shelves[spot.shelf].wants[spot.at].pieces = pieces
 }
 
 // Whether there's enough for all that's wanted of this slot's kind.
@@ -259,7 +258,7 @@ pub fn Supply.is_enough(self, slot: Slot) -> Bool {
     if @has_stock_for(plan) and @is_covered_by(plan) { result }
   }
 
-  shelf = @place_of(slot).shelf
+  shelf = @spot_of(slot).shelf
   prove every plan: List<Pick> {
     if @has_stock_for(plan) and @is_covered_by(plan) { @shelves[shelf].never_runs_short() }
   } by {
@@ -274,7 +273,7 @@ pub fn Supply.is_enough(self, slot: Slot) -> Bool {
 pub fn Supply.could_take_from(self, slot: Slot, other: Slot) -> Bool {
   claim result or @keeps_from(slot, other)
 
-  (own, others) = (@place_of(slot), @place_of(other))
+  (own, others) = (@spot_of(slot), @spot_of(other))
   if own.shelf != others.shelf or @wanted(slot) == 0 { return false }
   narrowed = @shelves[own.shelf].with_piece_for_both(own.at, others.at)
   prove every plan: List<Pick> {
@@ -328,16 +327,16 @@ pub fn Supply.try_give(edit self, slot: Slot, offer: Size) -> Bool {
 inline fn Supply.give(edit self, slot: Slot, offer: Size, pieces: Int) {
   claim if pieces == 1 { @has_given(Pick { slot, offer }, old self) }
 
-  want = @place_of(slot)
+  want = @spot_of(slot)
   lot = @lot_of.get(offer) else panic("an offer that suits a slot has a lot")
   @shelves[want.shelf].wants[want.at].pieces -= pieces
   @shelves[lot.shelf].lots[lot.at].count -= pieces
 
   prove every pick: Pick { @can_give(pick) == (old self).can_give(pick) }
-  prove every place: Place {
-    if lot_at(@shelves, place) is some(now) {
-      lot_at(old @shelves, place) is some(was)
-        and now.count == was.count - if place == lot { pieces } else { 0 }
+  prove every spot: Spot {
+    if lot_at(@shelves, spot) is some(now) {
+      lot_at(old @shelves, spot) is some(was)
+        and now.count == was.count - if spot == lot { pieces } else { 0 }
     }
   }
 }

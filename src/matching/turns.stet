@@ -132,7 +132,7 @@ pub spec fn Rank.after_giving(self, pieces: Int, worth: Int) -> Rank {
   }
 }
 
-// What decides an offer's turn, in order of importance.
+// An offer's place in line: what decides its turn, in order of importance.
 pub spec data Place {
   over_share: Int,
   last_asked: LastAsked,

@@ -1,14 +1,14 @@
 // How the shelves stand for the needs and the offers.
 part of supply
 
-spec fn want_at(shelves: [Shelf], place: Place) -> Want? {
-  shelf = shelves.get(place.shelf) else return none
-  shelf.wants.get(place.at)
+spec fn want_at(shelves: [Shelf], spot: Spot) -> Want? {
+  shelf = shelves.get(spot.shelf) else return none
+  shelf.wants.get(spot.at)
 }
 
-spec fn lot_at(shelves: [Shelf], place: Place) -> Lot? {
-  shelf = shelves.get(place.shelf) else return none
-  shelf.lots.get(place.at)
+spec fn lot_at(shelves: [Shelf], spot: Spot) -> Lot? {
+  shelf = shelves.get(spot.shelf) else return none
+  shelf.lots.get(spot.at)
 }
 
 spec fn wants_nothing(shelves: [Shelf]) -> Bool {
@@ -26,8 +26,8 @@ spec fn Supply.can_give(self, pick: Pick) -> Bool {
   from.shelf == to.shelf and lot.first_want <= to.at and lot.level >= want.level
 }
 
-spec fn taken_from(place: Place, lot_of: Map<Size, Place>, plan: [Pick]) -> Int {
-  plan.count(pick => lot_of.get(pick.offer) == place)
+spec fn taken_from(spot: Spot, lot_of: Map<Size, Spot>, plan: [Pick]) -> Int {
+  plan.count(pick => lot_of.get(pick.offer) == spot)
 }
 
 spec fn Supply.use_of(self, pick: Pick, shelf: Size) -> Use {
@@ -53,8 +53,7 @@ proof fn serves_each_shelf(supply: Supply, plan: [Pick], shelf: Size) {
   prove every at, want in supply.shelves[shelf].wants {
     0 <= want.pieces <= uses.count(use => use.want == at)
   } by {
-    prove want_at(supply.shelves, Place { shelf, at }) is some(found)
-      and found.pieces == want.pieces
+    prove want_at(supply.shelves, Spot { shelf, at }) is some(found) and found.pieces == want.pieces
     if want.pieces != 0 {
       prove supply.wanted_for(want.slot) == want.pieces
       prove pieces_for(want.slot, plan) <= plan.count(pick => supply.use_of(pick, shelf).want == at)
@@ -65,31 +64,29 @@ proof fn serves_each_shelf(supply: Supply, plan: [Pick], shelf: Size) {
     uses.count(use => use.lot == at) <= lot.count
   } by {
     prove plan.count(pick => supply.use_of(pick, shelf).lot == at)
-      <= taken_from(Place { shelf, at }, supply.lot_of, plan)
+      <= taken_from(Spot { shelf, at }, supply.lot_of, plan)
   }
 
   served_is_never_short(supply.shelves[shelf], uses)
 }
 
 // Nothing has been given yet, so each lot counts all of its offers.
-spec fn is_untouched(shelves: [Shelf], lot_of: Map<Size, Place>) -> Bool {
+spec fn is_untouched(shelves: [Shelf], lot_of: Map<Size, Spot>) -> Bool {
   (every shelf in shelves {
     every lot in shelf.lots { lot.count == lot.offers.size }
   })
-    and every offer, place in lot_of {
-      lot_at(shelves, place) is some(lot) and lot.offers.has(offer)
-    }
+    and every offer, spot in lot_of { lot_at(shelves, spot) is some(lot) and lot.offers.has(offer) }
 }
 
-proof fn fits_in_its_lot(supply: Supply, plan: [Pick], place: Place) {
+proof fn fits_in_its_lot(supply: Supply, plan: [Pick], spot: Spot) {
   require is_untouched(supply.shelves, supply.lot_of), has_no_repeats(plan)
-  claim if lot_at(supply.shelves, place) is some(lot) {
-    taken_from(place, supply.lot_of, plan) <= lot.count
+  claim if lot_at(supply.shelves, spot) is some(lot) {
+    taken_from(spot, supply.lot_of, plan) <= lot.count
   }
 
-  if lot_at(supply.shelves, place) is some(lot) {
+  if lot_at(supply.shelves, spot) is some(lot) {
     pigeonhole(
-      plan.filter(pick => supply.lot_of.get(pick.offer) == place),
+      plan.filter(pick => supply.lot_of.get(pick.offer) == spot),
       pick => pick.offer,
       lot.offers,
     )
@@ -101,12 +98,12 @@ proof fn has_stock_at_first(supply: Supply, plan: [Pick]) {
   require every pick in plan { supply.can_give(pick) }
   claim supply.has_stock_for(plan)
 
-  prove every place: Place {
-    if lot_at(supply.shelves, place) is some(lot) {
-      taken_from(place, supply.lot_of, plan) <= lot.count
+  prove every spot: Spot {
+    if lot_at(supply.shelves, spot) is some(lot) {
+      taken_from(spot, supply.lot_of, plan) <= lot.count
     }
   } by {
-    fits_in_its_lot(supply, plan, place)
+    fits_in_its_lot(supply, plan, spot)
   }
 }
 
@@ -160,17 +157,17 @@ spec fn Shelf.is_grouped(self, alike: [Alike], kind: Str, offers: [Offer], today
     }
 }
 
-spec fn is_among(offer: Size, found: Place?, shelf: Size, alike: [Alike]) -> Bool {
-  found is some(place)
-    and place.shelf == shelf
-    and alike.get(place.at) is some(lot)
+spec fn is_among(offer: Size, found: Spot?, shelf: Size, alike: [Alike]) -> Bool {
+  found is some(spot)
+    and spot.shelf == shelf
+    and alike.get(spot.at) is some(lot)
     and lot.value.has(offer)
 }
 
-spec fn Shelf.is_placed(
+spec fn Shelf.is_shelved(
   self,
   at: Size,
-  found: Place?,
+  found: Spot?,
   shelf: Size,
   lots: [Lot],
   kind: Str,
@@ -178,10 +175,10 @@ spec fn Shelf.is_placed(
   today: Date,
 ) -> Bool {
   offer = offers.get(at) else return false
-  place = found else return false
-  lot = lots.get(place.at) else return false
+  spot = found else return false
+  lot = lots.get(spot.at) else return false
   offer.kind == kind
-    and place.shelf == shelf
+    and spot.shelf == shelf
     and lot.offers.has(at)
     and @is_key_for((lot.first_want, lot.level), offer, today)
 }

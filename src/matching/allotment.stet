@@ -1,7 +1,7 @@
-// Decides how much of each need to meet by each of its choices, before any household is chosen.
+// Decides the mix: how much of each need to meet by each of its choices. It chooses no household.
 //
-// The first function has the steps, and each section below it serves one rule of the mix.
-part proofs/shares
+// `allot` has the steps in order, and each section below it serves one rule of the mix.
+part proofs/allotment
 
 import graph
 import ./fit { Need }
@@ -9,19 +9,19 @@ import ./mixes
 import ./plans { Pick, Slot, choice_at, helps_no_more, pieces_for, sets_gained, still_lacking }
 import ./supply { Supply }
 
-type Shares {
+type Allotment {
   needs: [Need],
   supply: Supply,
   sets: Map<Slot, Int>,  // How many whole sets each choice is to gain.
-  left: List<Int>,       // How much of each need has no share yet.
+  left: List<Int>,       // How much of each need has no set allotted yet.
 }
   claim every slot, _ in @sets { choice_at(slot, @needs) is not none }
   // The supply is asked for just the pieces that make those sets whole.
   claim every slot: Slot {
-    sets = share_of(@sets, slot)
+    sets = sets_allotted(@sets, slot)
     sets >= 0 and @supply.wanted_for(slot) == pieces_to_gain(sets, slot, @needs)
   }
-  // No need has more shares than it lacks.
+  // No need is allotted more sets than it lacks.
   claim @left.size == @needs.size
   claim every need in 0..@needs.size {
     @left.get(need) is some(left)
@@ -33,7 +33,7 @@ type Shares {
   }
 
 // Returns the supply with the pieces that are wanted for each slot. It has enough for them all.
-pub fn share_out(needs: [Need], take supply: Supply) -> Supply {
+pub fn allot(needs: [Need], take supply: Supply) -> Supply {
   proved require every slot: Slot { supply.wanted_for(slot) == 0 }
   proved require every slot: Slot {
     supply.slots.has(slot) == (choice_at(slot, needs) is not none)
@@ -81,19 +81,19 @@ pub fn share_out(needs: [Need], take supply: Supply) -> Supply {
 
   // Where offers are scarce, large pieces are kept for the needs that are as large.
   slots = supply.slots.sorted_by(slot => (slot.choice, -needs[slot.need].choices[slot.choice].size))
-  var shares = Shares(needs, supply)
+  var allotment = Allotment(needs, supply)
 
   // Each group is dealt with by itself, so that no other needs use up its search.
   for group in linked_groups(slots, needs) {
     // Begun sets come first, so that those who were asked for them weren't asked for nothing.
-    for slot in group { shares.finish_if_begun(slot) }
-    shares.meet_the_rest(group)
+    for slot in group { allotment.finish_if_begun(slot) }
+    allotment.meet_the_rest(group)
 
     // Only now is it known which needs are left short, and so which begun sets have to yield. A
     // need that loses its set then competes for its other choices, so the rest is decided afresh.
-    if shares.yield_begun_sets(group) {
-      shares.restart_from_begun_sets(group)
-      shares.meet_the_rest(group)
+    if allotment.yield_begun_sets(group) {
+      allotment.restart_from_begun_sets(group)
+      allotment.meet_the_rest(group)
     }
   }
 
@@ -101,35 +101,35 @@ pub fn share_out(needs: [Need], take supply: Supply) -> Supply {
   // searching, until none does. It ends, since each set that yields lets a need have the thing
   // itself. This takes all the slots at once, since the claims above rest on it and not on groups.
   loop {
-    shares.use_freed_offers(slots)
-    if not shares.yield_begun_sets(slots) { break }
+    allotment.use_freed_offers(slots)
+    if not allotment.yield_begun_sets(slots) { break }
   }
 
-  proof wants_its_shares(shares)
+  proof wants_its_sets(allotment)
   prove every plan: List<Pick> {
     every rival: List<Pick> {
-      if shares.supply.is_met_by(plan)
-          and shares.supply.has_stock_for(rival)
-          and shares.supply.is_covered_by(rival) {
+      if allotment.supply.is_met_by(plan)
+          and allotment.supply.has_stock_for(rival)
+          and allotment.supply.is_covered_by(rival) {
         helps_no_more(rival, plan, needs)
       }
     }
   } by {
-    gains_no_more(shares, plan, rival)
+    gains_no_more(allotment, plan, rival)
   }
 
-  take shares.supply
+  take allotment.supply
 }
 
-fn Shares.new(needs: [Need], take supply: Supply) -> Shares {
+fn Allotment.new(needs: [Need], take supply: Supply) -> Allotment {
   proved require every slot: Slot { supply.wanted_for(slot) == 0 }
   proved require every slot in supply.slots { choice_at(slot, needs) is not none }
   claim identical(result.needs, needs) and identical(result.supply, old supply)
 
   sets = Map.of(supply.slots, slot => (slot, 0))
-  prove every slot: Slot { share_of(sets, slot) == 0 }
+  prove every slot: Slot { sets_allotted(sets, slot) == 0 }
   prove every need in 0..needs.size { sets_of_need(sets, need, needs[need].choices.size) == 0 }
-  Shares { needs, supply, sets, left: needs.map(need => need.left_to_ask()) }
+  Allotment { needs, supply, sets, left: needs.map(need => need.left_to_ask()) }
 }
 
 // Needs are linked if their choices have a kind in common, directly or through other needs. Each
@@ -148,11 +148,11 @@ fn linked_groups(slots: [Slot], needs: [Need]) -> List<List<Slot>> {
 
 // ## Meeting as much as can be met
 
-fn Shares.finish_if_begun(edit self, slot: Slot) {
+fn Allotment.finish_if_begun(edit self, slot: Slot) {
   if @is_begun(slot) and @sets_of(slot) == 0 { _ = @try_add(slot, 1) }
 }
 
-fn Shares.meet_the_rest(edit self, slots: [Slot]) {
+fn Allotment.meet_the_rest(edit self, slots: [Slot]) {
   // In the slots' order, the things themselves are served before any alternative.
   for slot in slots { @fill(slot) }
 
@@ -163,7 +163,7 @@ fn Shares.meet_the_rest(edit self, slots: [Slot]) {
 }
 
 // Adds as many sets as there are offers for.
-fn Shares.fill(edit self, slot: Slot) {
+fn Allotment.fill(edit self, slot: Slot) {
   claim @is_full(slot) and @has_no_less(old self)
 
   var step = @left[slot.need]
@@ -174,7 +174,7 @@ fn Shares.fill(edit self, slot: Slot) {
   }
 }
 
-fn Shares.help_short_needs_by_exchange(edit self, slots: [Slot]) {
+fn Allotment.help_short_needs_by_exchange(edit self, slots: [Slot]) {
   for from in slots {
     for choice in 0..@needs[from.need].choices.size {
       if choice != from.choice {
@@ -188,7 +188,7 @@ fn Shares.help_short_needs_by_exchange(edit self, slots: [Slot]) {
 
 // Moves a need's sets from one of its choices to another, for as long as each move lets a short
 // need have a set of the kind that was freed.
-fn Shares.exchange_while_it_helps(edit self, from: Slot, to: Slot, slots: [Slot]) {
+fn Allotment.exchange_while_it_helps(edit self, from: Slot, to: Slot, slots: [Slot]) {
   proved require from.need == to.need and from != to
 
   for short in slots {
@@ -205,7 +205,7 @@ fn Shares.exchange_while_it_helps(edit self, from: Slot, to: Slot, slots: [Slot]
 }
 
 // Takes the best mix that the search can find from this one.
-fn Shares.help_short_needs_by_search(edit self, slots: [Slot]) {
+fn Allotment.help_short_needs_by_search(edit self, slots: [Slot]) {
   mix = mixes.improve(slots.map(slot => u16(@sets_of(slot))), slots, @needs, @supply)
   for slot in slots { @add(slot, -@sets_of(slot)) }
   for at, slot in slots {
@@ -219,7 +219,7 @@ fn Shares.help_short_needs_by_search(edit self, slots: [Slot]) {
 
 // This follows each step that gives sets up: exchanging, searching and yielding. Any of them can
 // free more pieces than it takes.
-fn Shares.use_freed_offers(edit self, slots: [Slot]) {
+fn Allotment.use_freed_offers(edit self, slots: [Slot]) {
   claim every slot in slots { @is_full(slot) }
 
   loop {
@@ -251,7 +251,7 @@ fn Shares.use_freed_offers(edit self, slots: [Slot]) {
 }
 
 // Moves one set to a choice that the elder prefers.
-fn Shares.try_more_fitting_choice(edit self, from: Slot) -> Bool {
+fn Allotment.try_more_fitting_choice(edit self, from: Slot) -> Bool {
   claim result or @has_no_less(old self)
 
   for choice in 0..from.choice {
@@ -273,7 +273,7 @@ fn is_finished_first(set: fit.Choice, more_fitting: fit.Choice) -> Bool {
 // ## Keeping begun sets from taking the thing itself from a larger need
 
 // Gives up the begun sets that have to yield, the last first. Returns whether there were any.
-fn Shares.yield_begun_sets(edit self, slots: [Slot]) -> Bool {
+fn Allotment.yield_begun_sets(edit self, slots: [Slot]) -> Bool {
   claim result or identical(self, old self)
   claim result or every slot in slots {
     every itself in slots { itself.choice != 0 or @is_no_threat(slot, itself) }
@@ -308,7 +308,7 @@ fn Shares.yield_begun_sets(edit self, slots: [Slot]) -> Bool {
 
 // A begun set mustn't take the thing itself from a need that's short, and is as large as the whole
 // set. The turns may give it any offer that the rest can do without, so it's enough that it could.
-fn Shares.must_yield(self, slot: Slot, itself: Slot) -> Bool {
+fn Allotment.must_yield(self, slot: Slot, itself: Slot) -> Bool {
   claim result or @is_no_threat(slot, itself)
 
   @is_begun(slot)
@@ -319,7 +319,7 @@ fn Shares.must_yield(self, slot: Slot, itself: Slot) -> Bool {
 
 // Clears the mix, apart from the begun sets that it still finishes. One that it doesn't is tried
 // again, after the needs that are at least as large as its whole set and before any that's smaller.
-fn Shares.restart_from_begun_sets(edit self, slots: [Slot]) {
+fn Allotment.restart_from_begun_sets(edit self, slots: [Slot]) {
   for slot in slots {
     kept = if @is_begun(slot) { min(@sets_of(slot), 1) } else { 0 }
     @add(slot, kept - @sets_of(slot))
@@ -332,15 +332,17 @@ fn Shares.restart_from_begun_sets(edit self, slots: [Slot]) {
 
 // ## Reading and changing one slot
 
-fn Shares.choice(self, slot: Slot) -> read fit.Choice { @needs[slot.need].choices[slot.choice] }
+fn Allotment.choice(self, slot: Slot) -> read fit.Choice { @needs[slot.need].choices[slot.choice] }
 
-fn Shares.sets_of(self, slot: Slot) -> Int { @sets.get(slot) else panic("every slot is counted") }
+fn Allotment.sets_of(self, slot: Slot) -> Int {
+  @sets.get(slot) else panic("every slot is counted")
+}
 
-fn Shares.is_begun(self, slot: Slot) -> Bool { @choice(slot).loose_pieces() > 0 }
+fn Allotment.is_begun(self, slot: Slot) -> Bool { @choice(slot).loose_pieces() > 0 }
 
 // Adds sets, or takes them away, without asking whether there's enough.
-fn Shares.add(edit self, slot: Slot, more: Int) {
-  proved require share_of(@sets, slot) + more >= 0
+fn Allotment.add(edit self, slot: Slot, more: Int) {
+  proved require sets_allotted(@sets, slot) + more >= 0
   proved require if @left.get(slot.need) is some(left) { more <= left }
   claim @has_gained(old self, slot, more)
 
@@ -353,14 +355,14 @@ fn Shares.add(edit self, slot: Slot, more: Int) {
     sets_of_need(@sets, need, choices)
       == sets_of_need(old @sets, need, choices) + if need == slot.need { more } else { 0 }
   } by {
-    one_share_changes(old @sets, @sets, slot, need, @needs[need].choices.size)
+    one_slot_changes(old @sets, @sets, slot, need, @needs[need].choices.size)
   }
 
   @left[slot.need] -= more
   @supply.set_wanted(slot, pieces)
 }
 
-fn Shares.try_add(edit self, slot: Slot, more: Int) -> Bool {
+fn Allotment.try_add(edit self, slot: Slot, more: Int) -> Bool {
   proved require more > 0
   claim @has_gained(old self, slot, if result { more } else { 0 })
   claim result or more > 1 or (old self).is_full(slot)
@@ -373,12 +375,12 @@ fn Shares.try_add(edit self, slot: Slot, more: Int) -> Bool {
   false
 }
 
-fn Shares.try_move(edit self, from: Slot, to: Slot) -> Bool {
+fn Allotment.try_move(edit self, from: Slot, to: Slot) -> Bool {
   proved require from.need == to.need and from != to
   claim @left == old @left
   claim every each: Slot {
-    share_of(@sets, each)
-      == share_of(old @sets, each) + Int(result and each == to) - Int(result and each == from)
+    sets_allotted(@sets, each)
+      == sets_allotted(old @sets, each) + Int(result and each == to) - Int(result and each == from)
   }
 
   if @sets_of(from) == 0 { return false }

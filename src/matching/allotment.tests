@@ -3,7 +3,7 @@ import ./samples { choice, need, offer, today }
 
 // The pieces that are wanted for each choice of each need.
 fn pieces_wanted(needs: [Need], offers: [Offer]) -> List<List<Int>> {
-  planned = share_out(needs, Supply(needs, offers, today))
+  planned = allot(needs, Supply(needs, offers, today))
   List.filled_by(needs.size, need => {
     List.filled_by(needs[need].choices.size, choice => planned.wanted(Slot { need, choice }))
   })
