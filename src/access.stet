@@ -277,9 +277,9 @@ pub fn gifts_recorded_by(elder: InCharge) -> sql.Writable<Gifts, sql.Everyone> {
 // ## Standings
 // These span all occasions. Elders see only the totals, and package.stet keeps other modules out.
 
-pub data LastAsked is Row { household_id: Int, last_asked: Moment? }
+pub data TimeLastAsked is Row { household_id: Int, last_asked: Moment? }
 
-pub fn times_last_asked() -> sql.Rows<LastAsked> {
+pub fn times_last_asked() -> sql.Rows<TimeLastAsked> {
   "select household_id, max(asked_at) as last_asked from {Asks.rows()} group by household_id"
 }
 

@@ -68,8 +68,8 @@ fn page_of(asks: sql.Rows<access.Asks>, paging: Paging) -> Page<AskView> {
   db.page<AskView>(views, "id desc", paging.page())
 }
 
-data Wanted { offer_id: Uuid, choice_id: Int }
-type Batch = List<Wanted> where it.size <= max_asks_at_once
+data AskToMake { offer_id: Uuid, choice_id: Int }
+type Batch = List<AskToMake> where it.size <= max_asks_at_once
 data NewAsks is Json { asks: Batch }
 data Asked is Json { asked: Int }
 
@@ -91,21 +91,21 @@ NewAsk is Row
 fn ask(elder: InCharge, edit tx: Tx, new: NewAsks) -> Created<Asked> {
   now = Clock.now()
   today = calendar.day_of(now)
-  ids = new.asks.map(wanted => wanted.offer_id)
+  ids = new.asks.map(each => each.offer_id)
   found =
     tx.all<Offer>("select * from {access.offers_to_match(elder)} where id = any({ids}::uuid[])")
 
   var free = Map.of(found, offer => (offer.id, copy offer))
   var listed = needs.load(edit tx, elder.occasion.id), rows = List<NewAsk>()
-  for at, wanted in new.asks {
-    offer = free.swap_remove(wanted.offer_id) else fail error.with_field(not_free(), "asks[{at}]")
-    count_ask(edit listed, wanted.choice_id, offer, today) catch e {
+  for at, each in new.asks {
+    offer = free.swap_remove(each.offer_id) else fail error.with_field(not_free(), "asks[{at}]")
+    count_ask(edit listed, each.choice_id, offer, today) catch e {
       fail error.with_field(e, "asks[{at}]")
     }
 
     rows.push(NewAsk {
       occasion_id: elder.occasion.id,
-      choice_id: wanted.choice_id,
+      choice_id: each.choice_id,
       offer_id: offer.id,
       household_id: offer.household_id,
       kind: offer.kind,

@@ -5,7 +5,7 @@ import server/db { Page, Tx }
 import server/http
 import server/row
 import server/verbs { Verbs }
-import ./access { Elder, InCharge }
+import ./access { Elder, Household, InCharge }
 import ./calendar
 import ./matching/turns { LastAsked, Standing }
 import ./values { Paging }
@@ -18,7 +18,8 @@ pub fn add_routes(edit router: http.Router<Text>) {
   router.read("GET /standing", show_own)
 }
 
-pub data Household {
+// A household's standing, as it's shown to the household and to elders.
+pub data StandingView {
   id: Int,
   name: Text,
   last_asked: Moment?,
@@ -26,10 +27,10 @@ pub data Household {
   recent_worth: Int,
 }
 
-pub Household is Json { writes_null = true }
-Household is Row
+pub StandingView is Json { writes_null = true }
+StandingView is Row
 
-fn remembered() -> sql.Rows<Household> {
+fn remembered() -> sql.Rows<StandingView> {
   """
     select h.id, h.name, asked.last_asked, coalesce(given.pieces, 0) as recent_gifts,
       coalesce(given.worth, 0) as recent_worth
@@ -45,16 +46,16 @@ fn remembered() -> sql.Rows<Household> {
     """
 }
 
-fn list_households(_: Elder, paging: Paging) -> Page<Household> {
-  db.page<Household>(remembered(), "id", paging.page())
+fn list_households(_: Elder, paging: Paging) -> Page<StandingView> {
+  db.page<StandingView>(remembered(), "id", paging.page())
 }
 
-fn show_own(household: access.Household) -> Household {
-  row.required(db.find<Household>(remembered(), household.id))
+fn show_own(household: Household) -> StandingView {
+  row.required(db.find<StandingView>(remembered(), household.id))
 }
 
-pub fn load(edit tx: Tx) -> Map<Int, Household> {
-  Map.of(tx.all<Household>("select * from {remembered()} h"), each => (each.id, copy each))
+pub fn load(edit tx: Tx) -> Map<Int, StandingView> {
+  Map.of(tx.all<StandingView>("select * from {remembered()} h"), each => (each.id, copy each))
 }
 
 data Awaited is Row { household_id: Int, worth: Int }
@@ -63,7 +64,7 @@ data Awaited is Row { household_id: Int, worth: Int }
 pub fn standings(
   edit tx: Tx,
   elder: InCharge,
-  households: Map<Int, Household>,
+  households: Map<Int, StandingView>,
 ) -> Map<Int, Standing> {
   totals = tx.all<Awaited>("""
     select a.household_id, sum(a.size::bigint * k.worth)::bigint as worth
@@ -75,7 +76,7 @@ pub fn standings(
 
   awaited = Map.of(totals, each => (each.household_id, each.worth))
   Map.of_pairs(households.map((id, each) => {
-    Household { recent_gifts, recent_worth, .. } = each
+    StandingView { recent_gifts, recent_worth, .. } = each
     last_asked: LastAsked = if each.last_asked is some(moment) { :at(moment) } else { :not_yet }
     (id, Standing { last_asked, recent_gifts, recent_worth, awaited_worth: awaited.get(id) else 0 })
   }))

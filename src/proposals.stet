@@ -7,7 +7,7 @@ import server/http
 import server/verbs { Verbs }
 import ./access { InCharge }
 import ./calendar
-import ./households { Household }
+import ./households { StandingView }
 import ./kinds
 import ./matching/fit { Need, Offer }
 import ./matching/plans { Pick }
@@ -30,7 +30,7 @@ data ProposedAsk {
   offer_id: Uuid,
   need_id: Int,
   choice_id: Int,
-  household: Household,
+  household: StandingView,
   over_share: Int,
   kind: Text,
   size: Int,
@@ -43,7 +43,7 @@ data Proposal is Json { asks: List<ProposedAsk>, still_lacking: List<Gap> }
 data Facts {
   needs: List<Need>,
   offers: List<Offer>,
-  households: Map<Int, Household>,
+  households: Map<Int, StandingView>,
   turns: Turns,
   today: Date,
 }
