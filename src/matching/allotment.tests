@@ -1,13 +1,5 @@
 import ./fit { Choice, Offer }
-import ./samples { choice, need, offer, today }
-
-// The pieces that are wanted for each choice of each need.
-fn pieces_wanted(needs: [Need], offers: [Offer]) -> List<List<Int>> {
-  planned = allot(needs, Supply(needs, offers, today))
-  List.filled_by(needs.size, need => {
-    List.filled_by(needs[need].choices.size, choice => planned.wanted(Slot { need, choice }))
-  })
-}
+import ./samples { choice, need, offer, pieces_wanted }
 
 fn ngatu(sizes: [fit.Measure]) -> List<Offer> { sizes.map(size => offer(1, "ngatu", size)) }
 

@@ -1,4 +1,4 @@
-import ./samples { Few, Kind, SmallOffer, choice, need, offer, today }
+import ./samples { Few, Kind, SmallOffer, choice, need, offer, pieces_wanted, today }
 import ./turns { Standing, Worth }
 
 fn now() -> Moment { today.start_of_day() }
@@ -92,8 +92,7 @@ test "only an item that's at hand is proposed for today, and none for a day that
   expect households_asked([need(2, -1, [choice("kie", 20)])], offers, []).is_empty()
 }
 
-// ## Any small family
-// These check a proposal against the rules in NOTES.md, and call none of the matching's helpers.
+// ## Generating a small family
 
 type Spoken = u32 where it <= 2
 
@@ -148,14 +147,31 @@ fn SmallStanding.standing(self) -> Standing {
   }
 }
 
-fn Family.picks(self) -> List<Pick> {
-  picks_for(
-    @needs.map(small => small.need()),
-    @offers.map(small => small.offer()),
-    @standings.map(small => small.standing()),
-    @terms,
-  )
+data Listing { needs: List<Need> = [], offers: List<Offer> = [] }
+
+fn Family.listing(self) -> Listing {
+  Listing { needs: @needs.map(small => small.need()), offers: @offers.map(small => small.offer()) }
 }
+
+// The proposal for these needs and offers, with the family's standings and terms.
+fn Family.picks_from(self, listing: Listing) -> List<Pick> {
+  picks_for(listing.needs, listing.offers, @standings.map(small => small.standing()), @terms)
+}
+
+fn Family.picks(self) -> List<Pick> { @picks_from(@listing()) }
+
+// The other offers keep their positions.
+fn Family.picks_without(self, is_hidden: fn(Size) -> Bool) -> List<Pick> {
+  var listing = @listing()
+  for at, edit each in listing.offers {
+    if is_hidden(at) { each.kind = "of no use" }
+  }
+
+  @picks_from(listing)
+}
+
+// ## Any small family
+// These check a proposal against the rules in NOTES.md, and call none of the matching's helpers.
 
 fn Family.fits(self, offer: Size, slot: Slot) -> Bool {
   (small, wanted) = (@offers[offer], @needs[slot.need].need().choices[slot.choice])
@@ -306,15 +322,6 @@ test "an offer that's ahead is passed over only if the rest can't do without it"
   }
 }
 
-test "worths and shares change neither the mix nor what's lacking" (family: Family, terms: Terms) {
-  (picks, others) = (family.picks(), Family { ..family, terms }.picks())
-  expect picks.map(pick => (pick.slot.need, pick.slot.choice)).sorted()
-    == others.map(pick => (pick.slot.need, pick.slot.choice)).sorted()
-
-  needs = family.needs.map(small => small.need())
-  expect plans.shortfalls(picks, needs) == plans.shortfalls(others, needs)
-}
-
 test "with no alternatives, a proposal covers as much as any could" (given: Family) {
   var family = copy given
   var pieces = List<Slot>()
@@ -331,18 +338,15 @@ test "with no alternatives, a proposal covers as much as any could" (given: Fami
   expect family.picks().size == family.most_covered(pieces, [0, 1, 2, 3, 4, 5, 6, 7, 8])
 }
 
-fn Family.picks_without(self, is_hidden: fn(Size) -> Bool) -> List<Pick> {
-  var offers = @offers.map(small => small.offer())
-  for at, edit each in offers {
-    if is_hidden(at) { each.kind = "of no use" }
-  }
+// ## Two proposals for one family
 
-  picks_for(
-    @needs.map(small => small.need()),
-    offers,
-    @standings.map(small => small.standing()),
-    @terms,
-  )
+test "worths and shares change neither the mix nor what's lacking" (family: Family, terms: Terms) {
+  (picks, others) = (family.picks(), Family { ..family, terms }.picks())
+  expect picks.map(pick => (pick.slot.need, pick.slot.choice)).sorted()
+    == others.map(pick => (pick.slot.need, pick.slot.choice)).sorted()
+
+  needs = family.listing().needs
+  expect plans.shortfalls(picks, needs) == plans.shortfalls(others, needs)
 }
 
 // A spare offer can be a step on the way to a better mix, and then not be needed in it.
@@ -382,20 +386,6 @@ test "when the offers could meet every need, nothing is left lacking" (family: [
 
 // ## Needs that aren't linked
 
-data Listing { needs: List<Need> = [], offers: List<Offer> = [] }
-
-fn Family.listing(self) -> Listing {
-  Listing { needs: @needs.map(small => small.need()), offers: @offers.map(small => small.offer()) }
-}
-
-// The pieces that are proposed for each choice of each need.
-fn Listing.mix(self) -> List<List<Int>> {
-  var pieces = @needs.map(each => List.filled(each.choices.size, 0))
-  planned = allotment.allot(@needs, Supply(@needs, @offers, today))
-  for slot in planned.slots { pieces[slot.need][slot.choice] = planned.wanted(slot) }
-  pieces
-}
-
 // Adds the other's needs and offers, with kinds that no earlier need has.
 fn Listing.add_apart(edit self, take other: Listing) {
   for edit each in other.offers { each.kind.add(" {@needs.size}") }
@@ -433,7 +423,8 @@ test "needs get the mix that they would get alone, whatever unlinked ones are li
     before.map(each => each.listing()) + [contest.listing()] + after.map(each => each.listing())
   var whole = Listing {}
   for part in parts { whole.add_apart(part) }
-  expect whole.mix() == parts.flat_map(part => part.mix())
+  expect pieces_wanted(whole.needs, whole.offers)
+    == parts.flat_map(part => pieces_wanted(part.needs, part.offers))
 }
 
 // ## Begun sets and larger needs
@@ -456,8 +447,9 @@ test "no begun set takes the thing itself from a need that's left short, and is 
   family: Family,
 ) {
   for count in 1..=family.offers.size {
-    Listing { needs, offers } = family.with_begun_sets(count)
-    picks = picks_for(needs, offers, family.standings.map(small => small.standing()), family.terms)
+    listing = family.with_begun_sets(count)
+    Listing { needs, offers } = listing
+    picks = family.picks_from(listing)
     for at, lacking in plans.shortfalls(picks, needs) {
       itself = needs[at].choices[0]
       for pick in picks {

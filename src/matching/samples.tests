@@ -1,7 +1,10 @@
-// Short ways to write the matching's inputs. Days are counted from today.
+// Short ways to write the matching's inputs, and to read its mix. Days are counted from today.
 import time { Date }
 import uuid { Uuid }
+import ./allotment
 import ./fit { Choice, Measure, Need, Offer, Pieces, Quantity, TravelDays }
+import ./plans { Slot }
+import ./supply { Supply }
 
 pub const today = Date { year: 2027, month: 3, day: 1 }
 
@@ -23,6 +26,14 @@ pub fn choice(kind: Str, size: Measure, pieces: Pieces = 1) -> Choice {
 
 pub fn need(quantity: Quantity, due_in: Int, choices: List<Choice>) -> Need {
   Need { id: 0, quantity, needed_by: day(due_in), choices }
+}
+
+// The mix, as the pieces that are wanted for each choice of each need.
+pub fn pieces_wanted(needs: [Need], offers: [Offer]) -> List<List<Int>> {
+  planned = allotment.allot(needs, Supply(needs, offers, today))
+  List.filled_by(needs.size, need => {
+    List.filled_by(needs[need].choices.size, choice => planned.wanted(Slot { need, choice }))
+  })
 }
 
 // Generated inputs have few values of each thing, so that needs often compete for an offer.
