@@ -69,26 +69,41 @@ pub fn Turns.first(self, kind: Str, candidates: [Size], offers: [Offer]) -> Size
 
   // A large proposal spends most of its time here, so the worth is only looked up once.
   unit_worth = @unit_worth(kind)
-  try candidates.min_by(at => @place_in_line(offers[at], unit_worth))
+  try candidates.min_by(at => @sort_key(offers[at], unit_worth))
 }
 
-// If all else is equal, the smaller piece is asked for, and the larger is left for another day.
-fn Turns.place_in_line(self, offer: Offer, unit_worth: Worth) -> (Int, Int, Moment, Int, Int, Int) {
+// These are compared by their fields, from first to last, and the least is first in line. If all
+// else is equal, the smaller piece is asked for, and the larger is left for another day.
+data SortKey {
+  over_share: Int,
+  recency: Int,
+  asked_at: Moment,
+  recent_worth: Int,
+  recent_gifts: Int,
+  size: Int,
+}
+
+SortKey is Ordered
+
+fn Turns.sort_key(self, offer: Offer, unit_worth: Worth) -> SortKey {
   standing = @standing(offer.household_id)
+
+  // Cases can't be compared with `<`, so `recency` numbers them in order. Moments are then only
+  // compared within one case, so any fixed moment will do for the two that have none.
   (recency, asked_at) = match standing.last_asked {
     :not_yet => (0, Moment.epoch())
     :at(moment) => (1, moment)
     :in_this_proposal => (2, Moment.epoch())
   }
 
-  (
-    standing.over_share(offer.size * unit_worth, @fair_share),
+  SortKey {
+    over_share: standing.over_share(offer.size * unit_worth, @fair_share),
     recency,
     asked_at,
-    standing.recent_worth,
-    standing.recent_gifts,
-    offer.size,
-  )
+    recent_worth: standing.recent_worth,
+    recent_gifts: standing.recent_gifts,
+    size: offer.size,
+  }
 }
 
 // How far over the share the household would be if it gave this much more.
