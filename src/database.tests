@@ -135,6 +135,15 @@ test "the database refuses to have an ask that stays lapsed awaited or promised"
   })
 }
 
+// ## Older databases
+
+// The migrations of a database that has yet to run this one.
+fn steps_before(migration: Sql) -> [db.Step] {
+  at = Migrations.steps.find_where(step => step.statement() == migration)
+    else panic("it's one of the steps")
+  Migrations.steps[..at]
+}
+
 // One ask is promised. The others have outlived their offer, or their choice too.
 const earlier_rows: Sql = """
   insert into account (name, role) values ('Mele', 'elder'), ('Fifita', 'household');
@@ -151,11 +160,16 @@ const earlier_rows: Sql = """
 
 const forget_choice: Sql = "update ask set choice_id = null where status = 'declined'"
 
-test "a database from before these rules takes them, and keeps its asks" {
-  test_db.run(app.main, Migrations.steps[..13], inserts: [earlier_rows, forget_choice], () => {
-    expect scenes.keeper().get("/occasions/1/needs").int_at("items.0.wanted.promised") == 2
-    expect breaks("copies_its_offer", "update ask set size = 22 where id = 1")
-  })
+test "a database from before asks had to copy their offers takes that rule, and keeps its asks" {
+  test_db.run(
+    app.main,
+    steps_before(key_offer_by_contents),
+    inserts: [earlier_rows, forget_choice],
+    () => {
+      expect scenes.keeper().get("/occasions/1/needs").int_at("items.0.wanted.promised") == 2
+      expect breaks("copies_its_offer", "update ask set size = 22 where id = 1")
+    },
+  )
 }
 
 const earlier_kinds: Sql = """
@@ -164,7 +178,7 @@ const earlier_kinds: Sql = """
   """
 
 test "kinds that were listed with other apostrophes are still found, each by its own spelling" {
-  test_db.run(app.main, Migrations.steps[..19], inserts: [earlier_kinds], () => {
+  test_db.run(app.main, steps_before(key_kinds_by_any_apostrophe), inserts: [earlier_kinds], () => {
     for (typed, listed) in [
       ("taʼovala", "taʼovala"),
       ("taʻovala", "taʻovala"),
@@ -180,7 +194,8 @@ test "kinds that were listed with other apostrophes are still found, each by its
   })
 }
 
-// The funeral is on the day of the wedding's second need.
+// The remaining tests start from before needs had dates of their own. Worths, shares and bars came
+// later still. The funeral is on the day of the wedding's second need.
 const earlier_needs: Sql = """
   insert into account (name, role) values ('Mele', 'elder');
   insert into kind (name, name_key, unit) values ('kie', 'kie', 'feet');
@@ -192,7 +207,7 @@ const earlier_needs: Sql = """
   """
 
 test "a need that was saved earlier moves with its occasion if it was on that day" {
-  test_db.run(app.main, Migrations.steps[..20], inserts: [earlier_needs], () => {
+  test_db.run(app.main, steps_before(add_has_own_date), inserts: [earlier_needs], () => {
     elder = scenes.sign_in("Mele", 2)
     wedding = scenes.Gathering { elder, path: "/occasions/1" }
     funeral = scenes.Gathering { elder, path: "/occasions/2" }
@@ -204,7 +219,7 @@ test "a need that was saved earlier moves with its occasion if it was on that da
 }
 
 test "a kind that was saved earlier is worth 1, and an occasion has no fair share" {
-  test_db.run(app.main, Migrations.steps[..20], inserts: [earlier_needs], () => {
+  test_db.run(app.main, steps_before(add_has_own_date), inserts: [earlier_needs], () => {
     expect scenes.keeper().get("/kinds").int_at("items.0.worth") == 1
     expect scenes.keeper().get("/occasions/1").json_at("fair_share") == "null"
   })
@@ -220,12 +235,17 @@ const earlier_answers: Sql = """
   """
 
 test "a decline that was saved earlier bars its item for good, and an ask is still awaited" {
-  test_db.run(app.main, Migrations.steps[..20], inserts: [earlier_rows, earlier_answers], () => {
-    wedding = scenes.Gathering { elder: scenes.sign_in("Mele", 2), path: "/occasions/1" }
-    fifita = scenes.sign_in("Fifita", 3)
-    declined = fifita.get("/offers").text_at("items.0.id")
-    expect fifita.patch("/offers/{declined}", `{"travel_days":1}`).status() == 204
-    expect wedding.ask([(declined, 1)]).text_at("code") == "not_on_offer"
-    expect wedding.proposed().is_empty() and wedding.lacking_and_left_to_ask() == (2, 1)
-  })
+  test_db.run(
+    app.main,
+    steps_before(add_has_own_date),
+    inserts: [earlier_rows, earlier_answers],
+    () => {
+      wedding = scenes.Gathering { elder: scenes.sign_in("Mele", 2), path: "/occasions/1" }
+      fifita = scenes.sign_in("Fifita", 3)
+      declined = fifita.get("/offers").text_at("items.0.id")
+      expect fifita.patch("/offers/{declined}", `{"travel_days":1}`).status() == 204
+      expect wedding.ask([(declined, 1)]).text_at("code") == "not_on_offer"
+      expect wedding.proposed().is_empty() and wedding.lacking_and_left_to_ask() == (2, 1)
+    },
+  )
 }

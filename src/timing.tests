@@ -108,7 +108,7 @@ test "only a real change restarts a journey, and none can be made once the item 
   })
 }
 
-test "a declined ask keeps its day, and its changed item is proposed only for other occasions" {
+test "declining an unanswered ask keeps its day, and its changed item goes only to other occasions" {
   with_ngatu_asked_for((wedding, ngatu) => {
     expect ngatu.household.post("/asks/1/decline", "").status() == 204
     ngatu.change(`{"travel_days":2}`)
