@@ -30,7 +30,7 @@ README.md explains the words that are used here, and its rules aren't repeated u
   last given was the occasion's day at that time. Any other date is its own, and the occasion can't be moved
   ahead of it. No date can be brought forward past a promised item's arrival.
 - A kind is the same whatever its case, whatever spaces are around it, and whichever apostrophe stands for
-  the fakauʻa.
+  the fakauʻa (ʻ).
 
 ### The mix
 - The thing itself is tried before an alternative, and alternatives in the elder's order. But a need
