@@ -15,12 +15,13 @@ yams counts as much as a *langanga* of barkcloth, which is one of the sections t
 
 ## Try it: a wedding
 You need Stet, Postgres 14 or later, curl 7.82 or later, and openssl. Run all of this page's examples in one
-shell, in this folder. The first starts the server on a new, empty database, and waits for it to be built. If
-it doesn't start, server.log says why.
+shell, in this folder, with no DATABASE_URL set. The first builds the server, starts it on a development database,
+and waits until it's ready. The examples need that database to be empty, as it is the first time. To go through
+them again, stop the server and remove the folder that's named at the top of server.log.
 
 ```sh
 export ADMIN_TOKEN=$(openssl rand -hex 16)
-DATA=$(mktemp -d) stet run > server.log 2>&1 &
+stet run > server.log 2>&1 &
 server=$!
 while kill -0 $server && ! curl -sf -o /dev/null 127.0.0.1:8080/healthz; do sleep 1; done
 ```
